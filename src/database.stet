@@ -1,0 +1,28 @@
+// The tables.
+import server/db
+import server/idempotency_sql
+
+pub type Migrations {}
+
+// At startup the server runs any of these that it hasn't run before. To change a table, add a step
+// at the end, and never edit one that has run.
+pub Migrations is db.Schema {
+  steps = [
+    db.app_id("c6a4499ca7d1bff3"),
+    idempotency_sql.create_table,
+    db.step(
+      "create_move",
+      """
+        create table move (
+          id bigserial primary key,
+          name text not null,
+          name_key text not null unique,
+          start_hold text not null,
+          start_foot text not null check (start_foot in ('left', 'right')),
+          end_hold text not null,
+          end_foot text not null check (end_foot in ('left', 'right')),
+          beats int not null check (beats between 1 and 256))
+        """,
+    ),
+  ]
+}

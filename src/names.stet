@@ -1,0 +1,22 @@
+// The names that people type, for moves, holds and themselves.
+import unicode
+
+pub type Name = Text
+  where it.char_count() <= 60, "must have at most 60 characters",
+    is_legible(it), "must not be blank or have control characters"
+
+fn is_legible(name: Str) -> Bool {
+  not unicode.trim(name).is_empty() and not name.char_list().any(c => c.is_unsafe_to_print())
+}
+
+// Drops the spaces at either end, and leaves one between words.
+pub fn tidy(name: Str) -> Text { unicode.trim(name).words().list().join(" ") }
+
+// Two names with the same key mean the same thing.
+pub fn key(name: Str) -> Text { unicode.name_key(tidy(name)) }
+
+expect tidy("  Dile  que No ") == "Dile que No"
+expect key("Cross  Hand ") == key("cross hand")
+expect key("Vac\u{ed}lala") == key("VACI\u{301}LALA")
+expect Name.of(" \u{a0}") is none and Name.of("a\nb") is none and Name.of("é".repeat(61)) is none
+expect Name.of("é".repeat(60)) is not none
