@@ -4,7 +4,7 @@
 import keys
 import sql
 import server/auth
-import server/http { Staff }
+import server/http { SignedIn, Staff }
 import server/row_ids
 import server/tables
 
@@ -35,5 +35,8 @@ pub Moves is row_ids.Table {
   Key = Int
   fn column() -> row_ids.Column { Moves.whole().ids_in("id") }
 }
+
+// Everyone at the school sees its moves.
+pub fn moves() -> sql.Rows<Moves> { Moves.rows().read_only() }
 
 pub fn editable_moves(_: Teacher) -> sql.Writable<Moves, sql.Everyone> { Moves.rows() }

@@ -13,6 +13,9 @@ pub Foot is Row
 // they come in.
 pub data Position is Json { hold: Text, foot: Foot }
 
+// The most moves that a school can record. The time to plan a drill grows as the cube of this.
+pub const max_moves = 500
+
 pub const max_beats = 256
 pub type Beats = Int where 1 <= it <= max_beats
 

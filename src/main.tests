@@ -1,6 +1,7 @@
 // These tests run the real server beside an empty database, on a simulated network and clock.
 import json
 import keys { FakeKeys }
+import sql
 import tasks
 import server/db { Schema }
 import server/scenarios { Reply, TestClient, anonymous, as_user }
@@ -35,6 +36,10 @@ fn move_json(name: Str, start: Str, end: Str, beats: Int = 8) -> Text {
     .object("end", position_json(end))
     .int("beats", beats)
     .finish()
+}
+
+fn add_move(name: Str, start: Str, end: Str, beats: Int = 8) -> Int {
+  admin().post("/moves", move_json(name, start, end, beats)).int_at("id")
 }
 
 // ## Moves
@@ -74,5 +79,40 @@ test "when a name is recorded twice at once, only one move gets it" {
     })
 
     expect statuses.sorted() == [201, 409]
+  })
+}
+
+test "a move can be listed, corrected and deleted" {
+  with_server(() => {
+    (basic, setenta) = (add_move("Basic", "closed", "closed"), add_move("Setenta", "open", "open"))
+    corrected = admin().put("/moves/{setenta}", move_json("setenta", "Two hands", "wrap/right", 16))
+    expect corrected.body == admin().get("/moves/{setenta}").body
+    expect corrected.text_at("name") == "setenta" and corrected.int_at("beats") == 16
+    expect corrected.json_at("start") == `{"hold":"two hands","foot":"left"}`
+    expect corrected.json_at("end") == `{"hold":"wrap","foot":"right"}`
+    expect admin().put("/moves/{setenta}", move_json("basic", "open", "open")).text_at("code")
+      == "name_taken"
+    expect admin().get("/moves").text_at("items.0.name") == "Basic"
+
+    expect admin().delete("/moves/{basic}").status() == 204
+    expect admin().get("/moves").int_at("items.size") == 1
+    expect admin().get("/moves/{basic}").status() == 404
+    expect admin().put("/moves/{basic}", move_json("Basic", "open", "open")).status() == 404
+    expect admin().delete("/moves/{basic}").status() == 404
+  })
+}
+
+test "when there's room for one more move, only one of three at once gets it" {
+  all_but_one: Sql = """
+    insert into move (name, name_key, start_hold, start_foot, end_hold, end_foot, beats)
+    select n, n, 'open', 'left', 'open', 'left', 8 from generate_series(1, 499) n
+    """
+  test_db.run(main, database.Migrations.steps, inserts: [all_but_one], () => {
+    statuses = tasks.map_index(3, i => {
+      admin().post("/moves", move_json("Turn {i}", "open", "open")).status()
+    })
+
+    expect statuses.sorted() == [201, 409, 409]
+    expect admin().get("/moves").int_at("items.size") == 500
   })
 }

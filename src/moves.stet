@@ -2,14 +2,21 @@
 import error
 import json { Json }
 import sql { Row }
-import server/db { Tx }
-import server/http { Created }
+import server/db { Page, Tx }
+import server/http { Created, SignedIn }
+import server/row
 import server/verbs { Verbs }
 import ./access { Teacher }
-import ./dance { Beats, Foot, Move, MoveId, Position }
+import ./dance { Beats, Foot, Move, MoveId, Position, max_moves }
 import ./names { Name }
 
-pub fn add_routes(edit router: http.Router<Text>) { router.change("POST /moves", add_move) }
+pub fn add_routes(edit router: http.Router<Text>) {
+  router.change("POST /moves", add_move)
+  router.read("GET /moves", list_moves)
+  router.read("GET /moves/:id", show_move)
+  router.change("PUT /moves/:id", correct_move)
+  router.change("DELETE /moves/:id", delete_move)
+}
 
 data MoveRow is Row {
   id: MoveId,
@@ -31,10 +38,26 @@ fn MoveRow.move(self) -> Move {
   }
 }
 
+data MoveList is Json { items: List<Move> }
+
+// The quota keeps this short enough to need no pages.
+fn list_moves(_: SignedIn<Text>) -> MoveList {
+  rows = db.all<MoveRow>("select * from {access.moves()} order by id")
+  MoveList { items: rows.map(stored => stored.move()) }
+}
+
+fn show_move(_: SignedIn<Text>, id: MoveId) -> Move {
+  error.found(db.find<MoveRow>(access.moves(), id)).move()
+}
+
 data NewPosition is Json { hold: Name, foot: Foot }
 data NewMove is Json { name: Name, start: NewPosition, end: NewPosition, beats: Beats }
 
 fn add_move(teacher: Teacher, edit tx: Tx, new: NewMove) -> Created<Move> {
+  if row.required(tx.one<Int>("select count(*) from {access.moves()}")) >= max_moves {
+    fail error.conflict("A school can have {max_moves} moves at most.", code: "too_many_moves")
+  }
+
   added = tx.execute_one<MoveRow>("""
     insert into {access.editable_moves(teacher)}
       (name, name_key, start_hold, start_foot, end_hold, end_foot, beats)
@@ -45,6 +68,26 @@ fn add_move(teacher: Teacher, edit tx: Tx, new: NewMove) -> Created<Move> {
     else fail name_taken()
 
   Created(added.move())
+}
+
+fn correct_move(teacher: Teacher, edit tx: Tx, id: MoveId, new: NewMove) -> Move {
+  _ = error.found(tx.find<MoveRow>(access.moves(), id))
+  name_key = names.key(new.name)
+  namesake = tx.one<MoveId>("select id from {access.moves()} where name_key = {name_key}")
+  if namesake is some(other) and other != id { fail name_taken() }
+
+  row.required(tx.execute_one<MoveRow>("""
+    update {access.editable_moves(teacher)}
+    set name = {names.tidy(new.name)}, name_key = {name_key}, beats = {new.beats},
+      start_hold = {names.key(new.start.hold)}, start_foot = {new.start.foot},
+      end_hold = {names.key(new.end.hold)}, end_foot = {new.end.foot}
+    where id = {id} returning *
+    """))
+    .move()
+}
+
+fn delete_move(teacher: Teacher, edit tx: Tx, id: MoveId) {
+  tx.must_change("delete from {access.editable_moves(teacher)} where id = {id}")
 }
 
 fn name_taken() -> error.Error {
