@@ -1,32 +1,63 @@
 // Who is calling, and which rows they may reach. A statement takes each table from one of these
 // functions, so a handler can't forget whose rows they are.
 
+import json { Json }
 import keys
-import sql
+import sql { Row }
 import server/auth
 import server/http { SignedIn, Staff }
-import server/row_ids
+import server/row_ids { Id }
 import server/tables
 
 // ## Callers
 
 // In order of rank, since the library knows a role by its number.
 pub type Role = student | teacher
+pub Role is Json
+pub Role is Row
 
 pub type Teacher = Staff<Text>
 
-const admin_id: Str = "1"
+// A migration adds this account, which is the first teacher.
+pub const admin_id = 1
 
-// The admin is the first teacher, and their token is a setting.
+data TokenOwner is Row { id: Int, role: Role }
+
+// The admin's token is a setting. Every other is stored, as its hash.
 pub fn sign_in(request: http.SignInRequest, admin_token: keys.Key) -> auth.SignIn<Text> {
   proof = auth.verify_key("ADMIN_TOKEN", request.bearer(), admin_token) catch e {
     return auth.key_unavailable(e)
   }
 
-  auth.by_proof_lookup(proof, _ => :found(copy admin_id, Int(Role.teacher)))
+  if proof is not none {
+    return auth.by_proof_lookup(proof, _ => :found("{admin_id}", Int(Role.teacher)))
+  }
+
+  auth.by_hash(request.bearer(), hash => {
+    owner = Accounts.whole().find_by_token<TokenOwner>("token_hash", hash) else return :unknown
+    :found("{owner.id}", Int(owner.role))
+  })
 }
 
 // ## Tables
+
+pub type Accounts {}
+
+Accounts is tables.OfMember {
+  name = "account"
+  member_column = "id"
+}
+
+pub Accounts is row_ids.Table {
+  Key = Int
+  fn column() -> row_ids.Column { Accounts.whole().ids_in("id") }
+}
+
+pub type AccountId = Id<Accounts>
+
+pub fn accounts(teacher: Teacher) -> sql.Writable<Accounts, sql.Everyone> {
+  Accounts.whole().for_staff(teacher)
+}
 
 pub type Moves {}
 Moves is tables.Shared { name = "move" }

@@ -24,5 +24,16 @@ pub Migrations is db.Schema {
           beats int not null check (beats between 1 and 256))
         """,
     ),
+    db.step(
+      "create_account",
+      """
+        create table account (
+          id bigserial primary key,
+          name text not null,
+          role text not null check (role in ('student', 'teacher')),
+          token_hash bytea unique);
+        insert into account (name, role) values ('admin', 'teacher')
+        """,
+    ),
   ]
 }

@@ -23,6 +23,14 @@ fn with_token(name: Str, token: Str) -> TestClient {
 
 fn admin() -> TestClient { with_token("admin", admin_token) }
 
+data Person { id: Int, client: TestClient }
+
+fn add_person(name: Str, role: Str = "student") -> Person {
+  body = json.object().text("name", name).text("role", role).finish()
+  id = admin().post("/accounts", body).int_at("id")
+  Person { id, client: with_token(name, admin().post("/accounts/{id}/token", "").text_at("token")) }
+}
+
 // A position is written "open", which is on the left foot, or "open/right".
 fn position_json(position: Str) -> json.Writer {
   (hold, foot) = position.cut('/')
@@ -114,5 +122,47 @@ test "when there's room for one more move, only one of three at once gets it" {
 
     expect statuses.sorted() == [201, 409, 409]
     expect admin().get("/moves").int_at("items.size") == 500
+  })
+}
+
+// ## Accounts
+
+test "a student sees the moves, and changes neither them nor the accounts" {
+  with_server(() => {
+    (ann, basic) = (add_person("ann"), add_move("Basic", "closed", "closed"))
+    expect ann.client.get("/moves").int_at("items.size") == 1
+    expect anonymous().get("/moves").status() == 401
+
+    for reply in [
+      ann.client.post("/moves", move_json("Turn", "open", "open")),
+      ann.client.put("/moves/{basic}", move_json("Turn", "open", "open")),
+      ann.client.delete("/moves/{basic}"),
+      ann.client.get("/accounts"),
+      ann.client.post("/accounts", `{"name":"bo","role":"teacher"}`),
+      ann.client.post("/accounts/{ann.id}/token", ""),
+      ann.client.delete("/accounts/{ann.id}"),
+    ] {
+      expect reply.status() == 403
+    }
+  })
+}
+
+test "a token ends when it's replaced, or its account is deleted" {
+  with_server(() => {
+    (teacher, ann, bo) =
+      (add_person("celia", "teacher").client, add_person("ann"), add_person("bo"))
+    expect teacher.post("/accounts/{ann.id}/token", "").status() == 201
+    expect teacher.delete("/accounts/{bo.id}").status() == 204
+    expect ann.client.get("/moves").status() == 401 and bo.client.get("/moves").status() == 401
+    expect teacher.get("/accounts").int_at("items.size") == 3
+    expect teacher.post("/accounts/{bo.id}/token", "").status() == 404
+  })
+}
+
+test "no teacher can take over or delete the admin's account" {
+  with_server(() => {
+    teacher = add_person("celia", "teacher").client
+    expect teacher.post("/accounts/1/token", "").status() == 403
+    expect teacher.delete("/accounts/1").status() == 403
   })
 }
