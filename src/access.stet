@@ -71,3 +71,17 @@ pub Moves is row_ids.Table {
 pub fn moves() -> sql.Rows<Moves> { Moves.rows().read_only() }
 
 pub fn editable_moves(_: Teacher) -> sql.Writable<Moves, sql.Everyone> { Moves.rows() }
+
+pub type Marks {}
+
+Marks is tables.OfMember {
+  name = "mark"
+  member_column = "account_id"
+}
+
+pub fn own_marks(caller: SignedIn<Text>) -> sql.Writable<Marks> { Marks.writable(caller.owner()) }
+
+// A teacher sees everyone's marks, but can't change them.
+pub fn all_marks(teacher: Teacher) -> sql.Rows<Marks> {
+  Marks.whole().for_staff(teacher).read_only()
+}

@@ -35,5 +35,16 @@ pub Migrations is db.Schema {
         insert into account (name, role) values ('admin', 'teacher')
         """,
     ),
+    db.step(
+      "create_mark",
+      """
+        create table mark (
+          account_id bigint not null references account on delete cascade,
+          move_id bigint not null references move on delete cascade,
+          level text not null check (level in ('known', 'shaky')),
+          primary key (account_id, move_id));
+        create index mark_by_move on mark (move_id)
+        """,
+    ),
   ]
 }

@@ -3,6 +3,7 @@ import json
 import keys { FakeKeys }
 import sql
 import tasks
+import server/access_test { Customer }
 import server/db { Schema }
 import server/scenarios { Reply, TestClient, anonymous, as_user }
 import server/test_db
@@ -48,6 +49,10 @@ fn move_json(name: Str, start: Str, end: Str, beats: Int = 8) -> Text {
 
 fn add_move(name: Str, start: Str, end: Str, beats: Int = 8) -> Int {
   admin().post("/moves", move_json(name, start, end, beats)).int_at("id")
+}
+
+fn Person.mark(self, move_id: Int, level: Str) -> Reply {
+  @client.put("/moves/{move_id}/mark", json.object().text("level", level).finish())
 }
 
 // ## Moves
@@ -165,4 +170,89 @@ test "no teacher can take over or delete the admin's account" {
     expect teacher.post("/accounts/1/token", "").status() == 403
     expect teacher.delete("/accounts/1").status() == 403
   })
+}
+
+// ## Marks
+
+test "a student sets, changes and removes their own marks, which a teacher sees" {
+  with_server(() => {
+    (ann, bo, basic) = (add_person("ann"), add_person("bo"), add_move("Basic", "closed", "closed"))
+    expect ann.mark(basic, "shaky").status() == 200 and ann.mark(basic, "known").status() == 200
+    expect ann.mark(basic, "great").status() == 400 and ann.mark(basic + 1, "known").status() == 404
+
+    expect bo.client.get("/marks").int_at("items.size") == 0
+    expect bo.client.get("/accounts/{ann.id}/marks").status() == 403
+    expect bo.client.delete("/moves/{basic}/mark").status() == 404
+
+    expect ann.client.get("/marks").json_at("items") == `[{"move_id":1,"level":"known"}]`
+    expect admin().get("/accounts/{ann.id}/marks").body == ann.client.get("/marks").body
+    expect admin().get("/accounts/{bo.id}/marks").int_at("items.size") == 0
+    expect admin().get("/accounts/99/marks").status() == 404
+
+    expect ann.client.delete("/moves/{basic}/mark").status() == 204
+    expect ann.client.get("/marks").int_at("items.size") == 0
+  })
+}
+
+test "marks outlast a correction, and go with their move or their student" {
+  with_server(() => {
+    (ann, bo) = (add_person("ann"), add_person("bo"))
+    (basic, turn) = (add_move("Basic", "closed", "closed"), add_move("Turn", "open", "open"))
+    for person in [ann, bo] {
+      _ = (person.mark(basic, "known"), person.mark(turn, "shaky"))
+    }
+
+    _ = admin().put("/moves/{basic}", move_json("Basic step", "closed", "closed"))
+    _ = (admin().delete("/moves/{turn}"), admin().delete("/accounts/{bo.id}"))
+    expect test_db.rows("select account_id, move_id from mark") == [["{ann.id}", "{basic}"]]
+  })
+}
+
+test "students mark at once, while one of the moves is deleted" {
+  with_server(() => {
+    students = [add_person("ann"), add_person("bo"), add_person("cy")]
+    (basic, turn) = (add_move("Basic", "closed", "closed"), add_move("Turn", "open", "open"))
+    statuses = tasks.map_index(7, i => match i {
+      0..=2 => students[i].mark(basic, "known").status()
+      3 => admin().delete("/moves/{turn}").status()
+      else => students[i - 4].mark(turn, "shaky").status()
+    })
+
+    expect statuses[..4] == [200, 200, 200, 204]
+      and statuses[4..].all(status => status is 200 | 404)
+    for student in students {
+      expect student.client.get("/marks").json_at("items") == `[{"move_id":1,"level":"known"}]`
+    }
+  })
+}
+
+// This runs many times, and loses a different reply inside `simulate` each time.
+test "a retry adds one account, even if a reply is lost" {
+  with_server(() => {
+    (retrying, body) =
+      (admin().with_header("idempotency-key", "k"), `{"name":"a","role":"student"}`)
+    _ = simulate(only: [:lost_reply], () => retrying.post("/accounts", body))
+    expect retrying.post("/accounts", body).status() == 201
+    expect admin().get("/accounts").int_at("items.size") == 2
+  })
+}
+
+fn set_up_student(name: Str) -> Customer {
+  student = add_person(name)
+  _ = student.mark(add_move("Turn {name.size} {student.id}", "open", "open"), "shaky")
+  Customer {
+    people: [student.client],
+    staff: [admin()],
+    staff_only: ["/accounts/*", "POST /moves", "PUT DELETE /moves/:id"],
+  }
+}
+
+// This finds each route by itself, and fails if one student can see or change another's data.
+test "each route keeps students apart" {
+  set_time_limit(5m)
+  access_test.run(with_server, set_up_student, [
+    :shared_reply("GET /moves"),
+    :shared_input("GET /moves/:id", "id"),
+    :shared_input("PUT /moves/:id/mark", "id"),
+  ])
 }
