@@ -1,0 +1,32 @@
+import ./samples { ids, move }
+
+fn marked(id: Int, known_by: List<Int>, shaky_for: List<Int>) -> MarkedMove {
+  MarkedMove { move: move(id, "open", "open"), known_by, shaky_for }
+}
+
+fn repertoire() -> List<MarkedMove> {
+  [
+    marked(1, [10, 20], [30]),
+    marked(2, [10], [20]),
+    marked(3, [], [10]),
+    marked(4, [10, 30], []),
+    marked(5, [], []),
+  ]
+}
+
+test "only the attendees' marks count" {
+  lesson = Lesson.of(repertoire(), [10, 20], [])
+  expect ids(lesson.requested) == [2, 3] and ids(lesson.familiar) == [1]
+  expect ids(lesson.unfamiliar) == [4, 5]
+  expect ids(lesson.danceable()) == [2, 3, 1]
+}
+
+test "a move that the teacher includes is requested, whatever its marks" {
+  lesson = Lesson.of(repertoire(), [10, 20], [MoveId(5), MoveId(1)])
+  expect ids(lesson.requested) == [1, 2, 3, 5] and lesson.familiar.is_empty()
+}
+
+test "a newcomer leaves the class with no familiar moves" {
+  expect Lesson.of(repertoire(), [10, 20, 40], []).familiar.is_empty()
+  expect marked(2, [10], [20]).new_to([10, 20, 40]) == [40]
+}
