@@ -13,11 +13,13 @@ import ./accounts
 import ./database
 import ./marks
 import ./moves
+import ./tonight
 
 fn add_routes(edit router: http.Router<Text>) {
   accounts.add_routes(edit router)
   moves.add_routes(edit router)
   marks.add_routes(edit router)
+  tonight.add_routes(edit router)
   router.health("/healthz", () => true)
 }
 

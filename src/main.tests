@@ -237,13 +237,65 @@ test "a retry adds one account, even if a reply is lost" {
   })
 }
 
+// ## Tonight's class
+
+// Ann is account 2, and Bo is account 3. Both know the first three moves. Ann is shaky on the next
+// two, of which Bo knows only Enchufla. Nobody has learned the last.
+fn set_up_class() -> (Person, Person) {
+  (ann, bo) = (add_person("ann"), add_person("bo"))
+  for id in [
+    add_move("Basic", "closed", "closed"),
+    add_move("Dile que no", "closed", "open"),
+    add_move("Pause", "open", "open", 4),
+  ] {
+    _ = (ann.mark(id, "known"), bo.mark(id, "known"))
+  }
+
+  enchufla = add_move("Enchufla", "open", "closed", 12)
+  _ = (ann.mark(enchufla, "shaky"), bo.mark(enchufla, "known"))
+  _ = ann.mark(add_move("Setenta", "open", "hammerlock"), "shaky")
+  _ = add_move("Unwind", "hammerlock", "open")
+  (ann, bo)
+}
+
+const both: Str = "attendee=2&attendee=3"
+
+test "the dead ends depend on who attends, and on what's included" {
+  with_server(() => {
+    _ = set_up_class()
+    found = admin().get("/dead-ends?{both}")
+    expect found.int_at("items.size") == 1 and found.int_at("items.0.entered_by.size") == 1
+    expect found.json_at("items.0.position") == `{"hold":"hammerlock","foot":"left"}`
+    expect found.text_at("items.0.entered_by.0.name") == "Setenta"
+
+    expect admin().get("/dead-ends?attendee=3").int_at("items.size") == 0
+    expect admin().get("/dead-ends?{both}&include=6").int_at("items.size") == 0
+  })
+}
+
+test "a class has to be of real attendees and moves, and only a teacher plans it" {
+  with_server(() => {
+    (ann, _) = set_up_class()
+    for path in ["/dead-ends"] {
+      expect admin().get(path).status() == 400
+      expect admin().get("{path}?attendee=").status() == 400
+      expect admin().get("{path}?{both}&attendee=99").text_at("code") == "no_such_attendee"
+      expect admin().get("{path}?{both}&include=99").text_at("code") == "no_such_move"
+      expect admin().get("{path}?{both}&{both}").body == admin().get("{path}?{both}").body
+      expect ann.client.get("{path}?attendee={ann.id}").status() == 403
+    }
+  })
+}
+
+// ## Access
+
 fn set_up_student(name: Str) -> Customer {
   student = add_person(name)
   _ = student.mark(add_move("Turn {name.size} {student.id}", "open", "open"), "shaky")
   Customer {
     people: [student.client],
     staff: [admin()],
-    staff_only: ["/accounts/*", "POST /moves", "PUT DELETE /moves/:id"],
+    staff_only: ["/accounts/*", "POST /moves", "PUT DELETE /moves/:id", "/dead-ends"],
   }
 }
 

@@ -7,7 +7,8 @@ import server/db { Tx }
 import server/http { SignedIn }
 import server/verbs { Verbs }
 import ./access { Teacher }
-import ./dance { MoveId }
+import ./dance { Move, MoveId }
+import ./lessons { MarkedMove }
 
 pub fn add_routes(edit router: http.Router<Text>) {
   router.change("PUT /moves/:id/mark", set_mark)
@@ -46,4 +47,26 @@ fn list_marks_of_account(teacher: Teacher, edit tx: Tx, id: Int) -> MarkList {
   _ = error.found(tx.one<Int>("select id from {access.accounts(teacher)} where id = {id}"))
   marks = access.all_marks(teacher)
   MarkList { items: tx.all<Mark>("select * from {marks} where account_id = {id} order by move_id") }
+}
+
+data Markers is Row { move_id: MoveId, level: Level, accounts: List<Int> }
+
+// Returns each of the moves with the marks that these accounts gave it.
+pub fn with_marks(
+  teacher: Teacher,
+  edit tx: Tx,
+  moves: [Move],
+  accounts: [Int],
+) -> List<MarkedMove> {
+  rows = tx.all<Markers>("""
+    select move_id, level, array_agg(account_id order by account_id) as accounts
+    from {access.all_marks(teacher)} where account_id = any({accounts}) group by move_id, level
+    """)
+
+  markers = Map.of(rows, row => ((row.move_id, row.level), row.accounts))
+  moves.map(move => MarkedMove {
+    move,
+    known_by: markers.get((move.id, Level.known)) else [],
+    shaky_for: markers.get((move.id, Level.shaky)) else [],
+  })
 }

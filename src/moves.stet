@@ -12,7 +12,7 @@ import ./names { Name }
 
 pub fn add_routes(edit router: http.Router<Text>) {
   router.change("POST /moves", add_move)
-  router.read("GET /moves", list_moves)
+  router.query("GET /moves", list_moves)
   router.read("GET /moves/:id", show_move)
   router.change("PUT /moves/:id", correct_move)
   router.change("DELETE /moves/:id", delete_move)
@@ -38,13 +38,15 @@ fn MoveRow.move(self) -> Move {
   }
 }
 
+// Returns the school's moves, in the order that they were recorded.
+pub fn all(edit tx: Tx) -> List<Move> {
+  tx.all<MoveRow>("select * from {access.moves()} order by id").map(stored => stored.move())
+}
+
 data MoveList is Json { items: List<Move> }
 
 // The quota keeps this short enough to need no pages.
-fn list_moves(_: SignedIn<Text>) -> MoveList {
-  rows = db.all<MoveRow>("select * from {access.moves()} order by id")
-  MoveList { items: rows.map(stored => stored.move()) }
-}
+fn list_moves(_: SignedIn<Text>, edit tx: Tx) -> MoveList { MoveList { items: all(edit tx) } }
 
 fn show_move(_: SignedIn<Text>, id: MoveId) -> Move {
   error.found(db.find<MoveRow>(access.moves(), id)).move()

@@ -1,0 +1,61 @@
+// The routes that plan a class for tonight's attendees. They save nothing, and only teachers may
+// call them, since their answers tell of the students' marks.
+import error
+import json { Json }
+import server/db { Tx }
+import server/http
+import server/verbs { Verbs }
+import ./access { Teacher }
+import ./dance { Move, MoveId, Position }
+import ./dead_ends
+import ./lessons { Lesson, MarkedMove }
+import ./marks
+import ./moves
+
+pub fn add_routes(edit router: http.Router<Text>) { router.read("GET /dead-ends", list_dead_ends) }
+
+const max_attendees = 200
+
+// This reads ?attendee=2&attendee=3&include=7.
+data ClassQuery is http.Query { attendee: List<Int> = [], include: List<MoveId> = [] }
+
+data Class { attendees: List<Int>, repertoire: List<MarkedMove>, included: List<MoveId> }
+
+fn Class.lesson(self) -> Lesson { Lesson.of(@repertoire, @attendees, @included) }
+
+// Reads the accounts, moves and marks as they were at one moment. An id that names nothing is
+// refused, since skipping it would quietly plan for some other class.
+fn load_class(teacher: Teacher, query: ClassQuery) -> Class {
+  attendees = Set.of(query.attendee).keys().sorted()
+  error.check(1 <= attendees.size <= max_attendees, "Name 1 to {max_attendees} attendees.")
+
+  repertoire = db.snapshot(tx => {
+    found = tx.all<Int>("select id from {access.accounts(teacher)} where id = any({attendees})")
+    if attendees.first_where(who => not found.has(who)) is some(missing) {
+      fail error.bad_request("There's no account {missing}.", code: "no_such_attendee")
+    }
+
+    marks.with_marks(teacher, edit tx, moves.all(edit tx), attendees)
+  })
+
+  for id in query.include {
+    if not repertoire.any(marked => marked.move.id == id) {
+      fail error.bad_request("There's no move {id.value}.", code: "no_such_move")
+    }
+  }
+
+  Class { attendees, repertoire, included: query.include }
+}
+
+data DeadEnd is Json { position: Position, entered_by: List<Move> }
+data DeadEndList is Json { items: List<DeadEnd> }
+
+fn list_dead_ends(teacher: Teacher, query: ClassQuery) -> DeadEndList {
+  danceable = load_class(teacher, query).lesson().danceable()
+  items = dead_ends.find(danceable).map(position => DeadEnd {
+    position,
+    entered_by: danceable.filter(move => move.end == position and move.start != position),
+  })
+
+  DeadEndList { items }
+}
