@@ -13,6 +13,10 @@ pub Foot is Row
 // they come in.
 pub data Position is Json { hold: Text, foot: Foot }
 
+pub Position is Shown {
+  fn text(self) -> Text { "{@hold} ({@foot.name} foot)" }
+}
+
 // The most moves that a school can record. The time to plan a drill grows as the cube of this.
 pub const max_moves = 500
 

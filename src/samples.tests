@@ -1,5 +1,7 @@
-// Moves for the other tests to share.
+// Moves and lessons for the other tests to share.
+import random
 import ./dance { Beats, Foot, Move, MoveId, Position }
+import ./lessons { Lesson }
 
 // A position is written "open", which is on the left foot, or "open/right".
 pub fn at(position: Str) -> Position {
@@ -12,3 +14,38 @@ pub fn move(id: Int, start: Str, end: Str, beats: Beats = 8) -> Move {
 }
 
 pub fn ids(moves: [Move]) -> List<Int> { moves.map(each_move => each_move.id.value) }
+
+pub fn lesson_of(requested: [Move], familiar: [Move] = [], unfamiliar: [Move] = []) -> Lesson {
+  Lesson { requested, familiar, unfamiliar }
+}
+
+// Returns a small lesson with few positions, so that its moves often connect and often don't.
+pub fn random_lesson(seed: Int) -> Lesson {
+  positions = ["open", "closed", "open/right", "wrap", "wrap/right", "cross"]
+  lengths: List<Beats> = [8, 8, 8, 16, 4, 4, 12, 2, 3]
+  var rng = random.new(u64(seed)), lesson = lesson_of([])
+  position_count = 2 + rng.below(5)
+  for id in 1..=1 + rng.below(16) {
+    (start, end) = (positions[rng.below(position_count)], positions[rng.below(position_count)])
+    added = move(id, start, end, lengths[rng.below(lengths.size)])
+    match rng.below(5) {
+      0 | 1 if lesson.requested.size < 6 => lesson.requested.push(added)
+      2 => lesson.unfamiliar.push(added)
+      else => lesson.familiar.push(added)
+    }
+  }
+
+  lesson
+}
+
+// Whether some run of these moves, which may be empty, leads from one position to the other.
+pub fn can_reach(moves: [Move], from: Position, to: Position) -> Bool {
+  var reached: List<Position> = [from]
+  for _ in moves {
+    for step in moves {
+      if reached.has(step.start) { reached.push_unique(step.end) }
+    }
+  }
+
+  reached.has(to)
+}

@@ -1,0 +1,45 @@
+import ./samples { can_reach, ids, lesson_of, move, random_lesson }
+
+fn reasons(coverage: Coverage) -> List<(Int, Reason)> {
+  coverage.left_out.map(entry => (entry.move.id.value, entry.reason))
+}
+
+test "a move that ends on the wrong foot has no way back" {
+  coverage = Coverage.of(lesson_of([move(1, "open", "open/right")], [move(2, "open", "open")]))
+  expect coverage.connected.is_empty() and reasons(coverage) == [(1, :no_way_back)]
+  expect coverage.left_out[0].explanation
+    == "Nothing that the class can dance leads from open (right foot) back to open (left foot)."
+}
+
+test "the loop with the most requested moves wins, and a tie goes to the earliest" {
+  (open, closed) = (move(1, "open", "open"), move(2, "closed", "closed"))
+  one_way = move(9, "open", "closed")
+  tied = Coverage.of(lesson_of([open, closed], [one_way]))
+  expect ids(tied.connected) == [1] and reasons(tied) == [(2, :separate_loop)]
+
+  larger = Coverage.of(lesson_of([open, closed, move(3, "closed", "closed")], [one_way]))
+  expect ids(larger.connected) == [2, 3] and reasons(larger) == [(1, :separate_loop)]
+}
+
+fn can_share_loop(moves: [Move], a: Move, b: Move) -> Bool {
+  can_reach(moves, a.end, b.start) and can_reach(moves, b.end, a.start)
+}
+
+test "each reason is true, and no loop could have more of the requested moves" {
+  lesson = random_lesson(each(0..500))
+  (coverage, moves) = (Coverage.of(lesson), lesson.requested + lesson.familiar)
+  expect coverage.connected.size + coverage.left_out.size == lesson.requested.size
+
+  for a in coverage.connected {
+    expect coverage.connected.all(b => can_share_loop(moves, a, b))
+  }
+
+  for entry in coverage.left_out {
+    expect (entry.reason is :separate_loop) == can_reach(moves, entry.move.end, entry.move.start)
+    expect not coverage.connected.any(other => can_share_loop(moves, entry.move, other))
+  }
+
+  for a in lesson.requested {
+    expect lesson.requested.count(b => can_share_loop(moves, a, b)) <= coverage.connected.size
+  }
+}
