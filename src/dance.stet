@@ -20,6 +20,8 @@ pub Position is Shown {
 // The most moves that a school can record. The time to plan a drill grows as the cube of this.
 pub const max_moves = 500
 
+pub const phrase_beats = 8
+
 pub const max_beats = 256
 pub type Beats = Int where 1 <= it <= max_beats
 

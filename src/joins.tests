@@ -1,0 +1,34 @@
+import ./samples { ids, lesson_of, move }
+
+// Joins the requested moves in their order, and returns the ids of the loop's moves.
+fn joined(requested: [Move], familiar: [Move]) -> List<Int> {
+  lesson = lesson_of(requested, familiar)
+  moves = lesson.danceable()
+  ids(Joiner(lesson).join(List.filled_by(requested.size, i => i)).map(index => moves[index]))
+}
+
+test "moves that already fit need no others" {
+  expect joined([], []).is_empty()
+  expect joined([move(1, "a", "b", 4), move(2, "b", "a", 12)], [move(3, "a", "a")]) == [1, 2]
+}
+
+test "the run with the fewest beats closes the loop" {
+  familiar = [move(2, "b", "a", 24), move(3, "b", "c"), move(4, "c", "a"), move(5, "b/right", "a")]
+  expect joined([move(1, "a", "b")], familiar) == [1, 3, 4]
+}
+
+test "a longer run is taken if it ends the phrase sooner" {
+  familiar = [move(2, "b", "a", 4), move(3, "b", "a", 8), move(4, "a", "a", 12)]
+  expect joined([move(1, "a", "b")], familiar) == [1, 3]
+}
+
+test "the phrase is filled wherever that's cheapest" {
+  requested = [move(1, "a", "b", 4), move(2, "b", "a")]
+  expect joined(requested, [move(3, "a", "a", 12), move(4, "b", "b", 4)]) == [1, 4, 2]
+}
+
+test "a requested move is repeated only if no familiar one will do" {
+  expect joined([move(1, "a", "a", 4)], [move(2, "a", "a", 20)]) == [1, 2]
+  expect joined([move(1, "a", "a", 4)], [move(2, "a", "a", 8)]) == [1, 1]
+  expect joined([move(1, "a", "a", 3)], []) == List.filled(8, 1)
+}
