@@ -35,6 +35,7 @@ pub fn Joiner.new(lesson: Lesson) -> Joiner {
 
 // The cheapest runs that begin as this move ends, with offsets that count from the move's start.
 fn Joiner.runs_after(self, move: Int) -> graph.ShortestPaths {
+  // allow(slow-guard): the list of starts has one item.
   @network.shortest_paths([node(@floor.edges[move].1, @beats[move])], @costs)
 }
 
