@@ -5,7 +5,7 @@ import sql
 import tasks
 import server/access_test { Customer }
 import server/db { Schema }
-import server/scenarios { Reply, TestClient, anonymous, as_user }
+import server/scenarios { Reply, TestClient, anonymous, as_user, kill, start }
 import server/test_db
 
 with scenarios
@@ -260,6 +260,59 @@ fn set_up_class() -> (Person, Person) {
 
 const both: Str = "attendee=2&attendee=3"
 
+fn step_names(drill: Reply) -> List<Text> {
+  List.filled_by(drill.int_at("steps.size"), i => drill.text_at("steps.{i}.move.name"))
+}
+
+test "the drill loops through the shaky moves, and lists the one that has no way back" {
+  with_server(() => {
+    _ = set_up_class()
+    drill = admin().get("/drill?{both}")
+    expect step_names(drill) == ["Enchufla", "Dile que no", "Pause"]
+    expect drill.int_at("beats") == 24 and drill.int_at("phrases") == 3
+    expect drill.int_at("steps.1.phrase") == 2 and drill.int_at("steps.1.count") == 5
+    expect drill.text_at("steps.0.purpose") == "practice"
+    expect drill.text_at("steps.1.purpose") == "link"
+
+    expect drill.int_at("left_out.size") == 1 and drill.text_at("left_out.0.move.name") == "Setenta"
+    expect drill.text_at("left_out.0.reason") == "no_way_back"
+    expect drill.json_at("requested")
+      == `[{"move_id":4,"shaky_for":[2],"new_to":[]},{"move_id":5,"shaky_for":[2],"new_to":[3]}]`
+  })
+}
+
+test "the drill follows who attends and what they've learned, even after a restart" {
+  with_server(() => {
+    (ann, bo) = set_up_class()
+    expect admin().get("/drill?attendee={bo.id}").body
+      == `{"beats":0,"phrases":0,"steps":[],"left_out":[],"requested":[]}`
+
+    _ = ann.mark(6, "known")
+    expect not step_names(admin().get("/drill?{both}")).has("Setenta")
+    expect step_names(admin().get("/drill?{both}&include=6")).has("Setenta")
+
+    _ = bo.mark(6, "known")
+    kill()
+    start([])
+    expect step_names(admin().get("/drill?{both}"))
+      == ["Enchufla", "Dile que no", "Pause", "Setenta", "Unwind"]
+  })
+}
+
+test "a drill that's planned while a move is deleted has all of it or none" {
+  with_server(() => {
+    _ = set_up_class()
+    before = admin().get("/drill?{both}").body
+    replies = tasks.map_index(4, i => {
+      if i == 1 { admin().delete("/moves/4") } else { admin().get("/drill?{both}") }
+    })
+
+    after = admin().get("/drill?{both}").body
+    expect before != after
+      and [0, 2, 3].all(i => replies[i].body == before or replies[i].body == after)
+  })
+}
+
 test "the dead ends depend on who attends, and on what's included" {
   with_server(() => {
     _ = set_up_class()
@@ -276,7 +329,7 @@ test "the dead ends depend on who attends, and on what's included" {
 test "a class has to be of real attendees and moves, and only a teacher plans it" {
   with_server(() => {
     (ann, _) = set_up_class()
-    for path in ["/dead-ends"] {
+    for path in ["/drill", "/dead-ends"] {
       expect admin().get(path).status() == 400
       expect admin().get("{path}?attendee=").status() == 400
       expect admin().get("{path}?{both}&attendee=99").text_at("code") == "no_such_attendee"
@@ -295,7 +348,7 @@ fn set_up_student(name: Str) -> Customer {
   Customer {
     people: [student.client],
     staff: [admin()],
-    staff_only: ["/accounts/*", "POST /moves", "PUT DELETE /moves/:id", "/dead-ends"],
+    staff_only: ["/accounts/*", "POST /moves", "PUT DELETE /moves/:id", "/drill", "/dead-ends"],
   }
 }
 

@@ -1,6 +1,7 @@
 // The routes that plan a class for tonight's attendees. They save nothing, and only teachers may
 // call them, since their answers tell of the students' marks.
 import error
+import format
 import json { Json }
 import server/db { Tx }
 import server/http
@@ -8,11 +9,15 @@ import server/verbs { Verbs }
 import ./access { Teacher }
 import ./dance { Move, MoveId, Position }
 import ./dead_ends
+import ./drills { Drill }
 import ./lessons { Lesson, MarkedMove }
 import ./marks
 import ./moves
 
-pub fn add_routes(edit router: http.Router<Text>) { router.read("GET /dead-ends", list_dead_ends) }
+pub fn add_routes(edit router: http.Router<Text>) {
+  router.read("GET /drill", show_drill)
+  router.read("GET /dead-ends", list_dead_ends)
+}
 
 const max_attendees = 200
 
@@ -45,6 +50,26 @@ fn load_class(teacher: Teacher, query: ClassQuery) -> Class {
   }
 
   Class { attendees, repertoire, included: query.include }
+}
+
+// Tells the teacher whom to watch during a requested move.
+data Request is Json { move_id: MoveId, shaky_for: List<Int>, new_to: List<Int> }
+data DrillReply is Json { drill: format.Flat<Drill>, requested: List<Request> }
+
+fn show_drill(teacher: Teacher, request: http.Request, query: ClassQuery) -> DrillReply {
+  class = load_class(teacher, query)
+  request.compute(() => {
+    lesson = class.lesson()
+    requested = class.repertoire
+      .filter(marked => lesson.requested.has(marked.move))
+      .map(marked => Request {
+        move_id: marked.move.id,
+        shaky_for: marked.shaky_for,
+        new_to: marked.new_to(class.attendees),
+      })
+
+    DrillReply { drill: format.Flat(drills.plan(lesson)), requested }
+  })
 }
 
 data DeadEnd is Json { position: Position, entered_by: List<Move> }
