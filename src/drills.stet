@@ -44,8 +44,9 @@ pub fn plan(lesson: Lesson) -> Drill {
   claim every step in result.steps { is_allowed(lesson, step) }
 
   Coverage { connected, left_out } = Coverage.of(lesson)
-  order = connected.map(move => lesson.requested.find(move) else panic("it was requested"))
-  steps = steps_of(lesson, Joiner(lesson).join(order))
+  indexes = connected.map(move => lesson.requested.find(move) else panic("it was requested"))
+  joiner = Joiner(lesson)
+  steps = steps_of(lesson, joiner.join(joiner.arrange(indexes)))
   beats = steps.sum(step => Int(step.move.beats))
   if not is_loop(steps) { panic("the drill's moves don't join up") }
   if beats % phrase_beats != 0 { panic("the drill ends partway through a phrase") }

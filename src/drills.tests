@@ -1,3 +1,4 @@
+import ./dance { Position }
 import ./samples { ids, lesson_of, move, random_lesson }
 
 fn Drill.moves(self) -> List<Move> { @steps.map(step => step.move) }
@@ -33,4 +34,60 @@ test "the checks refuse a wrong foot, an open loop and a missing move" {
   expect is_loop(steps_of(lesson, [0, 1]))
   expect not is_loop(steps_of(lesson, [0, 2])) and not is_loop(steps_of(lesson, [0, 1, 0]))
   expect not accounts_for(lesson.requested, steps_of(lesson, [0, 1]), [])
+}
+
+test "requested moves are ordered so that they lead into each other" {
+  requested = [move(1, "a", "b"), move(2, "c", "a"), move(3, "b", "b"), move(4, "b", "c")]
+  expect ids(plan(lesson_of(requested, [move(5, "b", "a"), move(6, "a", "c")])).moves())
+    == [1, 3, 4, 2]
+}
+
+// How many times a loop repeats a requested move, and then its beats. Less is better.
+type Effort = (Int, Int)
+
+data Progress { position: Position, offset: Int, to_do: List<Int> }
+
+// Finds the best loop through these moves, by trying every move from every state until none helps.
+fn least_effort(lesson: Lesson, wanted: [Move]) -> Effort {
+  home = wanted[0].start
+  start = Progress { position: home, offset: 0, to_do: ids(wanted) }
+  var best: Map<Progress, Effort> = Map.of_pairs([(start, (0, 0))]), due = Deque<Progress>()
+  due.push_back(start)
+  while due.pop_front() is some(now) {
+    (repeats, beats) = best.get(now) else panic("it was reached")
+    for step in lesson.requested + lesson.familiar {
+      if step.start != now.position { continue }
+      is_repeat = lesson.requested.has(step) and not now.to_do.has(step.id.value)
+      effort = (if is_repeat { repeats + 1 } else { repeats }, beats + step.beats)
+      then = Progress {
+        position: step.end,
+        offset: (now.offset + step.beats) % 8,
+        to_do: now.to_do.filter(id => id != step.id.value),
+      }
+
+      if best.get(then) is some(known) and known <= effort { continue }
+      best[then] = effort
+      due.push_back(then)
+    }
+  }
+
+  best.get(Progress { position: home, offset: 0, to_do: [] }) else panic("they share a loop")
+}
+
+test "at least 99 in 100 small drills are the best that there is" {
+  var drills = 0, shortest = 0
+  for seed in 0..5000 {
+    lesson = random_lesson(seed)
+    wanted = Coverage.of(lesson).connected
+    if wanted.size < 2 { continue }
+
+    drill = plan(lesson)
+    effort = (drill.steps.count(step => step.purpose is :practice) - wanted.size, drill.beats)
+    least = least_effort(lesson, wanted)
+    expect least <= effort
+    drills += 1
+    if effort == least { shortest += 1 }
+  }
+
+  expect drills > 2000 and 100 * shortest >= 99 * drills
 }

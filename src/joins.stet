@@ -4,6 +4,7 @@ import graph
 import ./dance { Move, max_beats, max_moves, phrase_beats }
 import ./floor { Floor }
 import ./lessons { Lesson }
+import ./tours { Distances }
 
 // A run costs its beats, and this much more for each requested move that it repeats. That's more
 // than the longest run of familiar moves, so a run only repeats a move when it has to.
@@ -41,11 +42,31 @@ fn Joiner.runs_after(self, move: Int) -> graph.ShortestPaths {
 
 fn Joiner.node_before(self, move: Int, offset: Int) -> Int { node(@floor.edges[move].0, offset) }
 
+// Item n is the cost of the run to this move that arrives n beats into a phrase, if there is one.
+fn Joiner.costs_by_offset(self, runs: graph.ShortestPaths, to: Int) -> List<Int?> {
+  List.filled_by(phrase_beats, offset => runs.cost(@node_before(to, offset)))
+}
+
+// Returns these moves in an order that keeps the runs between them short. They must all be able to
+// share a loop.
+pub fn Joiner.arrange(self, moves: [Int]) -> List<Int> {
+  var costs = List<u32>()
+  for from in moves {
+    runs = @runs_after(from)
+    for to in moves {
+      cheapest = @costs_by_offset(runs, to).filter_map(cost => cost).min()
+      costs.push(u32(cheapest else panic("moves that share a loop lead to each other")))
+    }
+  }
+
+  tours.short_tour(Distances { count: moves.size, costs }).map(stop => moves[stop])
+}
+
 // Returns the cheapest loop of whole phrases that has these moves in this order. They must all be
 // able to share a loop.
 pub fn Joiner.join(self, order: [Int]) -> List<Int> {
   legs = List.filled_by(order.size, i => Leg { from: order[i], to: order[(i + 1) % order.size] })
-  offsets = cheapest_offsets(legs.map(leg => @costs_by_offset(leg)))
+  offsets = cheapest_offsets(legs.map(leg => @costs_by_offset(@runs_after(leg.from), leg.to)))
 
   var walk = List<Int>()
   for i, leg in legs {
@@ -60,12 +81,6 @@ pub fn Joiner.join(self, order: [Int]) -> List<Int> {
 
 // A requested move, and the run from it to the next one.
 data Leg { from: Int, to: Int }
-
-// Item n is the least cost of a leg whose beats are n more than whole phrases, if there is one.
-fn Joiner.costs_by_offset(self, leg: Leg) -> List<Int?> {
-  runs = @runs_after(leg.from)
-  List.filled_by(phrase_beats, offset => runs.cost(@node_before(leg.to, offset)))
-}
 
 data Choice { cost: Int, offsets: List<Int> }
 
