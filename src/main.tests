@@ -326,10 +326,25 @@ test "the dead ends depend on who attends, and on what's included" {
   })
 }
 
+test "the next move is the one that brings a shaky move into the drill" {
+  with_server(() => {
+    (ann, bo) = set_up_class()
+    _ = ann.mark(6, "known")
+    next = admin().get("/next-move?{both}")
+    expect next.text_at("suggestion.move.name") == "Unwind"
+    expect next.json_at("suggestion.new_to") == "[{bo.id}]"
+    expect next.json_at("suggestion.left_out") == `{"before":1,"after":0}`
+    expect next.json_at("suggestion.dead_ends") == `{"before":1,"after":0}`
+
+    _ = bo.mark(6, "known")
+    expect admin().get("/next-move?{both}").body == `{"suggestion":null}`
+  })
+}
+
 test "a class has to be of real attendees and moves, and only a teacher plans it" {
   with_server(() => {
     (ann, _) = set_up_class()
-    for path in ["/drill", "/dead-ends"] {
+    for path in ["/drill", "/dead-ends", "/next-move"] {
       expect admin().get(path).status() == 400
       expect admin().get("{path}?attendee=").status() == 400
       expect admin().get("{path}?{both}&attendee=99").text_at("code") == "no_such_attendee"
@@ -348,7 +363,14 @@ fn set_up_student(name: Str) -> Customer {
   Customer {
     people: [student.client],
     staff: [admin()],
-    staff_only: ["/accounts/*", "POST /moves", "PUT DELETE /moves/:id", "/drill", "/dead-ends"],
+    staff_only: [
+      "/accounts/*",
+      "POST /moves",
+      "PUT DELETE /moves/:id",
+      "/next-move",
+      "/drill",
+      "/dead-ends",
+    ],
   }
 }
 

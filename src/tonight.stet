@@ -13,10 +13,12 @@ import ./drills { Drill }
 import ./lessons { Lesson, MarkedMove }
 import ./marks
 import ./moves
+import ./suggestions { Suggestion }
 
 pub fn add_routes(edit router: http.Router<Text>) {
   router.read("GET /drill", show_drill)
   router.read("GET /dead-ends", list_dead_ends)
+  router.read("GET /next-move", suggest_move)
 }
 
 const max_attendees = 200
@@ -27,6 +29,10 @@ data ClassQuery is http.Query { attendee: List<Int> = [], include: List<MoveId> 
 data Class { attendees: List<Int>, repertoire: List<MarkedMove>, included: List<MoveId> }
 
 fn Class.lesson(self) -> Lesson { Lesson.of(@repertoire, @attendees, @included) }
+
+fn Class.marks_on(self, move: Move) -> read MarkedMove {
+  @repertoire.first_where(marked => marked.move.id == move.id) else panic("it's the class's move")
+}
 
 // Reads the accounts, moves and marks as they were at one moment. An id that names nothing is
 // refused, since skipping it would quietly plan for some other class.
@@ -60,13 +66,14 @@ fn show_drill(teacher: Teacher, request: http.Request, query: ClassQuery) -> Dri
   class = load_class(teacher, query)
   request.compute(() => {
     lesson = class.lesson()
-    requested = class.repertoire
-      .filter(marked => lesson.requested.has(marked.move))
-      .map(marked => Request {
-        move_id: marked.move.id,
+    requested = lesson.requested.map(move => {
+      marked = class.marks_on(move)
+      Request {
+        move_id: move.id,
         shaky_for: marked.shaky_for,
         new_to: marked.new_to(class.attendees),
-      })
+      }
+    })
 
     DrillReply { drill: format.Flat(drills.plan(lesson)), requested }
   })
@@ -83,4 +90,18 @@ fn list_dead_ends(teacher: Teacher, query: ClassQuery) -> DeadEndList {
   })
 
   DeadEndList { items }
+}
+
+// It's null when the class has nothing left to learn, apart from the requested moves.
+data NextMove { suggestion: Suggestion? }
+NextMove is Json { writes_null = true }
+
+fn suggest_move(teacher: Teacher, request: http.Request, query: ClassQuery) -> NextMove {
+  class = load_class(teacher, query)
+  request.compute(() => NextMove {
+    suggestion: suggestions.suggest(
+      class.lesson(),
+      move => class.marks_on(move).new_to(class.attendees),
+    ),
+  })
 }

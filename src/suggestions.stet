@@ -1,0 +1,62 @@
+// Suggests a move to teach next, by trying each unfamiliar move as if the whole class knew it.
+import json { Json }
+import ./coverage { Coverage }
+import ./dance { Move }
+import ./dead_ends
+import ./floor { Floor }
+import ./lessons { Lesson }
+
+// A count as it is now, and as it would be once the move is taught.
+pub data Change is Json { before: Int, after: Int }
+
+pub data Suggestion is Json {
+  move: Move,
+  new_to: List<Int>,
+  left_out: Change,
+  dead_ends: Change,
+  starts_from_known_position: Bool,
+  can_be_looped: Bool,
+}
+
+// Less is better, and each part only settles the ties of those before it.
+fn Suggestion.rank(self) -> (Int, Bool, Int, Bool, Int) {
+  (
+    @left_out.after,
+    not @starts_from_known_position,
+    @dead_ends.after,
+    not @can_be_looped,
+    @new_to.size,
+  )
+}
+
+// `new_to` gives the attendees who haven't learned a move. A tie goes to the earliest move.
+pub fn suggest(lesson: Lesson, new_to: pure fn(Move) -> List<Int>) -> Suggestion? {
+  claim (result is none) == lesson.unfamiliar.is_empty()
+  claim if result is some(best) { lesson.unfamiliar.has(best.move) }
+
+  danceable = lesson.danceable()
+  left_out = Coverage.of(lesson).left_out.size
+  dead_end_count = dead_ends.find(danceable).size
+
+  options = lesson.unfamiliar.map(move => {
+    taught = Lesson {
+      requested: copy lesson.requested,
+      familiar: (copy lesson.familiar) + [move],
+      unfamiliar: [],
+    }
+
+    moves = taught.danceable()
+    Suggestion {
+      move,
+      new_to: new_to(move),
+      left_out: Change { before: left_out, after: Coverage.of(taught).left_out.size },
+      dead_ends: Change { before: dead_end_count, after: dead_ends.find(moves).size },
+      starts_from_known_position: danceable.any(
+        known => move.start == known.start or move.start == known.end
+      ),
+      can_be_looped: Floor.of(moves).loop_groups()[danceable.size] is not none,
+    }
+  })
+
+  options.min_by(option => option.rank())
+}

@@ -1,0 +1,48 @@
+import ./drills
+import ./samples { lesson_of, move, random_lesson }
+
+fn suggested(requested: [Move], familiar: [Move], unfamiliar: [Move]) -> Int? {
+  suggest(lesson_of(requested, familiar, unfamiliar), _ => [1]).map(best => best.move.id.value)
+}
+
+test "nothing is suggested when there's nothing left to teach" {
+  expect suggested([move(1, "a", "b")], [], []) is none
+}
+
+test "bringing a shaky move into the drill comes before opening a dead end" {
+  familiar = [move(2, "b", "c"), move(3, "c", "b"), move(4, "a", "d")]
+  expect suggested([move(1, "a", "b")], familiar, [move(5, "d", "a"), move(6, "c", "a")]) == 6
+}
+
+test "then comes a way out of a dead end, on the right foot" {
+  unfamiliar = [move(2, "a", "a"), move(3, "b/right", "a"), move(4, "b", "c"), move(5, "b", "a")]
+  expect suggested([], [move(1, "a", "b")], unfamiliar) == 5
+}
+
+test "a move that the class can get to beats one that it can't" {
+  expect suggested([], [move(1, "a", "a")], [move(2, "b", "b"), move(3, "a", "b")]) == 3
+}
+
+test "beginners get a move that they can repeat" {
+  expect suggested([], [], [move(1, "a", "b"), move(2, "a", "a/right"), move(3, "a", "a")]) == 3
+}
+
+test "a tie goes to the move that fewest have to learn, and then to the earliest" {
+  lesson = lesson_of([], [], [move(1, "a", "a"), move(2, "a", "a"), move(3, "a", "a")])
+  best = suggest(lesson, option => if option.id.value == 1 { [7, 8] } else { [8] })
+  expect best is some(found) and found.move.id.value == 2 and found.new_to == [8]
+}
+
+fn left_out_after_teaching(lesson: Lesson, taught: Move) -> Int {
+  drills.plan(lesson_of(lesson.requested, lesson.familiar + [taught])).left_out.size
+}
+
+test "teaching the suggestion does what it says, and no other move would do more" {
+  lesson = random_lesson(each(0..500))
+  best = suggest(lesson, _ => []) else return
+  expect best.left_out.before == drills.plan(lesson).left_out.size
+  expect best.left_out.after == left_out_after_teaching(lesson, best.move)
+  expect lesson.unfamiliar.all(
+    other => left_out_after_teaching(lesson, other) >= best.left_out.after
+  )
+}
