@@ -16,9 +16,13 @@ import ./moves
 import ./suggestions { Suggestion }
 
 pub fn add_routes(edit router: http.Router<Text>) {
-  router.read("GET /drill", show_drill)
   router.read("GET /dead-ends", list_dead_ends)
-  router.read("GET /next-move", suggest_move)
+
+  // At the largest sizes these can take a second, which is past the usual CPU limit.
+  router.with(http.Options { slow: :cut }, searches => {
+    searches.read("GET /drill", show_drill)
+    searches.read("GET /next-move", suggest_move)
+  })
 }
 
 const max_attendees = 200
@@ -62,9 +66,11 @@ fn load_class(teacher: Teacher, query: ClassQuery) -> Class {
 data Request is Json { move_id: MoveId, shaky_for: List<Int>, new_to: List<Int> }
 data DrillReply is Json { drill: format.Flat<Drill>, requested: List<Request> }
 
-fn show_drill(teacher: Teacher, request: http.Request, query: ClassQuery) -> DrillReply {
+fn show_drill(teacher: Teacher, request: http.Request, query: ClassQuery) -> http.Response {
   class = load_class(teacher, query)
-  request.compute(() => {
+
+  // The longest drills have tens of thousands of steps, so writing one is long work too.
+  body = request.compute(() => {
     lesson = class.lesson()
     requested = lesson.requested.map(move => {
       marked = class.marks_on(move)
@@ -75,8 +81,10 @@ fn show_drill(teacher: Teacher, request: http.Request, query: ClassQuery) -> Dri
       }
     })
 
-    DrillReply { drill: format.Flat(drills.plan(lesson)), requested }
+    json.encode(DrillReply { drill: format.Flat(drills.plan(lesson)), requested })
   })
+
+  http.json(200, body)
 }
 
 data DeadEnd is Json { position: Position, entered_by: List<Move> }

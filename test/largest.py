@@ -1,0 +1,140 @@
+#!/usr/bin/env python3
+"""Runs the built server with as many moves, attendees and marks as it allows, in the shapes that
+are hardest to plan, and checks each drill from its JSON alone."""
+import json
+import os
+import random
+import subprocess
+import time
+import urllib.error
+import urllib.request
+from concurrent.futures import ThreadPoolExecutor
+
+ADMIN_TOKEN = "a token for the largest classes"
+MAX_MOVES, MAX_ATTENDEES = 500, 200
+ATTENDEES = range(2, 2 + MAX_ATTENDEES)
+
+
+def call(method, path, body=None, token=ADMIN_TOKEN):
+    request = urllib.request.Request(
+        os.environ["URL"] + path,
+        method=method,
+        data=None if body is None else json.dumps(body).encode(),
+        headers={"authorization": f"Bearer {token}", "content-type": "application/json"},
+    )
+    with urllib.request.urlopen(request, timeout=60) as reply:
+        return json.load(reply)
+
+
+def wait_until_up():
+    for _ in range(300):
+        try:
+            return call("GET", "/moves")
+        except OSError:
+            time.sleep(0.1)
+    raise SystemExit("the server didn't start")
+
+
+def long_name(number):
+    return str(number).rjust(60, "\N{DANCER}")
+
+
+def load(moves):
+    """Each move is (start, end, beats, level), and every attendee gives it that level. This writes
+    straight to the database, since 100,000 marks would take minutes by HTTP."""
+    lines = ["truncate move cascade;"]
+    for id, (start, end, beats, level) in enumerate(moves, 1):
+        name, start, end = long_name(id), long_name(start), long_name(end)
+        lines.append(
+            f"insert into move values ({id}, '{name}', '{name}', '{start}', 'left', '{end}', 'left', {beats});"
+        )
+        if level:
+            lines.append(f"insert into mark select id, {id}, '{level}' from account where id > 1;")
+    subprocess.run(
+        ["psql", "-Xq1", "-v", "ON_ERROR_STOP=1", "-f", "-", os.environ["DATABASE_URL"]],
+        input="\n".join(["set client_encoding = utf8; set client_min_messages = warning;"] + lines).encode(),
+        check=True,
+    )
+
+
+def check_drill(drill, moves, left_out_count):
+    danced = [step["move"] for step in drill["steps"]]
+    beats = 0
+    for i, step in enumerate(drill["steps"]):
+        assert danced[i]["start"] == danced[i - 1]["end"]
+        assert (step["phrase"], step["count"]) == (beats // 8 + 1, beats % 8 + 1)
+        assert moves[danced[i]["id"] - 1][3] == {"practice": "shaky", "link": "known"}[step["purpose"]]
+        beats += danced[i]["beats"]
+    assert beats == drill["beats"] == 8 * drill["phrases"]
+
+    shaky = {id for id, move in enumerate(moves, 1) if move[3] == "shaky"}
+    left_out = {entry["move"]["id"] for entry in drill["left_out"]}
+    assert shaky - {move["id"] for move in danced} == left_out
+    assert len(left_out) == left_out_count, len(left_out)
+
+
+def shapes():
+    """Yields a name, the moves, and how many of them have to be left out."""
+    rng, half = random.Random(1), MAX_MOVES // 2
+    ring = [(i, (i + 1) % half, 8, "known") for i in range(half)]
+
+    def at_random(holds, level):
+        return (rng.randrange(holds), rng.randrange(holds), rng.randint(1, 256), level)
+
+    yield "all shaky", [at_random(12, "shaky") for _ in range(MAX_MOVES)], 0
+    yield "one hold", [(0, 0, 1 + i % 7, "shaky") for i in range(MAX_MOVES)], 0
+    yield "one ring of odd beats", [(i, (i + 1) % MAX_MOVES, 255 + min(i, 1), "shaky") for i in range(MAX_MOVES)], 0
+    yield "a long way back each time", ring + [(0, 1, 3, "shaky")] * half, 0
+    yield "a shaky move at each hold", ring + [(i, i, 4, "shaky") for i in range(half)], 0
+    yield "nothing joins", [(2 * i, 2 * i + 1, 8, "shaky" if i % 2 else None) for i in range(MAX_MOVES)], half
+    yield "nothing learned", [at_random(100, None) for _ in range(MAX_MOVES)], 0
+
+
+def mark_at_once():
+    """A roomful of students all mark their moves at the same time, and no mark is lost."""
+    open_hold = {"hold": "open", "foot": "left"}
+    ids = [
+        call("POST", "/moves", {"name": f"Turn {n}", "start": open_hold, "end": open_hold, "beats": 8})["id"]
+        for n in range(10)
+    ]
+
+    def mark_all(account):
+        token = call("POST", f"/accounts/{account}/token")["token"]
+        for id in ids:
+            call("PUT", f"/moves/{id}/mark", {"level": "shaky"}, token)
+        return [mark["move_id"] for mark in call("GET", "/marks", token=token)["items"]]
+
+    with ThreadPoolExecutor(30) as pool:
+        assert all(marked == ids for marked in pool.map(mark_all, ATTENDEES[:30]))
+
+
+def main():
+    wait_until_up()
+    for number in ATTENDEES:
+        call("POST", "/accounts", {"name": long_name(number), "role": "student"})
+    mark_at_once()
+
+    query = "&".join(f"attendee={id}" for id in ATTENDEES)
+    try:
+        call("GET", f"/drill?{query}&attendee=1")
+        raise SystemExit("one attendee too many wasn't refused")
+    except urllib.error.HTTPError as refusal:
+        assert refusal.code == 400
+
+    for name, moves, left_out_count in shapes():
+        load(moves)
+        assert len(call("GET", "/moves")["items"]) == MAX_MOVES
+        for path in ["/drill", "/dead-ends", "/next-move"]:
+            began = time.monotonic()
+            reply = call("GET", f"{path}?{query}")
+            print(f"{name}: {path} took {time.monotonic() - began:.2f} s", flush=True)
+            if path == "/drill":
+                check_drill(reply, moves, left_out_count)
+
+
+server = subprocess.Popen([os.environ["PROGRAM"]], env={**os.environ, "ADMIN_TOKEN": ADMIN_TOKEN})
+try:
+    main()
+finally:
+    server.terminate()
+    server.wait()
