@@ -82,3 +82,12 @@ proof fn stays_in_hold(moves: [Move], run: [Move], last: Int) {
 
   if last > 0 { stays_in_hold(moves, run, last - 1) }
 }
+
+// However long a class takes to get somewhere from another hold, that counts as entering it.
+pub proof fn every_run_enters(moves: [Move], run: [Move], last: Int) {
+  require 0 <= last < run.size, every move in run { moves.has(move) }
+  require every i in 1..run.size { run[i].start == run[i - 1].end }
+  claim if run[0].start.hold != run[last].end.hold { can_enter(moves, run[last].end) }
+
+  if last > 0 { every_run_enters(moves, run, last - 1) }
+}

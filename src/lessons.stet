@@ -47,6 +47,16 @@ pub fn Lesson.of(repertoire: [MarkedMove], attendees: [Int], included: [MoveId])
     }
   }
 
+  // The unfamiliar moves are just those that aren't requested, and that someone here doesn't know.
+  claim every move: Move {
+    result.unfamiliar.has(move) == any marked in repertoire {
+      marked.move == move
+        and not included.has(move.id)
+        and (every who in attendees { not marked.shaky_for.has(who) })
+        and any who in attendees { not marked.known_by.has(who) }
+    }
+  }
+
   Lesson {
     requested: moves_with(:requested, repertoire, attendees, included),
     familiar: moves_with(:familiar, repertoire, attendees, included),
@@ -66,4 +76,10 @@ fn moves_with(
 }
 
 // The moves that the class can be asked to dance, with the requested ones first.
-pub fn Lesson.danceable(self) -> List<Move> { @requested + @familiar }
+pub fn Lesson.danceable(self) -> List<Move> {
+  claim every move: Move {
+    result.has(move) == (@requested.has(move) or @familiar.has(move))
+  }
+
+  @requested + @familiar
+}
