@@ -5,7 +5,7 @@ SPEC.md is a short brief. These are the readings that were chosen, for the owner
 - **Which moves are "requested"?** Every move that at least one attendee marked shaky, and any that the teacher adds for the night. A shaky move is drilled even if another attendee never learned it, and the drill names those attendees.
 - **Which moves are "familiar"?** Those that every attendee marked known. So one newcomer who has marked nothing leaves the class with no familiar moves.
 - **What if the requested moves don't all fit in one loop?** The drill is the loop that has the most of them, and the rest are listed.
-- **May a requested move come twice?** Yes, where familiar moves can't make a join or fill the last phrase. Leaving a move out would be worse.
+- **May a requested move come twice?** Yes, where familiar moves can't make a join or fill the last phrase, since leaving a move out would be worse. A long familiar run is preferred to a repeat.
 - **Must each move begin on count 1?** No. Only the whole drill has to be a whole number of phrases.
 - **Is a pair of holds that only lead to each other a dead end?** No, since each can be left. A requested move that leads into such a pair is still listed as left out.
 - **One school or many?** One. All of its teachers share its moves and students, and a class is whoever attends.
@@ -17,3 +17,16 @@ SPEC.md is a short brief. These are the readings that were chosen, for the owner
 4. Nobody is led into a move that they don't know, unless it's one of the requested moves.
 5. A hold is called a dead end just when the class can enter it and can never leave it.
 6. Only I change my marks, and only teachers and I see them. Only teachers change the moves and the accounts.
+
+## Other rules
+- The class can dance the requested and the familiar moves. Dead ends and suggestions go by those too.
+- A dead end is a hold and a foot. A way out on the other foot only counts if the class has a move that changes feet in that hold.
+- When two loops have equally many requested moves, the one with the earliest recorded move is the drill. A drill begins with its earliest recorded requested move.
+- If nothing is requested, or nothing requested can be looped, the drill has no steps and lasts 0 beats.
+- The suggestion is the move that would leave the fewest requested moves out. Ties go, in turn, to one that starts where one of the class's moves starts or ends, that leaves the fewest dead ends, that can be looped, that the fewest attendees have to learn, and that was recorded first. It's null if every move is requested or familiar.
+- A hold isn't declared, and exists once a move names it. Holds and moves' names are compared without regard to case or extra spaces, and holds are shown in lower case. Two moves can't share a name.
+- A name can't be blank or have control characters.
+- Correcting a move keeps its marks. Deleting a move or an account deletes its marks.
+- Attendance and drills aren't saved. The same attendees, moves and marks always give the same drill.
+- Any account can attend and mark moves, even a teacher's. An attendee or an included move that doesn't exist gets 400, and one that's named twice counts once.
+- Any teacher can add, delete or replace the token of any account, apart from the admin's. So a teacher could sign in as a student by replacing their token, which the student would notice.
