@@ -20,7 +20,7 @@ SPEC.md is a short brief. These are the readings that were chosen, for the owner
 
 ## Other rules
 - The class can dance the requested and the familiar moves. Dead ends and suggestions go by those too.
-- A dead end is a hold and a foot. A way out on the other foot only counts if the class has a move that changes feet in that hold.
+- A dead end is a hold and a foot. A way out on the other foot only counts if the class has a move that changes feet in that hold. It's `entered_by` each of the class's moves that ends there and starts anywhere else, even on the other foot.
 - When two loops have equally many requested moves, the one with the earliest recorded move is the drill. A drill begins with its earliest recorded requested move.
 - If nothing is requested, or nothing requested can be looped, the drill has no steps and lasts 0 beats.
 - The suggestion is the move that would leave the fewest requested moves out. Ties go, in turn, to one that starts where one of the class's moves starts or ends, that leaves the fewest dead ends, that can be looped, that the fewest attendees have to learn, and that was recorded first. It's null if every move is requested or familiar.

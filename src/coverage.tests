@@ -11,6 +11,15 @@ test "a move that ends on the wrong foot has no way back" {
     == "Nothing that the class can dance leads from open (right foot) back to open (left foot)."
 }
 
+test "a move in a separate loop is explained by where it starts" {
+  familiar = [move(3, "cross/right", "wrap")]
+  coverage =
+    Coverage.of(lesson_of([move(1, "open", "open"), move(2, "wrap", "cross/right")], familiar))
+  expect reasons(coverage) == [(2, :separate_loop)]
+  expect coverage.left_out[0].explanation
+    == "It needs a loop of its own, since the class can't dance both from the drill to wrap (left foot) and back."
+}
+
 test "the loop with the most requested moves wins, and a tie goes to the earliest" {
   (open, closed) = (move(1, "open", "open"), move(2, "closed", "closed"))
   one_way = move(9, "open", "closed")

@@ -115,6 +115,22 @@ test "a move can be listed, corrected and deleted" {
   })
 }
 
+test "a correction saves each foot, whatever it was before" {
+  with_server(() => {
+    id = add_move("Basic", "open", "wrap")
+    for (start, end) in [
+      ("right", "left"),
+      ("right", "right"),
+      ("left", "right"),
+      ("left", "left"),
+    ] {
+      _ = admin().put("/moves/{id}", move_json("Basic", "open/{start}", "wrap/{end}"))
+      saved = admin().get("/moves/{id}")
+      expect saved.text_at("start.foot") == start and saved.text_at("end.foot") == end
+    }
+  })
+}
+
 test "when there's room for one more move, only one of three at once gets it" {
   all_but_one: Sql = """
     insert into move (name, name_key, start_hold, start_foot, end_hold, end_foot, beats)
@@ -323,6 +339,24 @@ test "the dead ends depend on who attends, and on what's included" {
 
     expect admin().get("/dead-ends?attendee=3").int_at("items.size") == 0
     expect admin().get("/dead-ends?{both}&include=6").int_at("items.size") == 0
+  })
+}
+
+test "a dead end is entered by a change of feet, but not by a move that stays in it" {
+  with_server(() => {
+    ann = add_person("ann")
+    for id in [
+      add_move("Wrap", "open", "wrap"),
+      add_move("Rock", "wrap", "wrap"),
+      add_move("Tap", "wrap/right", "wrap"),
+    ] {
+      _ = ann.mark(id, "known")
+    }
+
+    found = admin().get("/dead-ends?attendee={ann.id}")
+    expect found.int_at("items.size") == 1 and found.int_at("items.0.entered_by.size") == 2
+    expect found.text_at("items.0.entered_by.0.name") == "Wrap"
+    expect found.text_at("items.0.entered_by.1.name") == "Tap"
   })
 }
 

@@ -23,6 +23,18 @@ test "a move that the class can get to beats one that it can't" {
   expect suggested([], [move(1, "a", "a")], [move(2, "b", "b"), move(3, "a", "b")]) == 3
 }
 
+test "a position is known if one of the class's moves only starts there" {
+  lesson = lesson_of([], [move(1, "a", "b")], [move(2, "c", "c"), move(3, "a", "a")])
+  best = suggest(lesson, _ => [1])
+  expect best is some(found) and found.move.id.value == 3 and found.starts_from_known_position
+}
+
+test "a move that can be looped beats one that fewer have to learn" {
+  lesson = lesson_of([], [], [move(1, "a", "a/right"), move(2, "a", "a")])
+  best = suggest(lesson, option => if option.id.value == 1 { [7] } else { [7, 8] })
+  expect best is some(found) and found.move.id.value == 2
+}
+
 test "beginners get a move that they can repeat" {
   expect suggested([], [], [move(1, "a", "b"), move(2, "a", "a/right"), move(3, "a", "a")]) == 3
 }
