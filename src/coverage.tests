@@ -1,4 +1,5 @@
-import ./samples { can_reach, ids, lesson_of, move, random_lesson }
+import ./model { can_reach }
+import ./samples { ids, large_lesson, lesson_of, move, random_lesson }
 
 fn reasons(coverage: Coverage) -> List<(Int, Reason)> {
   coverage.left_out.map(entry => (entry.move.id.value, entry.reason))
@@ -51,4 +52,24 @@ test "each reason is true, and no loop could have more of the requested moves" {
   for a in lesson.requested {
     expect lesson.requested.count(b => can_share_loop(moves, a, b)) <= coverage.connected.size
   }
+}
+
+test "a large class gets the plain version's loop and reasons" {
+  lesson = large_lesson(each(0..200))
+  (coverage, moves) = (Coverage.of(lesson), lesson.requested + lesson.familiar)
+  expect coverage.connected == model.best_loop(lesson.requested, lesson.familiar)
+  expect coverage.left_out.map(entry => entry.move)
+    == lesson.requested.filter(wanted => not coverage.connected.has(wanted))
+  for entry in coverage.left_out {
+    expect (entry.reason is :separate_loop) == can_reach(moves, entry.move.end, entry.move.start)
+  }
+}
+
+test "the large classes often have a large loop beside a separate one" {
+  coverages = List.filled_by(200, seed => Coverage.of(large_lesson(seed)))
+  hard = coverages.count(coverage => {
+    coverage.connected.size > 6 and coverage.left_out.any(entry => entry.reason is :separate_loop)
+  })
+
+  expect hard >= 20
 }

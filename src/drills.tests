@@ -1,5 +1,6 @@
 import ./dance { Position }
-import ./samples { ids, lesson_of, move, random_lesson }
+import ./model
+import ./samples { ids, large_lesson, lesson_of, move, random_lesson }
 
 fn Drill.moves(self) -> List<Move> { @steps.map(step => step.move) }
 
@@ -27,6 +28,23 @@ test "a drill has every move that can be connected" {
   lesson = random_lesson(each(0..1000))
   moves = plan(lesson).moves()
   expect Coverage.of(lesson).connected.all(connected => moves.has(connected))
+}
+
+test "a large class's drill is a loop of whole phrases through the plain version's moves" {
+  lesson = large_lesson(each(0..200))
+  (drill, wanted) = (plan(lesson), model.best_loop(lesson.requested, lesson.familiar))
+  moves = drill.moves()
+  expect lesson.requested.filter(requested => moves.has(requested)) == wanted
+  expect moves.first() == wanted.first()
+
+  var beats = 0
+  for i, step in drill.steps {
+    expect step.move.end == moves[(i + 1) % moves.size].start
+    expect (step.phrase, step.count) == (beats / 8 + 1, beats % 8 + 1)
+    beats += step.move.beats
+  }
+
+  expect beats == drill.beats and beats == 8 * drill.phrases
 }
 
 test "the checks refuse a wrong foot, an open loop and a missing move" {

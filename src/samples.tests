@@ -38,14 +38,23 @@ pub fn random_lesson(seed: Int) -> Lesson {
   lesson
 }
 
-// Whether some run of these moves, which may be empty, leads from one position to the other.
-pub fn can_reach(moves: [Move], from: Position, to: Position) -> Bool {
-  var reached: List<Position> = [from]
-  for _ in moves {
-    for step in moves {
-      if reached.has(step.start) { reached.push_unique(step.end) }
+// Returns a lesson of up to 60 moves, which often has several large loops with one-way moves
+// between them.
+pub fn large_lesson(seed: Int) -> Lesson {
+  var rng = random.new(u64(seed)), lesson = lesson_of([])
+  position_count = 4 + rng.below(20)
+  for id in 1..=10 + rng.below(51) {
+    start = rng.below(position_count)
+    end = (start + rng.below(5) - 2).floor_mod(position_count)
+    added = move(id, numbered(start), numbered(end), 1 + rng.below(24))
+    match rng.below(8) {
+      0..=3 => lesson.requested.push(added)
+      4 => lesson.unfamiliar.push(added)
+      else => lesson.familiar.push(added)
     }
   }
 
-  reached.has(to)
+  lesson
 }
+
+fn numbered(position: Int) -> Text { "hold {position / 2}/{Foot.all[position % 2].name}" }

@@ -1,5 +1,6 @@
 import ./drills
-import ./samples { lesson_of, move, random_lesson }
+import ./model
+import ./samples { large_lesson, lesson_of, move, random_lesson }
 
 fn suggested(requested: [Move], familiar: [Move], unfamiliar: [Move]) -> Int? {
   suggest(lesson_of(requested, familiar, unfamiliar), _ => [1]).map(best => best.move.id.value)
@@ -57,4 +58,28 @@ test "teaching the suggestion does what it says, and no other move would do more
   expect lesson.unfamiliar.all(
     other => left_out_after_teaching(lesson, other) >= best.left_out.after
   )
+}
+
+fn learners(option: Move) -> List<Int> { List.filled_by(1 + option.id.value % 3, i => i) }
+
+fn expect_plain_suggestion(lesson: Lesson) {
+  plain = model.next_move(lesson, option => learners(option).size)
+  in_drill = model.best_loop(lesson.requested, lesson.familiar)
+  dead_end_count = model.dead_ends_of(lesson.requested + lesson.familiar).size
+  expect suggest(lesson, learners) == plain.map(best => Suggestion {
+    move: best.move,
+    new_to: learners(best.move),
+    left_out: Change { before: lesson.requested.size - in_drill.size, after: best.left_out },
+    dead_ends: Change { before: dead_end_count, after: best.dead_ends },
+    starts_from_known_position: best.is_near,
+    can_be_looped: best.can_be_looped,
+  })
+}
+
+test "a small class gets the plain version's suggestion" {
+  expect_plain_suggestion(random_lesson(each(0..2000)))
+}
+
+test "a large class gets the plain version's suggestion" {
+  expect_plain_suggestion(large_lesson(each(0..40)))
 }
