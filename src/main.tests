@@ -1,12 +1,18 @@
 // These tests run the real server beside an empty database, on a simulated network and clock.
 import json
 import keys { FakeKeys }
+import random
 import sql
 import tasks
 import server/access_test { Customer }
 import server/db { Schema }
 import server/scenarios { Reply, TestClient, anonymous, as_user, kill, start }
 import server/test_db
+import ./dance { Move }
+import ./drills
+import ./model
+import ./samples
+import ./suggestions
 
 with scenarios
 
@@ -385,6 +391,130 @@ test "a class has to be of real attendees and moves, and only a teacher plans it
       expect admin().get("{path}?{both}&include=99").text_at("code") == "no_such_move"
       expect admin().get("{path}?{both}&{both}").body == admin().get("{path}?{both}").body
       expect ann.client.get("{path}?attendee={ann.id}").status() == 403
+    }
+  })
+}
+
+// ## The server against a plain school
+
+// What the server should have saved. A mark's key is its account's id and then its move's.
+data School { people: List<Person>, moves: List<Move> = [], levels: Map<(Int, Int), Text> = Map() }
+
+// There are few holds, so that the moves often connect.
+fn random_move(edit rng: random.Rng, id: Int) -> Move {
+  positions = ["open", "open/right", "wrap", "wrap/right"]
+  samples.move(id, positions[rng.below(4)], positions[rng.below(4)], 1 + rng.below(16))
+}
+
+fn body_of(move: Move) -> Text {
+  (start, end) = (move.start, move.end)
+  move_json(move.name, "{start.hold}/{start.foot.name}", "{end.hold}/{end.foot.name}", move.beats)
+}
+
+fn School.record_move(edit self, edit rng: random.Rng, id: Int) {
+  move = random_move(edit rng, id)
+  expect admin().post("/moves", body_of(move)).body == json.encode(move)
+  @moves.push(move)
+}
+
+// Makes one change, both on the server and here.
+fn School.change_at_random(edit self, edit rng: random.Rng) {
+  (person, index) = (@people[rng.below(@people.size)], rng.below(@moves.size))
+  id = @moves[index].id.value
+  match rng.below(20) {
+    0 => {
+      expect admin().delete("/moves/{id}").status() == 204
+      @record_move(edit rng, @moves[@moves.size - 1].id.value + 1)
+      @moves.remove(index)
+      @levels.retain((key, _) => key.1 != id)
+    }
+    1..=3 => {
+      @moves[index] = random_move(edit rng, id)
+      expect admin().put("/moves/{id}", body_of(@moves[index])).body == json.encode(@moves[index])
+    }
+    4 | 5 => {
+      status = if @levels.swap_remove((person.id, id)) is none { 404 } else { 204 }
+      expect person.client.delete("/moves/{id}/mark").status() == status
+    }
+    else => {
+      level = if rng.below(4) == 0 { "shaky" } else { "known" }
+      expect person.mark(id, level).status() == 200
+      @levels[(person.id, id)] = level
+    }
+  }
+}
+
+fn School.level(self, who: Int, move: Move) -> Text {
+  @levels.get((who, move.id.value)) else "none"
+}
+
+fn School.at_level(self, level: Str, attendees: [Int], move: Move) -> List<Int> {
+  attendees.filter(who => @level(who, move) == level)
+}
+
+fn School.expect_saved(self) {
+  expect admin().get("/moves").json_at("items") == json.encode(@moves)
+  for person in @people {
+    marks = @moves.filter(move => @level(person.id, move) != "none").map(move => {
+      json.object().int("move_id", move.id.value).text("level", @level(person.id, move)).finish()
+    })
+
+    expect person.client.get("/marks").json_at("items") == "[{marks.join(",")}]"
+    expect admin().get("/accounts/{person.id}/marks").json_at("items") == "[{marks.join(",")}]"
+  }
+}
+
+// The planner has its own tests. This checks what it's given, and that its answers are sent whole.
+fn School.expect_plans(self, attendees: [Int], included: [Move]) {
+  query = (
+    attendees.reversed().map(who => "attendee={who}")
+      + included.map(move => "include={move.id.value}")
+  ).join("&")
+  var lesson = samples.lesson_of([])
+  for move in @moves {
+    if included.has(move) or not @at_level("shaky", attendees, move).is_empty() {
+      lesson.requested.push(move)
+    } else if @at_level("known", attendees, move) == attendees {
+      lesson.familiar.push(move)
+    } else {
+      lesson.unfamiliar.push(move)
+    }
+  }
+
+  drill = admin().get("/drill?{query}")
+  expect json.decode<drills.Drill>(drill.body) == drills.plan(lesson)
+  expect drill.int_at("requested.size") == lesson.requested.size
+  for i, move in lesson.requested {
+    expect drill.int_at("requested.{i}.move_id") == move.id.value
+    expect drill.json_at("requested.{i}.shaky_for")
+      == json.encode(@at_level("shaky", attendees, move))
+    expect drill.json_at("requested.{i}.new_to") == json.encode(@at_level("none", attendees, move))
+  }
+
+  found = admin().get("/dead-ends?{query}")
+  positions = List.filled_by(found.int_at("items.size"), i => found.json_at("items.{i}.position"))
+  plain = model.dead_ends_of(lesson.requested + lesson.familiar)
+  expect positions.sorted() == plain.keys().map(position => json.encode(position)).sorted()
+
+  suggestion = suggestions.suggest(lesson, move => @at_level("none", attendees, move))
+  expect admin().get("/next-move?{query}").json_at("suggestion") == json.encode(suggestion)
+}
+
+test "after any changes, the server has the same moves, marks and plans as a plain school" {
+  set_time_limit(120s)
+  seed = each(0..8)
+  with_server(() => {
+    var rng = random.new(u64(seed))
+    var school = School {
+      people: [add_person("ann"), add_person("bo"), add_person("cy", "teacher")],
+    }
+
+    for id in 1..=6 { school.record_move(edit rng, id) }
+    for _ in 0..15 {
+      for _ in 0..4 { school.change_at_random(edit rng) }
+      school.expect_saved()
+      attendees = rng.sample(school.people.map(person => person.id), 1 + rng.below(3))
+      school.expect_plans(attendees.sorted(), rng.sample(school.moves, rng.below(3)))
     }
   })
 }
