@@ -24,7 +24,7 @@ SPEC.md is a short brief. These are the readings that were chosen, for the owner
 - When two loops have equally many requested moves, the one with the earliest recorded move is the drill. A drill begins with its earliest recorded requested move.
 - If nothing is requested, or nothing requested can be looped, the drill has no steps and lasts 0 beats.
 - The suggestion is the move that would leave the fewest requested moves out. Ties go, in turn, to one that starts where one of the class's moves starts or ends, that leaves the fewest dead ends, that can be looped, that the fewest attendees have to learn, and that was recorded first. It's null if every move is requested or familiar.
-- A hold isn't declared, and exists once a move names it. Holds and moves' names are compared without regard to case or extra spaces, and holds are shown in lower case. Two moves can't share a name.
+- A hold isn't declared, and exists once a move names it. Holds and moves' names are compared without regard to case, extra spaces or the kind of space, and holds are shown in lower case. Two moves can't share a name.
 - A name can't be blank or have control characters.
 - Correcting a move keeps its marks. Deleting a move or an account deletes its marks.
 - Attendance and drills aren't saved. The same attendees, moves and marks always give the same drill.

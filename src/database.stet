@@ -46,5 +46,22 @@ pub Migrations is db.Schema {
         create index mark_by_move on mark (move_id)
         """,
     ),
+    // Spaces outside ASCII used to be kept between words. Two names that differ only by those keep
+    // their keys, since a key is unique.
+    db.step(
+      "tidy_move_spaces",
+      """
+        with spaces as (select '[ \\u00a0\\u1680\\u2000-\\u200a\\u202f\\u205f\\u3000]+' as run)
+        update move set
+          start_hold = regexp_replace(start_hold, run, ' ', 'g'),
+          end_hold = regexp_replace(end_hold, run, ' ', 'g'),
+          name_key = case
+            when exists (
+              select 1 from move other where other.id <> move.id
+                and regexp_replace(other.name_key, run, ' ', 'g') = regexp_replace(move.name_key, run, ' ', 'g'))
+            then name_key else regexp_replace(name_key, run, ' ', 'g') end
+        from spaces where name_key || start_hold || end_hold ~ '[^ -~]'
+        """,
+    ),
   ]
 }

@@ -73,6 +73,31 @@ test "a move is recorded with one spelling of each hold" {
   })
 }
 
+test "a no-break space makes neither a new hold nor a new name" {
+  with_server(() => {
+    added =
+      admin().post("/moves", move_json("Dile que no", "cross\u{a0}hand", "cross \u{3000}hand"))
+    expect added.text_at("start.hold") == "cross hand" and added.text_at("end.hold") == "cross hand"
+    expect admin().post("/moves", move_json("Dile\u{a0}que no", "open", "open")).status() == 409
+  })
+}
+
+test "the moves that were saved with no-break spaces are tidied at startup" {
+  old_moves: Sql = """
+    insert into move (name, name_key, start_hold, start_foot, end_hold, end_foot, beats) values
+      ('A', 'el\u{a0}uno', 'cross\u{a0}hand', 'left', 'cross \u{3000}hand', 'left', 8),
+      ('B', 'el dos', 'open', 'left', 'open', 'left', 8),
+      ('C', 'el\u{a0}dos', 'two\u{2009}hands', 'left', 'open', 'left', 8)
+    """
+  test_db.run(main, database.Migrations.steps[..5], inserts: [old_moves], () => {
+    expect test_db.rows("select name_key, start_hold, end_hold from move order by id") == [
+      ["el uno", "cross hand", "cross hand"],
+      ["el dos", "open", "open"],
+      ["el\u{a0}dos", "two hands", "open"],
+    ]
+  })
+}
+
 test "a move that makes no sense is refused" {
   with_server(() => {
     for body in [

@@ -9,8 +9,8 @@ fn is_legible(name: Str) -> Bool {
   not unicode.trim(name).is_empty() and not name.char_list().any(c => c.is_unsafe_to_print())
 }
 
-// Drops the spaces at either end, and leaves one between words.
-pub fn tidy(name: Str) -> Text { unicode.trim(name).words().list().join(" ") }
+// Drops the spaces at either end, and leaves one plain space between words.
+pub fn tidy(name: Str) -> Text { unicode.words(name).join(" ") }
 
 // Two names with the same key mean the same thing.
 pub fn key(name: Str) -> Text { unicode.name_key(tidy(name)) }
