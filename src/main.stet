@@ -5,15 +5,58 @@ import cores
 import keys
 import settings
 import system
+import server/auth
 import server/config
 import server/db { Db, Tx }
 import server/http
+import server/owned
+import server/tables
 import ./access { Role }
 import ./accounts
 import ./database
 import ./marks
 import ./moves
 import ./tonight
+
+// Only these handlers write to the database.
+claim never uses Db.write except [
+  accounts.add_account,
+  accounts.delete_account,
+  accounts.replace_token,
+  moves.add_move,
+  moves.correct_move,
+  moves.delete_move,
+  marks.set_mark,
+  marks.remove_mark,
+]
+
+spec fn is_for_students(route: Str) -> Bool {
+  route == "GET /moves"
+    or route == "GET /moves/:id"
+    or route == "GET /marks"
+    or route == "PUT /moves/:id/mark"
+    or route == "DELETE /moves/:id/mark"
+}
+
+// Every other route is for teachers alone, apart from the health check.
+claim before http.Router.adds(_, route, _) {
+  route.entry is :staff
+    or (route.entry is :credential and is_for_students(route.text))
+    or route.text == "GET /healthz"
+}
+
+// The library's staff are the teachers, and never the students.
+claim before http.serve(_, _, config) { Int(Role.student) < config.staff_role <= Int(Role.teacher) }
+
+// One account's marks can be written only through `own_marks`, which gives the caller's.
+claim before tables.OfMember.writable(member) inside access.own_marks {
+  any http.SignedIn<Text>.owner(_) returned caller { caller.id == member.id }
+}
+
+// Everyone's marks come only from `all_marks`, which takes a teacher and gives rows to read.
+claim before owned.Whole<access.Marks, auth.MemberMarker>.for_staff(_, _) inside access.all_marks {
+  true
+}
 
 fn add_routes(edit router: http.Router<Text>) {
   accounts.add_routes(edit router)
