@@ -6,8 +6,10 @@ import sql
 import tasks
 import server/access_test { Customer }
 import server/db { Schema }
+import server/request_search
 import server/scenarios { Reply, TestClient, anonymous, as_user, kill, start }
 import server/test_db
+import server/two_worlds
 import ./dance { Move }
 import ./drills
 import ./model
@@ -547,8 +549,9 @@ test "after any changes, the server has the same moves, marks and plans as a pla
 // ## Access
 
 fn set_up_student(name: Str) -> Customer {
-  student = add_person(name)
-  _ = student.mark(add_move("Turn {name.size} {student.id}", "open", "open"), "shaky")
+  (student, partner) = (add_person(name), add_person("{name} partner"))
+  turn = add_move("Turn {name.size} {student.id}", "open", "open")
+  _ = (student.mark(turn, "shaky"), partner.mark(turn, "known"))
   Customer {
     people: [student.client],
     staff: [admin()],
@@ -560,15 +563,82 @@ fn set_up_student(name: Str) -> Customer {
       "/drill",
       "/dead-ends",
     ],
+    never_changes: [
+      ([student.client], "select * from move"),
+      ([student.client], "select id, name, role, token_hash::text from account"),
+      ([student.client], "select * from mark where account_id <> {student.id}"),
+    ],
   }
 }
 
 // This finds each route by itself, and fails if one student can see or change another's data.
 test "each route keeps students apart" {
   set_time_limit(5m)
-  access_test.run(with_server, set_up_student, [
-    :shared_reply("GET /moves"),
-    :shared_input("GET /moves/:id", "id"),
-    :shared_input("PUT /moves/:id/mark", "id"),
+  access_test.run(
+    with_server,
+    set_up_student,
+    [
+      :shared_reply("GET /moves"),
+      :shared_input("GET /moves/:id", "id"),
+      :shared_input("PUT /moves/:id/mark", "id"),
+    ],
+    read_rows: test_db.rows,
+  )
+}
+
+// Bo calls every route in two worlds that differ only in Ann's mark, and is sent the same in both.
+test "a student can't tell whether another has marked a move" {
+  set_time_limit(5m)
+  level = each("known", "shaky")
+  two_worlds.run(with_server, worlds => {
+    (ann, bo) = set_up_class()
+    _ = worlds.secretly(
+      owner: ann.client,
+      outsiders: [bo.client, anonymous()],
+      () => ann.mark(6, level),
+    )
+    pry(edit worlds, ann, bo)
+  })
+}
+
+test "a student can't tell whether another knows a move or finds it shaky" {
+  set_time_limit(5m)
+  two_worlds.run(with_server, worlds => {
+    (ann, bo) = set_up_class()
+    _ = worlds.secretly_either(
+      owner: ann.client,
+      outsiders: [bo.client, anonymous()],
+      () => ann.mark(6, "known"),
+      () => ann.mark(6, "shaky"),
+    )
+
+    pry(edit worlds, ann, bo)
+  })
+}
+
+// Bo sends the requests that come closest to Ann's mark on move 6.
+fn pry(edit worlds: two_worlds.Worlds, ann: Person, bo: Person) {
+  _ = (bo.client.delete("/moves/6/mark"), bo.mark(6, "known"), bo.client.delete("/moves/6/mark"))
+  worlds.also_get([
+    "/accounts/{ann.id}/marks",
+    "/drill?attendee={ann.id}",
+    "/dead-ends?{both}",
+    "/next-move?{both}",
   ])
+}
+
+test "one student's idempotency key doesn't replay her mark to another" {
+  with_server(() => {
+    (ann, bo) = set_up_class()
+    for person in [ann, bo] {
+      retrying = Person { ..person, client: person.client.with_header("idempotency-key", "k") }
+      level = if person.id == ann.id { "shaky" } else { "known" }
+      expect retrying.mark(6, level).text_at("level") == level
+    }
+  })
+}
+
+test "no run of requests gets a 500" {
+  set_time_limit(5m)
+  request_search.run(with_server, u8(each(0..12)), set_up_student)
 }
