@@ -24,8 +24,7 @@ pub fn Coverage.of(lesson: Lesson) -> Coverage {
 
   claim every entry in result.left_out { lesson.requested.has(entry.move) }
 
-  all_groups = Floor.of(lesson.danceable()).loop_groups()
-  groups = all_groups[..lesson.requested.size]
+  groups = Floor.of(lesson.danceable()).loop_groups(lesson.requested.size)
   chosen = most_common(groups)
 
   var connected = List<Move>(), left_out = List<LeftOut>()

@@ -54,7 +54,7 @@ pub fn suggest(lesson: Lesson, new_to: pure fn(Move) -> List<Int>) -> Suggestion
       starts_from_known_position: danceable.any(
         known => move.start == known.start or move.start == known.end
       ),
-      can_be_looped: Floor.of(moves).loop_groups()[danceable.size] is not none,
+      can_be_looped: Floor.of(moves).can_loop(danceable.size),
     }
   })
 

@@ -87,6 +87,12 @@ def shapes():
     yield "a long way back each time", ring + [(0, 1, 3, "shaky")] * half, 0
     yield "a shaky move at each hold", ring + [(i, i, 4, "shaky") for i in range(half)], 0
     yield "nothing joins", [(2 * i, 2 * i + 1, 8, "shaky" if i % 2 else None) for i in range(MAX_MOVES)], half
+
+    # The suggestion looks for loops once for each unlearned move, and these take the most searches.
+    unlearned = [at_random(170, None) for _ in range(160)]
+    chain = [(i, i + 1, 8, "shaky") for i in range(340)]
+    yield "a one-way chain", chain + unlearned, 340
+    yield "a chain of separate loops", chain[:170] + [(i, i, 8, "shaky") for i in range(170)] + unlearned, 339
     yield "nothing learned", [at_random(100, None) for _ in range(MAX_MOVES)], 0
 
 

@@ -1,0 +1,108 @@
+// What it means for moves to connect. The claims about the drill are in these words, and none of
+// this is code that runs.
+import ./dance { Move, Position }
+
+// Whether `run` is made of these moves, and can be danced from one position to the other.
+pub spec fn is_run(moves: [Move], run: [Move], from: Position, to: Position) -> Bool {
+  if run.is_empty() { return from == to }
+  run[0].start == from
+    and run[run.size - 1].end == to
+    and (every i in 1..run.size { run[i].start == run[i - 1].end })
+    and every move in run { moves.has(move) }
+}
+
+pub spec fn is_loop(moves: [Move], run: [Move]) -> Bool {
+  run.is_empty() or is_run(moves, run, run[0].start, run[0].start)
+}
+
+// A list of moves, of any length.
+pub spec data Run { moves: List<Move> }
+
+pub spec fn leads_to(moves: [Move], from: Position, to: Position) -> Bool {
+  opaque
+  any run: Run { is_run(moves, run.moves, from, to) }
+}
+
+// Whether some loop of these moves has both `a` and `b`, which may be the same move.
+pub spec fn share_loop(moves: [Move], a: Move, b: Move) -> Bool {
+  leads_to(moves, a.end, b.start) and leads_to(moves, b.end, a.start)
+}
+
+// ## Lemmas
+
+pub proof fn run_leads(moves: [Move], run: [Move], from: Position, to: Position) {
+  require is_run(moves, run, from, to)
+  claim leads_to(moves, from, to)
+
+  prove is_run(moves, Run { moves: run }.moves, from, to)
+
+  unfold leads_to(moves, from, to)
+}
+
+pub proof fn runs_join(
+  moves: [Move],
+  first: [Move],
+  second: [Move],
+  from: Position,
+  middle: Position,
+  to: Position,
+) {
+  require is_run(moves, first, from, middle), is_run(moves, second, middle, to)
+  claim is_run(moves, first + second, from, to)
+}
+
+pub proof fn leads_through(moves: [Move], from: Position, move: Move, to: Position) {
+  require moves.has(move), leads_to(moves, from, move.start), leads_to(moves, move.end, to)
+  claim leads_to(moves, from, to)
+
+  unfold leads_to(moves, from, move.start)
+  unfold leads_to(moves, move.end, to)
+  prove every first: Run, second: Run {
+    if is_run(moves, first.moves, from, move.start) and is_run(moves, second.moves, move.end, to) {
+      leads_to(moves, from, to)
+    }
+  } by {
+    runs_join(moves, first.moves, [move], from, move.start, move.end)
+    runs_join(moves, first.moves + [move], second.moves, from, move.end, to)
+    run_leads(moves, first.moves + [move] + second.moves, from, to)
+  }
+}
+
+pub proof fn loops_merge(moves: [Move], a: Move, between: Move, b: Move) {
+  require moves.has(between), share_loop(moves, a, between), share_loop(moves, between, b)
+  claim share_loop(moves, a, b)
+
+  leads_through(moves, a.end, between, b.start)
+  leads_through(moves, b.end, between, a.start)
+}
+
+pub proof fn loop_is_shared(moves: [Move], run: [Move], i: Int, j: Int) {
+  require is_loop(moves, run), 0 <= i < run.size, 0 <= j < run.size
+  claim share_loop(moves, run[i], run[j])
+
+  loop_leads(moves, run, i, j)
+  loop_leads(moves, run, j, i)
+}
+
+proof fn loop_leads(moves: [Move], run: [Move], i: Int, j: Int) {
+  require is_loop(moves, run), 0 <= i < run.size, 0 <= j < run.size
+  claim leads_to(moves, run[i].end, run[j].start)
+
+  runs_join(moves, run[i + 1..], run[..j], run[i].end, run[0].start, run[j].start)
+  run_leads(moves, run[i + 1..] + run[..j], run[i].end, run[j].start)
+}
+
+pub spec fn backward(move: Move) -> Move { Move { ..move, start: move.end, end: move.start } }
+
+// `others` are the same moves, each danced backward.
+pub proof fn leads_back(moves: [Move], others: [Move], from: Position, to: Position) {
+  require every move in moves { others.has(backward(move)) }
+  claim if leads_to(moves, from, to) { leads_to(others, to, from) }
+
+  unfold leads_to(moves, from, to)
+  prove every run: Run {
+    if is_run(moves, run.moves, from, to) { leads_to(others, to, from) }
+  } by {
+    run_leads(others, run.moves.reversed().map(move => backward(move)), to, from)
+  }
+}
