@@ -2,10 +2,13 @@
 //
 // Only holds and feet matter here. Beats never keep a move out, since any loop is a whole number of
 // phrases once it has been danced eight times.
+part proofs/coverage
+
 import json { Json }
-import ./dance { Move }
+import ./dance { Move, max_moves }
 import ./floor { Floor }
 import ./lessons { Lesson }
+import ./runs { Run, is_loop, leads_to, share_loop }
 
 pub type Reason =
   | no_way_back    // Nothing that the class can dance leads from the move's end back to its start.
@@ -15,20 +18,74 @@ pub data LeftOut is Json { move: Move, reason: Reason, explanation: Text }
 
 pub data Coverage { connected: List<Move>, left_out: List<LeftOut> }
 
+// Whether the reason is true, for a class that can dance these moves.
+pub spec fn is_true(moves: [Move], entry: LeftOut) -> Bool {
+  match entry.reason {
+    :no_way_back => not leads_to(moves, entry.move.end, entry.move.start)
+    :separate_loop => leads_to(moves, entry.move.end, entry.move.start)
+  }
+}
+
 // Picks the loop that has the most requested moves. Of those that tie, it picks the one with the
 // move that was recorded first.
 pub fn Coverage.of(lesson: Lesson) -> Coverage {
+  require lesson.requested.size + lesson.familiar.size <= max_moves
+  spec moves = lesson.requested + lesson.familiar
+
   claim every move in lesson.requested {
-    result.connected.has(move) or any entry in result.left_out { entry.move == move }
+    result.connected.has(move) != result.left_out.any(entry => entry.move == move)
   }
 
-  claim every entry in result.left_out { lesson.requested.has(entry.move) }
+  claim result.connected.size + result.left_out.size == lesson.requested.size
+  claim every move in result.connected { lesson.requested.has(move) }
+  claim every entry in result.left_out {
+    lesson.requested.has(entry.move) and is_true(moves, entry)
+  }
+
+  // The connected moves can all be in one loop, and none of the others can join them.
+  claim every a in result.connected {
+    every b in result.connected { share_loop(moves, a, b) }
+  }
+
+  claim every a in result.connected {
+    every entry in result.left_out { not share_loop(moves, a, entry.move) }
+  }
+
+  // No loop has more of the requested moves.
+  claim every other: Run {
+    if is_loop(moves, other.moves) {
+      lesson.requested.count(move => other.moves.has(move))
+        <= lesson.requested.count(move => result.connected.has(move))
+    }
+  }
 
   groups = Floor.of(lesson.danceable()).loop_groups(lesson.requested.size)
   chosen = most_common(groups)
+  prove are_groups(moves, groups) by { groups_are_exact(moves, groups) }
 
   var connected = List<Move>(), left_out = List<LeftOut>()
   for index, move in lesson.requested {
+    invariant connected.size + left_out.size == index
+    invariant every a in connected {
+      any i in 0..index {
+        lesson.requested[i] == a and chosen is not none and groups[i] == chosen
+      }
+    }
+
+    invariant every entry in left_out {
+      is_true(moves, entry) and any i in 0..index {
+        lesson.requested[i] == entry.move and (chosen is none or groups[i] != chosen)
+      }
+    }
+
+    invariant every i in 0..index {
+      if chosen is not none and groups[i] == chosen {
+        connected.has(lesson.requested[i])
+      } else {
+        left_out.any(entry => entry.move == lesson.requested[i])
+      }
+    }
+
     match groups[index] {
       none => left_out.push(leave_out(move, :no_way_back))
       some(group) if group == chosen => connected.push(move)
@@ -36,20 +93,52 @@ pub fn Coverage.of(lesson: Lesson) -> Coverage {
     }
   }
 
+  prove every other: Run {
+    if is_loop(moves, other.moves) {
+      lesson.requested.count(move => other.moves.has(move))
+        <= lesson.requested.count(move => connected.has(move))
+    }
+  } by {
+    no_loop_has_more(moves, lesson.requested, groups, chosen, connected, other.moves)
+  }
+
   Coverage { connected, left_out }
+}
+
+spec fn is_most_common(groups: [Int?], chosen: Int?) -> Bool {
+  every group in groups {
+    if group is not none {
+      chosen is not none and groups.count_of(group) <= groups.count_of(chosen)
+    }
+  }
 }
 
 // A tie goes to the group that comes first.
 fn most_common(groups: [Int?]) -> Int? {
+  claim is_most_common(groups, result)
+
   var sizes = Map<Int, Int>()
-  for group in groups {
+  for done, group in groups {
+    invariant sizes.size <= done
+    invariant every number: Int {
+      (sizes.get(number) else 0) == groups[..done].count_of(some(number))
+    }
+
     if group is some(number) { sizes.increment(number) }
+  }
+
+  prove every group in groups {
+    if group is some(number) {
+      groups.count_of(group) > 0 and sizes.get(number) == groups.count_of(group)
+    }
   }
 
   (try sizes.entry_list().min_by(entry => -entry.value)).key
 }
 
 fn leave_out(move: Move, reason: Reason) -> LeftOut {
+  claim result.move == move and result.reason == reason
+
   explanation = match reason {
     :no_way_back => "Nothing that the class can dance leads from {move.end} back to {move.start}."
     :separate_loop => "It needs a loop of its own, since the class can't dance both from the drill to {move.start} and back."
