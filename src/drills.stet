@@ -1,10 +1,10 @@
-// Builds tonight's drill. The search proposes a loop, and a check here decides whether it's shown,
-// so the search can be changed freely.
+// Builds tonight's drill. The claims on `plan` are rules 1 to 4 of NOTES.md.
 import json { Json }
-import ./coverage { Coverage, LeftOut }
-import ./dance { Move, phrase_beats }
-import ./joins { Joiner }
+import ./coverage { Coverage, LeftOut, is_true }
+import ./dance { Move, max_moves, phrase_beats }
+import ./joins { Joiner, beats_of, is_walk }
 import ./lessons { Lesson }
+import ./runs { Run, is_loop, share_loop }
 
 pub type Purpose = practice | link
 
@@ -22,6 +22,9 @@ spec fn is_allowed(lesson: Lesson, step: Step) -> Bool {
 }
 
 pub fn plan(lesson: Lesson) -> Drill {
+  require lesson.requested.size + lesson.familiar.size <= max_moves
+  spec moves = lesson.requested + lesson.familiar
+
   // Each move starts in the hold and on the foot where the last one ended, even as the loop closes.
   claim every i in 1..result.steps.size {
     result.steps[i].move.start == result.steps[i - 1].move.end
@@ -34,6 +37,7 @@ pub fn plan(lesson: Lesson) -> Drill {
   // The drill is as long as it says, which is a whole number of eight-beat phrases.
   claim result.steps.sum(step => step.move.beats) == result.beats
   claim result.beats == 8 * result.phrases
+  claim are_timed(result.steps)
 
   // A requested move is either danced or listed, and never both.
   claim every move in lesson.requested {
@@ -43,25 +47,91 @@ pub fn plan(lesson: Lesson) -> Drill {
   // Nobody is led into a move that's neither requested nor familiar.
   claim every step in result.steps { is_allowed(lesson, step) }
 
+  // Only requested moves are listed. Each reason is true, and no loop joins that move to the drill.
+  claim every entry in result.left_out {
+    lesson.requested.has(entry.move)
+      and is_true(moves, entry)
+      and every step in result.steps { not share_loop(moves, step.move, entry.move) }
+  }
+
+  // No other loop has more of the requested moves.
+  claim every other: Run {
+    if is_loop(moves, other.moves) {
+      lesson.requested.count(move => other.moves.has(move))
+        <= lesson.requested.count(move => result.steps.any(step => step.move == move))
+    }
+  }
+
+  // Every lesson gets a drill.
+  claim never panics
+  claim terminates
+
   Coverage { connected, left_out } = Coverage.of(lesson)
   indexes = connected.map(move => lesson.requested.find(move) else panic("it was requested"))
+  prove every i, index in indexes { 0 <= index < moves.size and moves[index] == connected[i] }
+
   joiner = Joiner(lesson)
-  steps = steps_of(lesson, joiner.join(joiner.arrange(indexes)))
+  order = joiner.arrange(indexes)
+  walk = joiner.join(order)
+  steps = steps_of(lesson, walk)
   beats = steps.sum(step => Int(step.move.beats))
-  if not is_loop(steps) { panic("the drill's moves don't join up") }
-  if beats % phrase_beats != 0 { panic("the drill ends partway through a phrase") }
-  if not accounts_for(lesson.requested, steps, left_out) { panic("the drill has the wrong moves") }
+
+  prove every i, move in connected {
+    walk.has(indexes[i]) and steps.any(step => step.move == move)
+  }
+
+  prove every entry in left_out {
+    every i, step in steps {
+      not share_loop(moves, step.move, entry.move) and step.move != entry.move
+    }
+  } by {
+    stays_apart(moves, walk, i, entry.move)
+  }
+
+  prove lesson.requested.count(move => connected.has(move))
+    == lesson.requested.count(move => steps.any(step => step.move == move))
 
   Drill { beats, phrases: beats / phrase_beats, steps, left_out }
 }
 
+// A move that can't share a loop with the first of a loop's moves can't with any of them.
+proof fn stays_apart(moves: [Move], walk: [Int], i: Int, outsider: Move) {
+  require 0 <= i < walk.size, 0 <= walk[0] < moves.size
+  require is_walk(moves, walk, moves[walk[0]].start, moves[walk[0]].start)
+  require not share_loop(moves, moves[walk[0]], outsider)
+  claim not share_loop(moves, moves[walk[i]], outsider), moves[walk[i]] != outsider
+
+  runs.loop_is_shared(moves, walk.map(index => moves[index]), 0, i)
+  if share_loop(moves, moves[walk[i]], outsider) {
+    runs.loops_merge(moves, moves[walk[0]], moves[walk[i]], outsider)
+  }
+}
+
+// Whether each step begins just as the earlier ones are over.
+spec fn are_timed(steps: [Step]) -> Bool {
+  every i, step in steps {
+    1 <= step.count <= 8
+      and 8 * (step.phrase - 1) + step.count - 1 == steps[..i].sum(earlier => earlier.move.beats)
+  }
+}
+
 // `walk` has indexes into the lesson's danceable moves.
 fn steps_of(lesson: Lesson, walk: [Int]) -> List<Step> {
+  spec all = lesson.requested + lesson.familiar
+  proved require every index in walk { 0 <= index < all.size }
+  claim result.size == walk.size, every i, step in result { step.move == all[walk[i]] }
+  claim result.sum(step => step.move.beats) == beats_of(all, walk), are_timed(result)
   claim every step in result { is_allowed(lesson, step) }
 
   moves = lesson.danceable()
   var steps = List<Step>(), beats = 0
-  for index in walk {
+  for done, index in walk {
+    invariant steps.size == done and every i, step in steps { step.move == all[walk[i]] }
+    invariant beats == steps.sum(step => step.move.beats)
+      and beats == beats_of(all, walk[..done])
+      and beats <= done * dance.max_beats
+    invariant are_timed(steps)
+
     steps.push(Step {
       phrase: beats / phrase_beats + 1,
       count: beats % phrase_beats + 1,
@@ -73,18 +143,4 @@ fn steps_of(lesson: Lesson, walk: [Int]) -> List<Step> {
   }
 
   steps
-}
-
-fn is_loop(steps: [Step]) -> Bool {
-  for i in 1..steps.size {
-    if steps[i].move.start != steps[i - 1].move.end { return false }
-  }
-
-  steps.is_empty() or steps[0].move.start == steps[steps.size - 1].move.end
-}
-
-fn accounts_for(requested: [Move], steps: [Step], left_out: [LeftOut]) -> Bool {
-  requested.all(move => {
-    steps.any(step => step.move == move) != left_out.any(entry => entry.move == move)
-  })
 }

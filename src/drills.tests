@@ -23,7 +23,6 @@ test "an unfamiliar move is never used to close the loop" {
   expect drill.steps.is_empty() and drill.left_out[0].reason is :no_way_back
 }
 
-// The checks in `plan` panic at a bad loop, so this also shows that the search finds a good one.
 test "a drill has every move that can be connected" {
   lesson = random_lesson(each(0..1000))
   moves = plan(lesson).moves()
@@ -45,13 +44,6 @@ test "a large class's drill is a loop of whole phrases through the plain version
   }
 
   expect beats == drill.beats and beats == 8 * drill.phrases
-}
-
-test "the checks refuse a wrong foot, an open loop and a missing move" {
-  lesson = lesson_of([move(1, "a", "b"), move(2, "b", "a"), move(3, "b/right", "a")])
-  expect is_loop(steps_of(lesson, [0, 1]))
-  expect not is_loop(steps_of(lesson, [0, 2])) and not is_loop(steps_of(lesson, [0, 1, 0]))
-  expect not accounts_for(lesson.requested, steps_of(lesson, [0, 1]), [])
 }
 
 test "requested moves are ordered so that they lead into each other" {

@@ -1,0 +1,224 @@
+// Why the search finds every run, and why some choice of runs always fills the last phrase.
+part of joins
+
+// Whether these are the network's first edges, with their costs.
+spec fn are_edges(floor: Floor, edges: [(Int, Int)], costs: [u32]) -> Bool {
+  costs.size == edges.size
+    and costs.sum() <= costs.size * (repeat_cost + max_beats)
+    and (every cost in costs { cost > 0 })
+    and every i, edge in edges { is_edge(floor, i / 8, i % 8, edge) }
+}
+
+// ## Every run is found
+
+spec fn is_search_after(joiner: Joiner, move: Int, found: Paths) -> Bool {
+  0 <= move < joiner.beats.size
+    and identical(found.network, joiner.network)
+    and found.from == joiner.floor.edges[move].1 * 8 + joiner.beats[move] % 8
+    and found.reach(found.from)
+    and every edge in joiner.network.edges {
+      if found.reach(edge.0) { found.reach(edge.1) }
+    }
+}
+
+spec fn length(run: [Move]) -> Int {
+  claim result >= 0
+
+  run.sum(move => move.beats)
+}
+
+proof fn run_is_reached(joiner: Joiner, from: Int, found: Paths, run: [Move], to: Int) {
+  spec moves = joiner.floor.moves
+
+  require is_search_after(joiner, from, found), 0 <= to < moves.size
+  require is_run(moves, run, moves[from].end, moves[to].start)
+  decreases run.size
+
+  claim found.reach(joiner.floor.edges[to].0 * 8 + (moves[from].beats + length(run)) % 8)
+
+  if run.last() is some(step) and moves.find(step) is some(last) {
+    earlier = run[..run.size - 1]
+    run_is_reached(joiner, from, found, earlier, last)
+    offset = (moves[from].beats + length(earlier)) % 8
+    prove length(run) == length(earlier) + step.beats
+    prove is_edge(joiner.floor, last, offset, joiner.network.edges[last * 8 + offset])
+    prove joiner.floor.edges[last].1 == joiner.floor.edges[to].0
+  }
+}
+
+proof fn some_offset_is_reached(joiner: Joiner, from: Int, found: Paths, to: Int) {
+  spec moves = joiner.floor.moves
+
+  require is_search_after(joiner, from, found), 0 <= to < moves.size
+  require leads_to(moves, moves[from].end, moves[to].start)
+
+  claim any offset in 0..8 { found.reach(joiner.floor.edges[to].0 * 8 + offset) }
+
+  unfold leads_to(moves, moves[from].end, moves[to].start)
+  prove every run: Run {
+    if is_run(moves, run.moves, moves[from].end, moves[to].start) {
+      any offset in 0..8 { found.reach(joiner.floor.edges[to].0 * 8 + offset) }
+    }
+  } by {
+    run_is_reached(joiner, from, found, run.moves, to)
+  }
+}
+
+// Whether there's a cost for the offset of each run from one move to the other.
+spec fn has_each_offset(moves: [Move], from: Int, to: Int, costs: [u32?]) -> Bool {
+  opaque
+  0 <= from < moves.size and 0 <= to < moves.size and costs.size == 8 and every run: Run {
+    if is_run(moves, run.moves, moves[from].end, moves[to].start) {
+      costs[(moves[from].beats + length(run.moves)) % 8] is not none
+    }
+  }
+}
+
+proof fn each_offset_is_reached(joiner: Joiner, from: Int, found: Paths, to: Int, costs: [u32?]) {
+  spec moves = joiner.floor.moves
+
+  require is_search_after(joiner, from, found), 0 <= to < moves.size, costs.size == 8
+  require every offset in 0..8 {
+    (costs[offset] is not none) == found.reach(joiner.floor.edges[to].0 * 8 + offset)
+  }
+
+  claim has_each_offset(moves, from, to, costs)
+
+  prove every run: Run {
+    if is_run(moves, run.moves, moves[from].end, moves[to].start) {
+      costs[(moves[from].beats + length(run.moves)) % 8] is not none
+    }
+  } by {
+    run_is_reached(joiner, from, found, run.moves, to)
+  }
+
+  unfold has_each_offset(moves, from, to, costs)
+}
+
+// ## The last phrase can be filled
+
+// Whether the first `count` legs have offsets that add up to this, modulo eight.
+spec fn can_total(legs: [List<u32?>], count: Int, total: Int) -> Bool {
+  require 0 <= count <= legs.size
+  decreases count
+
+  if count == 0 { return total == 0 }
+  any earlier in 0..8 {
+    can_total(legs, count - 1, earlier) and any offset, cost in legs[count - 1] {
+      cost is not none and (earlier + offset) % 8 == total
+    }
+  }
+}
+
+spec fn are_choices(legs: [List<u32?>], count: Int, choices: Map<Int, Choice>) -> Bool {
+  every total, choice in choices {
+    0 <= total < 8
+      and 0 <= choice.cost <= count * u32.max_value()
+      and choice.offsets.size == count
+      and is_choice(legs, choice.offsets, total)
+  }
+}
+
+spec fn are_legs(moves: [Move], order: [Int], legs: [List<u32?>]) -> Bool {
+  can_join(moves, order)
+    and legs.size == order.size
+    and every i, from in order { has_each_offset(moves, from, following(order, i), legs[i]) }
+}
+
+proof fn phrases_can_be_filled(moves: [Move], order: [Int], legs: [List<u32?>]) {
+  require are_legs(moves, order, legs)
+  claim can_total(legs, legs.size, 0)
+
+  if order.size > 0 { rest_can_be_filled(moves, order, legs, 0, []) }
+}
+
+// Any runs will do for all but the last leg. That one goes round the whole loop seven more times.
+proof fn rest_can_be_filled(
+  moves: [Move],
+  order: [Int],
+  legs: [List<u32?>],
+  done: Int,
+  so_far: [Move],
+) {
+  require are_legs(moves, order, legs), 0 <= done < order.size
+  require is_run(moves, so_far, moves[order[0]].start, moves[order[done]].start)
+  require can_total(legs, done, length(so_far) % 8)
+  decreases order.size - done
+  claim can_total(legs, legs.size, 0)
+
+  (home, move, next) =
+    (moves[order[0]].start, moves[order[done]], moves[following(order, done)].start)
+  prove leads_to(moves, move.end, next)
+  unfold leads_to(moves, move.end, next)
+  prove every run: Run {
+    if is_run(moves, run.moves, move.end, next) { can_total(legs, legs.size, 0) }
+  } by {
+    further = so_far + [move] + run.moves
+    runs.runs_join(moves, so_far, [move], home, move.start, move.end)
+    runs.runs_join(moves, so_far + [move], run.moves, home, move.end, next)
+    prove length(further) == length(so_far) + move.beats + length(run.moves)
+    if done + 1 < order.size {
+      leg_adds_its_run(moves, order, legs, done, length(so_far), run.moves)
+      rest_can_be_filled(moves, order, legs, done + 1, further)
+    } else {
+      laps_add_up(moves, run.moves, move.end, further, home, 7)
+      leg_adds_its_run(moves, order, legs, done, length(so_far), with_laps(run.moves, further, 7))
+    }
+  }
+}
+
+proof fn leg_adds_its_run(
+  moves: [Move],
+  order: [Int],
+  legs: [List<u32?>],
+  done: Int,
+  beats: Int,
+  run: [Move],
+) {
+  require are_legs(moves, order, legs),
+    0 <= done < order.size,
+    beats >= 0,
+    can_total(legs, done, beats % 8)
+  require is_run(moves, run, moves[order[done]].end, moves[following(order, done)].start)
+  claim can_total(legs, done + 1, (beats + moves[order[done]].beats + length(run)) % 8)
+
+  unfold has_each_offset(moves, order[done], following(order, done), legs[done])
+  offset = (moves[order[done]].beats + length(Run { moves: run }.moves)) % 8
+  prove legs[done][offset] is not none
+  prove (beats % 8 + offset) % 8 == (beats + moves[order[done]].beats + length(run)) % 8
+}
+
+spec fn with_laps(run: [Move], lap: [Move], count: Int) -> [Move] {
+  if count <= 0 { run } else { with_laps(run, lap, count - 1) + lap }
+}
+
+proof fn laps_add_up(
+  moves: [Move],
+  run: [Move],
+  from: Position,
+  lap: [Move],
+  home: Position,
+  count: Int,
+) {
+  require is_run(moves, run, from, home), is_run(moves, lap, home, home), count >= 0
+  claim is_run(moves, with_laps(run, lap, count), from, home)
+  claim length(with_laps(run, lap, count)) == length(run) + count * length(lap)
+
+  if count > 0 {
+    laps_add_up(moves, run, from, lap, home, count - 1)
+    runs.runs_join(moves, with_laps(run, lap, count - 1), lap, from, home, home)
+  }
+}
+
+proof fn walks_join(
+  moves: [Move],
+  first: [Int],
+  second: [Int],
+  from: Position,
+  middle: Position,
+  to: Position,
+) {
+  require is_walk(moves, first, from, middle), is_walk(moves, second, middle, to)
+  claim is_walk(moves, first + second, from, to)
+  claim beats_of(moves, first + second) == beats_of(moves, first) + beats_of(moves, second)
+}
