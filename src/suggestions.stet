@@ -1,10 +1,11 @@
 // Suggests a move to teach next, by trying each unfamiliar move as if the whole class knew it.
 import json { Json }
 import ./coverage { Coverage }
-import ./dance { Move }
+import ./dance { Move, max_moves }
 import ./dead_ends
 import ./floor { Floor }
 import ./lessons { Lesson }
+import ./runs { leads_to }
 
 // A count as it is now, and as it would be once the move is taught.
 pub data Change is Json { before: Int, after: Int }
@@ -29,30 +30,54 @@ fn Suggestion.rank(self) -> (Int, Bool, Int, Bool, Int) {
   )
 }
 
+// How many of the requested moves the drill would leave out, once the class had learned this one.
+fn left_out_after(lesson: Lesson, move: Move) -> Int {
+  require lesson.requested.size + lesson.familiar.size < max_moves
+  claim never panics
+
+  taught = Lesson {
+    requested: copy lesson.requested,
+    familiar: (copy lesson.familiar) + [move],
+    unfamiliar: [],
+  }
+
+  Coverage.of(taught).left_out.size
+}
+
 // `new_to` gives the attendees who haven't learned a move. A tie goes to the earliest move.
 pub fn suggest(lesson: Lesson, new_to: pure fn(Move) -> List<Int>) -> Suggestion? {
+  require lesson.requested.size + lesson.familiar.size + lesson.unfamiliar.size <= max_moves
+  spec known = lesson.requested + lesson.familiar
+
   claim (result is none) == lesson.unfamiliar.is_empty()
   claim if result is some(best) { lesson.unfamiliar.has(best.move) }
+
+  // No other move would leave fewer of the requested moves out.
+  claim if result is some(best) {
+    best.left_out.after == left_out_after(lesson, best.move)
+      and every move in lesson.unfamiliar { best.left_out.after <= left_out_after(lesson, move) }
+  }
+
+  // What it says of the move's start and end is true.
+  claim if result is some(best) {
+    best.can_be_looped == leads_to(known + [best.move], best.move.end, best.move.start)
+      and best.starts_from_known_position
+        == any move in known { move.start == best.move.start or move.end == best.move.start }
+  }
 
   danceable = lesson.danceable()
   left_out = Coverage.of(lesson).left_out.size
   dead_end_count = dead_ends.find(danceable).size
 
   options = lesson.unfamiliar.map(move => {
-    taught = Lesson {
-      requested: copy lesson.requested,
-      familiar: (copy lesson.familiar) + [move],
-      unfamiliar: [],
-    }
-
-    moves = taught.danceable()
+    moves = (copy danceable) + [move]
     Suggestion {
       move,
       new_to: new_to(move),
-      left_out: Change { before: left_out, after: Coverage.of(taught).left_out.size },
+      left_out: Change { before: left_out, after: left_out_after(lesson, move) },
       dead_ends: Change { before: dead_end_count, after: dead_ends.find(moves).size },
       starts_from_known_position: danceable.any(
-        known => move.start == known.start or move.start == known.end
+        other => move.start == other.start or move.start == other.end
       ),
       can_be_looped: Floor.of(moves).can_loop(danceable.size),
     }
