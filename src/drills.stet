@@ -21,6 +21,14 @@ spec fn is_allowed(lesson: Lesson, step: Step) -> Bool {
   }
 }
 
+// Whether each step begins just as the earlier ones are over.
+spec fn are_timed(steps: [Step]) -> Bool {
+  every i, step in steps {
+    1 <= step.count <= 8
+      and 8 * (step.phrase - 1) + step.count - 1 == steps[..i].sum(earlier => earlier.move.beats)
+  }
+}
+
 pub fn plan(lesson: Lesson) -> Drill {
   require lesson.requested.size + lesson.familiar.size <= max_moves
   spec moves = lesson.requested + lesson.familiar
@@ -37,6 +45,8 @@ pub fn plan(lesson: Lesson) -> Drill {
   // The drill is as long as it says, which is a whole number of eight-beat phrases.
   claim result.steps.sum(step => step.move.beats) == result.beats
   claim result.beats == 8 * result.phrases
+
+  // Each step's phrase and count are right.
   claim are_timed(result.steps)
 
   // A requested move is either danced or listed, and never both.
@@ -104,14 +114,6 @@ proof fn stays_apart(moves: [Move], walk: [Int], i: Int, outsider: Move) {
   runs.loop_is_shared(moves, walk.map(index => moves[index]), 0, i)
   if share_loop(moves, moves[walk[i]], outsider) {
     runs.loops_merge(moves, moves[walk[0]], moves[walk[i]], outsider)
-  }
-}
-
-// Whether each step begins just as the earlier ones are over.
-spec fn are_timed(steps: [Step]) -> Bool {
-  every i, step in steps {
-    1 <= step.count <= 8
-      and 8 * (step.phrase - 1) + step.count - 1 == steps[..i].sum(earlier => earlier.move.beats)
   }
 }
 

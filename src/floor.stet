@@ -89,13 +89,11 @@ fn Routes.after(self, move: Int) -> List<Bool> {
   order = @links.reachable([@floor.edges[move].1])
   var is_reached = List.filled(@floor.position_count, false)
   for done, position in order {
-    invariant is_reached.size == @floor.position_count
     invariant every n in 0..is_reached.size { is_reached[n] == order[..done].has(u32(n)) }
 
     is_reached[position] = true
   }
 
-  prove is_search(@floor.edges, @floor.edges[move].1, order)
   prove every i, edge in @floor.edges {
     order.has(u32(edge.0)) == leads_to(@floor.moves, @floor.moves[move].end, @floor.moves[i].start)
   } by {
@@ -122,9 +120,9 @@ pub fn Floor.loop_groups(self, count: Size) -> List<Int?> {
   (forward, back) = (Routes.of(self), Routes.of(@reversed()))
   var groups: List<Int?> = List.filled(count, none)
   for first in 0..count {
-    invariant groups.size == count
     invariant every i in 0..count { is_group(@moves, first, i, groups[i]) }
 
+    // A group is numbered all at once, so there's nothing to do for a move that has a number.
     prove every i in 0..count {
       if share_loop(@moves, @moves[first], @moves[i]) {
         share_loop(@moves, @moves[first], @moves[first])
@@ -148,13 +146,6 @@ pub fn Floor.loop_groups(self, count: Size) -> List<Int?> {
     }
 
     for i in 0..count {
-      invariant groups.size == count
-      invariant every j in 0..i { is_group(@moves, first + 1, j, groups[j]) }
-      invariant every j in i..count { is_group(@moves, first, j, groups[j]) }
-      invariant every j in i..count {
-        if share_loop(@moves, @moves[first], @moves[j]) { groups[j] is none }
-      }
-
       if is_ahead[@edges[i].0] and is_behind[@edges[i].1] { groups[i] = first }
     }
   }

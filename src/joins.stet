@@ -45,8 +45,6 @@ pub fn Joiner.new(lesson: Lesson) -> Joiner {
     beats = moves[index].beats
     cost = if index < lesson.requested.size { beats + repeat_cost } else { beats }
     for offset in 0..phrase_beats {
-      invariant edges.size == index * phrase_beats + offset and are_edges(floor, edges, costs)
-
       edges.push((node(start, offset), node(end, offset + beats)))
       costs.push(u32(cost))
     }
@@ -98,9 +96,7 @@ pub fn Joiner.arrange(self, moves: [Int]) -> List<Int> {
     invariant costs.size == row * moves.size
 
     runs = @runs_after(from)
-    for column, to in moves {
-      invariant costs.size == row * moves.size + column
-
+    for to in moves {
       proof some_offset_is_reached(self, from, runs, to)
       cheapest = @costs_by_offset(runs, to).filter_map(cost => cost).min()
       costs.push(cheapest else panic("moves that share a loop lead to each other"))

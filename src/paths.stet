@@ -56,11 +56,6 @@ pub fn Network.paths_from(self, from: Int) -> Paths {
 
   // allow(slow-guard): the list of starts has one item.
   found = @links.shortest_paths([from], @costs)
-  prove every node in 0..@node_count {
-    if found.has_path(node) { node == from or has_last_edge(@edges, @costs, found, node) }
-  } by {
-    last_edge_is_listed(self, found, node)
-  }
 
   prove every node in 0..@node_count {
     if found.has_path(node) { 0 <= found.cost_spec(node) <= u32.max_value() }
@@ -102,7 +97,6 @@ pub fn Paths.edges_to(self, to: Int) -> List<Int> {
     decreases @found.cost_spec(node)
 
     (previous, edge) = @found.last_step(node) else panic("a path has a last edge")
-    prove edge < @network.edges.size and @network.edges[edge] == (Int(previous), node)
     spec rest = backward.reversed()
     backward.push(Int(edge))
     prove backward.reversed() == [Int(edge)] + rest

@@ -18,6 +18,7 @@ pub spec fn is_loop(moves: [Move], run: [Move]) -> Bool {
 // A list of moves, of any length.
 pub spec data Run { moves: List<Move> }
 
+// Whether some run of these moves, which may be empty, goes from one position to the other.
 pub spec fn leads_to(moves: [Move], from: Position, to: Position) -> Bool {
   opaque
   any run: Run { is_run(moves, run.moves, from, to) }
@@ -33,10 +34,6 @@ pub spec fn share_loop(moves: [Move], a: Move, b: Move) -> Bool {
 pub proof fn run_leads(moves: [Move], run: [Move], from: Position, to: Position) {
   require is_run(moves, run, from, to)
   claim leads_to(moves, from, to)
-
-  prove is_run(moves, Run { moves: run }.moves, from, to)
-
-  unfold leads_to(moves, from, to)
 }
 
 pub proof fn runs_join(
@@ -55,16 +52,12 @@ pub proof fn leads_through(moves: [Move], from: Position, move: Move, to: Positi
   require moves.has(move), leads_to(moves, from, move.start), leads_to(moves, move.end, to)
   claim leads_to(moves, from, to)
 
-  unfold leads_to(moves, from, move.start)
-  unfold leads_to(moves, move.end, to)
   prove every first: Run, second: Run {
     if is_run(moves, first.moves, from, move.start) and is_run(moves, second.moves, move.end, to) {
       leads_to(moves, from, to)
     }
   } by {
-    runs_join(moves, first.moves, [move], from, move.start, move.end)
     runs_join(moves, first.moves + [move], second.moves, from, move.end, to)
-    run_leads(moves, first.moves + [move] + second.moves, from, to)
   }
 }
 
@@ -73,7 +66,6 @@ pub proof fn loops_merge(moves: [Move], a: Move, between: Move, b: Move) {
   claim share_loop(moves, a, b)
 
   leads_through(moves, a.end, between, b.start)
-  leads_through(moves, b.end, between, a.start)
 }
 
 pub proof fn loop_is_shared(moves: [Move], run: [Move], i: Int, j: Int) {
@@ -81,7 +73,6 @@ pub proof fn loop_is_shared(moves: [Move], run: [Move], i: Int, j: Int) {
   claim share_loop(moves, run[i], run[j])
 
   loop_leads(moves, run, i, j)
-  loop_leads(moves, run, j, i)
 }
 
 proof fn loop_leads(moves: [Move], run: [Move], i: Int, j: Int) {
@@ -89,17 +80,15 @@ proof fn loop_leads(moves: [Move], run: [Move], i: Int, j: Int) {
   claim leads_to(moves, run[i].end, run[j].start)
 
   runs_join(moves, run[i + 1..], run[..j], run[i].end, run[0].start, run[j].start)
-  run_leads(moves, run[i + 1..] + run[..j], run[i].end, run[j].start)
 }
 
 pub spec fn backward(move: Move) -> Move { Move { ..move, start: move.end, end: move.start } }
 
-// `others` are the same moves, each danced backward.
+// `others` has each of the moves, danced backward.
 pub proof fn leads_back(moves: [Move], others: [Move], from: Position, to: Position) {
   require every move in moves { others.has(backward(move)) }
   claim if leads_to(moves, from, to) { leads_to(others, to, from) }
 
-  unfold leads_to(moves, from, to)
   prove every run: Run {
     if is_run(moves, run.moves, from, to) { leads_to(others, to, from) }
   } by {

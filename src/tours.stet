@@ -76,12 +76,10 @@ fn cycle_from_first(next: [Int]) -> List<Int> {
     invariant 0 < cycle.size <= next.size
       and cycle[0] == 0
       and cycle.all_distinct(each_stop => each_stop)
-    invariant every each_stop in cycle { 0 <= each_stop < next.size }
     invariant every i in 1..cycle.size { cycle[i] == next[cycle[i - 1]] }
     invariant stop == next[cycle[cycle.size - 1]]
     decreases next.size - cycle.size
 
-    prove every i in 1..cycle.size { cycle[i] != stop }
     cycle.push(stop)
     proof pigeonhole_in_range(cycle, each_stop => each_stop, 0, next.size)
     stop = next[stop]
@@ -104,17 +102,12 @@ fn cheapest_merge(distances: Distances, next: [Int], tour: [Int]) -> (Int, Int)?
 
   on_tour = Set.of(tour)
   others = List.filled_by(next.size, stop => stop).filter(stop => not on_tour.has(stop))
-  prove every stop in 0..next.size { tour.has(stop) or others.has(stop) }
 
   var cheapest: (Int, Int)? = none, least = Int.max_value()
   for row, inside in tour {
     invariant if cheapest is none { least == Int.max_value() and (row == 0 or others.is_empty()) }
 
-    for column, outside in others {
-      invariant if cheapest is none {
-        least == Int.max_value() and (row == 0 or others.is_empty()) and column == 0
-      }
-
+    for outside in others {
       added = Int(distances.between(inside, next[outside]))
         + distances.between(outside, next[inside])
         - distances.between(inside, next[inside])

@@ -24,6 +24,7 @@ proof fn groups_are_exact(moves: [Move], groups: [Int?]) {
   }
 }
 
+// A loop's requested moves are all in one group, and no group is larger than the chosen one.
 proof fn no_loop_has_more(
   moves: [Move],
   requested: [Move],
@@ -52,7 +53,6 @@ proof fn no_loop_has_more(
     }
 
     shared = groups[first]
-    prove shared is not none
     count_at_most(requested, groups, move => run.has(move), group => group == shared)
     count_at_most(groups, requested, group => group == chosen, move => connected.has(move))
   }

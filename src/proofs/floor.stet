@@ -1,6 +1,7 @@
 // Why the searches in floor.stet find just the runs that there are.
 part of floor
 
+// Two moves have the same group just when they can share a loop.
 pub proof fn partners_agree(
   moves: [Move],
   count: Int,
@@ -16,15 +17,7 @@ pub proof fn partners_agree(
 
   claim if group_a is not none and group_a == group_b { share_loop(moves, moves[a], moves[b]) }
 
-  if share_loop(moves, moves[a], moves[b]) {
-    runs.loops_merge(moves, moves[a], moves[b], moves[a])
-    if group_a is some(first) { runs.loops_merge(moves, moves[first], moves[a], moves[b]) }
-    if group_b is some(first) { runs.loops_merge(moves, moves[first], moves[b], moves[a]) }
-  }
-
-  if group_a is some(first) and group_a == group_b {
-    runs.loops_merge(moves, moves[a], moves[first], moves[b])
-  }
+  if share_loop(moves, moves[a], moves[b]) { runs.loops_merge(moves, moves[a], moves[b], moves[a]) }
 }
 
 // Whether `order` has the nodes that can be reached from this one, each after one that leads to it.
@@ -40,6 +33,7 @@ spec fn is_search(edges: [(Int, Int)], from: Int, order: [u32]) -> Bool {
     }
 }
 
+// A search from the end of one move finds the start of another just when a run leads there.
 proof fn search_is_exact(floor: Floor, move: Int, order: [u32], other: Int) {
   require 0 <= move < floor.edges.size, 0 <= other < floor.edges.size
   require is_search(floor.edges, floor.edges[move].1, order)
@@ -53,7 +47,6 @@ proof fn search_is_exact(floor: Floor, move: Int, order: [u32], other: Int) {
     found_has_run(floor, move, order, at, other)
   }
 
-  unfold leads_to(floor.moves, from, to)
   prove every run: Run {
     if is_run(floor.moves, run.moves, from, to) { order.has(u32(floor.edges[other].0)) }
   } by {

@@ -40,9 +40,7 @@ proof fn run_is_reached(joiner: Joiner, from: Int, found: Paths, run: [Move], to
     earlier = run[..run.size - 1]
     run_is_reached(joiner, from, found, earlier, last)
     offset = (moves[from].beats + length(earlier)) % 8
-    prove length(run) == length(earlier) + step.beats
     prove is_edge(joiner.floor, last, offset, joiner.network.edges[last * 8 + offset])
-    prove joiner.floor.edges[last].1 == joiner.floor.edges[to].0
   }
 }
 
@@ -54,7 +52,6 @@ proof fn some_offset_is_reached(joiner: Joiner, from: Int, found: Paths, to: Int
 
   claim any offset in 0..8 { found.reach(joiner.floor.edges[to].0 * 8 + offset) }
 
-  unfold leads_to(moves, moves[from].end, moves[to].start)
   prove every run: Run {
     if is_run(moves, run.moves, moves[from].end, moves[to].start) {
       any offset in 0..8 { found.reach(joiner.floor.edges[to].0 * 8 + offset) }
@@ -91,8 +88,6 @@ proof fn each_offset_is_reached(joiner: Joiner, from: Int, found: Paths, to: Int
   } by {
     run_is_reached(joiner, from, found, run.moves, to)
   }
-
-  unfold has_each_offset(moves, from, to, costs)
 }
 
 // ## The last phrase can be filled
@@ -149,12 +144,10 @@ proof fn rest_can_be_filled(
   (home, move, next) =
     (moves[order[0]].start, moves[order[done]], moves[following(order, done)].start)
   prove leads_to(moves, move.end, next)
-  unfold leads_to(moves, move.end, next)
   prove every run: Run {
     if is_run(moves, run.moves, move.end, next) { can_total(legs, legs.size, 0) }
   } by {
     further = so_far + [move] + run.moves
-    runs.runs_join(moves, so_far, [move], home, move.start, move.end)
     runs.runs_join(moves, so_far + [move], run.moves, home, move.end, next)
     prove length(further) == length(so_far) + move.beats + length(run.moves)
     if done + 1 < order.size {
@@ -162,6 +155,8 @@ proof fn rest_can_be_filled(
       rest_can_be_filled(moves, order, legs, done + 1, further)
     } else {
       laps_add_up(moves, run.moves, move.end, further, home, 7)
+
+      // That makes eight laps in all, which is a whole number of phrases.
       leg_adds_its_run(moves, order, legs, done, length(so_far), with_laps(run.moves, further, 7))
     }
   }
@@ -181,11 +176,6 @@ proof fn leg_adds_its_run(
     can_total(legs, done, beats % 8)
   require is_run(moves, run, moves[order[done]].end, moves[following(order, done)].start)
   claim can_total(legs, done + 1, (beats + moves[order[done]].beats + length(run)) % 8)
-
-  unfold has_each_offset(moves, order[done], following(order, done), legs[done])
-  offset = (moves[order[done]].beats + length(Run { moves: run }.moves)) % 8
-  prove legs[done][offset] is not none
-  prove (beats % 8 + offset) % 8 == (beats + moves[order[done]].beats + length(run)) % 8
 }
 
 spec fn with_laps(run: [Move], lap: [Move], count: Int) -> [Move] {
@@ -204,10 +194,7 @@ proof fn laps_add_up(
   claim is_run(moves, with_laps(run, lap, count), from, home)
   claim length(with_laps(run, lap, count)) == length(run) + count * length(lap)
 
-  if count > 0 {
-    laps_add_up(moves, run, from, lap, home, count - 1)
-    runs.runs_join(moves, with_laps(run, lap, count - 1), lap, from, home, home)
-  }
+  if count > 0 { laps_add_up(moves, run, from, lap, home, count - 1) }
 }
 
 proof fn walks_join(

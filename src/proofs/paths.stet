@@ -14,13 +14,6 @@ spec fn has_last_edge(
   }
 }
 
-proof fn last_edge_is_listed(network: Network, found: graph.ShortestPaths, node: Int) {
-  require 0 <= node < network.node_count, found.has_path(node)
-  claim if network.links.has_valid_last_edge(found, node, network.costs) {
-    has_last_edge(network.edges, network.costs, found, node)
-  }
-}
-
 // The total cost of the first `count` edges, leaving out any whose end costs more than `limit`.
 spec fn cost_within(
   edges: [(Int, Int)],
@@ -54,6 +47,7 @@ proof fn more_is_within(
   if count > 0 { more_is_within(edges, costs, found, count - 1, low, last) }
 }
 
+// Costs rise along a path, so each of its edges adds to `cost_within`.
 proof fn cost_is_bounded(
   node_count: Int,
   edges: [(Int, Int)],
