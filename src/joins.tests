@@ -32,3 +32,11 @@ test "a requested move is repeated only if no familiar one will do" {
   expect joined([move(1, "a", "a", 4)], [move(2, "a", "a", 8)]) == [1, 1]
   expect joined([move(1, "a", "a", 3)], []) == List.filled(8, 1)
 }
+
+test "even 2,000 familiar moves are preferred to one repeat" {
+  // Each lap of this ring moves the count on by one, so it takes four to fill the phrase.
+  ring =
+    List.filled_by(499, i => move(2 + i, "{i}", "{(i + 1) % 499}", if i == 0 { 249 } else { 256 }))
+  walk = joined([move(1, "0", "0", 4)], ring)
+  expect walk.count(id => id == 1) == 1 and walk.size == 1 + 4 * 499
+}

@@ -148,6 +148,18 @@ test "a move can be listed, corrected and deleted" {
   })
 }
 
+test "a correction is tidied, and takes its new name and frees its old one" {
+  with_server(() => {
+    id = add_move("Basic", "open", "open")
+    corrected = admin().put("/moves/{id}", move_json(" Dile  que no", "Two  Hands", " WRAP"))
+    expect corrected.text_at("name") == "Dile que no"
+    expect corrected.text_at("start.hold") == "two hands"
+      and corrected.text_at("end.hold") == "wrap"
+    expect admin().post("/moves", move_json("dile que no", "open", "open")).status() == 409
+    expect admin().post("/moves", move_json("Basic", "open", "open")).status() == 201
+  })
+}
+
 test "a correction saves each foot, whatever it was before" {
   with_server(() => {
     id = add_move("Basic", "open", "wrap")
@@ -180,6 +192,15 @@ test "when there's room for one more move, only one of three at once gets it" {
 }
 
 // ## Accounts
+
+test "an account's name is tidied, and can't be blank or have control characters" {
+  with_server(() => {
+    added = admin().post("/accounts", `{"name":" Ann  Lee ","role":"student"}`)
+    expect added.text_at("name") == "Ann Lee"
+    expect admin().post("/accounts", `{"name":" ","role":"student"}`).status() == 400
+    expect admin().post("/accounts", `{"name":"a\nb","role":"student"}`).status() == 400
+  })
+}
 
 test "a student sees the moves, and changes neither them nor the accounts" {
   with_server(() => {

@@ -125,6 +125,9 @@ fn cheapest_merge(distances: Distances, next: [Int], tour: [Int]) -> (Int, Int)?
 // Here the stops are cheap to visit backward.
 expect short_tour(Distances { count: 3, costs: [9, 9, 1, 1, 9, 9, 9, 1, 9] }) == [0, 2, 1]
 
+// The solver's answer is the one that's used.
+expect best_successors(Distances { count: 3, costs: [9, 9, 1, 1, 9, 9, 9, 1, 9] }) == [2, 0, 1]
+
 test "a tour has every stop once" (rows: [[u8; 6]; 6]) {
   tour = short_tour(Distances { count: 6, costs: List.filled_by(36, i => u32(rows[i / 6][i % 6])) })
   expect tour[0] == 0 and tour.sorted() == [0, 1, 2, 3, 4, 5]
