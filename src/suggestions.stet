@@ -3,6 +3,7 @@ import json { Json }
 import ./coverage { Coverage }
 import ./dance { Move, max_moves }
 import ./dead_ends
+import ./drills
 import ./floor { Floor }
 import ./lessons { Lesson }
 import ./runs { leads_to }
@@ -33,6 +34,13 @@ fn Suggestion.rank(self) -> (Int, Bool, Int, Bool, Int) {
 // How many of the requested moves the drill would leave out, once the class had learned this one.
 fn left_out_after(lesson: Lesson, move: Move) -> Int {
   require lesson.requested.size + lesson.familiar.size < max_moves
+  claim result
+    == drills.plan(Lesson {
+      requested: lesson.requested,
+      familiar: lesson.familiar + [move],
+      unfamiliar: [],
+    }).left_out.size
+
   claim never panics
 
   taught = Lesson {
