@@ -9,6 +9,7 @@ SPEC.md is a short brief. These are the readings that were chosen, for the owner
 - **Must each move begin on count 1?** No. Only the whole drill has to be a whole number of phrases.
 - **Is a pair of holds that only lead to each other a dead end?** No, since each can be left. A requested move that leads into such a pair is still listed as left out.
 - **One school or many?** One. All of its teachers share its moves and students, and a class is whoever attends.
+- **May a teacher see a student's token?** Yes, since teachers hand them out. So rule 6 holds of whoever has my token, and a teacher who replaced it could change my marks. Closing that would take a way for students to sign in by themselves.
 
 ## Rules that must always hold
 1. Each move of a drill starts in the hold and on the foot where the last one ended, including where the loop closes.
