@@ -73,6 +73,7 @@ fn cycle_from_first(next: [Int]) -> List<Int> {
 
   var cycle: List<Int> = [0], stop = next[0]
   while stop != 0 {
+    // No stop comes twice, so the loop ends before it runs out of stops.
     invariant 0 < cycle.size <= next.size
       and cycle[0] == 0
       and cycle.all_distinct(each_stop => each_stop)

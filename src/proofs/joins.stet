@@ -148,6 +148,8 @@ proof fn rest_can_be_filled(
     if is_run(moves, run.moves, move.end, next) { can_total(legs, legs.size, 0) }
   } by {
     further = so_far + [move] + run.moves
+
+    // This leg carries the run from home on to the next requested move.
     runs.runs_join(moves, so_far + [move], run.moves, home, move.end, next)
     prove length(further) == length(so_far) + move.beats + length(run.moves)
     if done + 1 < order.size {
