@@ -114,6 +114,15 @@ def mark_at_once():
         assert all(marked == ids for marked in pool.map(mark_all, ATTENDEES[:30]))
 
 
+def ask_for_long_drills(query):
+    """Each of the included moves needs a whole lap of the ring to get back to its start."""
+    half = MAX_MOVES // 2
+    load([(0, 1, 8, None)] * half + [(i, (i + 1) % half, 8, "known") for i in range(half)])
+    for count in [half] * 10:
+        included = "".join(f"&include={id}" for id in range(1, count + 1))
+        assert len(call("GET", f"/drill?{query}{included}")["steps"]) == count * half
+
+
 def main():
     wait_until_up()
     for number in ATTENDEES:
@@ -127,6 +136,7 @@ def main():
     except urllib.error.HTTPError as refusal:
         assert refusal.code == 400
 
+    ask_for_long_drills(query)
     for name, moves, left_out_count in shapes():
         load(moves)
         assert len(call("GET", "/moves")["items"]) == MAX_MOVES
