@@ -6,6 +6,7 @@ import os
 import random
 import subprocess
 import time
+import unicodedata
 import urllib.error
 import urllib.request
 from concurrent.futures import ThreadPoolExecutor
@@ -39,12 +40,17 @@ def long_name(number):
     return str(number).rjust(60, "\N{DANCER}")
 
 
+def long_hold(number):
+    """A hold is saved in Unicode's normal form, where each of these notes is three characters."""
+    return unicodedata.normalize("NFC", str(number).rjust(60, "\N{MUSICAL SYMBOL EIGHTH NOTE}"))
+
+
 def load(moves):
     """Each move is (start, end, beats, level), and every attendee gives it that level. This writes
     straight to the database, since 100,000 marks would take minutes by HTTP."""
     lines = ["truncate move cascade;"]
     for id, (start, end, beats, level) in enumerate(moves, 1):
-        name, start, end = long_name(id), long_name(start), long_name(end)
+        name, start, end = long_name(id), long_hold(start), long_hold(end)
         lines.append(
             f"insert into move values ({id}, '{name}', '{name}', '{start}', 'left', '{end}', 'left', {beats});"
         )
@@ -114,13 +120,18 @@ def mark_at_once():
         assert all(marked == ids for marked in pool.map(mark_all, ATTENDEES[:30]))
 
 
-def ask_for_long_drills(query):
-    """Each of the included moves needs a whole lap of the ring to get back to its start."""
+def plan_at_every_size(query):
+    """Plans get an answer however long they take. The sizes rise in small steps, so that on any
+    machine that reaches one of the server's limits, some plan only just does."""
     half = MAX_MOVES // 2
     load([(0, 1, 8, None)] * half + [(i, (i + 1) % half, 8, "known") for i in range(half)])
-    for count in [half] * 10:
-        included = "".join(f"&include={id}" for id in range(1, count + 1))
-        assert len(call("GET", f"/drill?{query}{included}")["steps"]) == count * half
+
+    # Each included move takes a whole lap of the ring to get back to its start.
+    for count in range(10, half + 1, 10):
+        plan = query + "".join(f"&include={id}" for id in range(1, count + 1))
+        assert len(call("GET", f"/drill?{plan}")["steps"]) == count * half
+        assert call("GET", f"/dead-ends?{plan}")["items"] == []
+        assert (call("GET", f"/next-move?{plan}")["suggestion"] is None) == (count == half)
 
 
 def main():
@@ -136,7 +147,7 @@ def main():
     except urllib.error.HTTPError as refusal:
         assert refusal.code == 400
 
-    ask_for_long_drills(query)
+    plan_at_every_size(query)
     for name, moves, left_out_count in shapes():
         load(moves)
         assert len(call("GET", "/moves")["items"]) == MAX_MOVES
