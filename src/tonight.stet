@@ -16,12 +16,12 @@ import ./moves
 import ./suggestions { Suggestion }
 
 pub fn add_routes(edit router: http.Router<Text>) {
-  router.read("GET /dead-ends", list_dead_ends)
-
-  // At the largest sizes these can take a second, which is past the usual CPU limit.
-  router.with(http.Options { slow: :cut }, searches => {
-    searches.read("GET /drill", show_drill)
-    searches.read("GET /next-move", suggest_move)
+  // At the largest sizes a plan takes more CPU time than a request usually gets. With a time limit,
+  // `cpu` only bounds each stretch outside `request.compute`, such as copying the longest drill.
+  router.with(http.Options { time_limit: 30s, cpu: 2s }, plans => {
+    plans.read("GET /dead-ends", list_dead_ends)
+    plans.read("GET /drill", show_drill)
+    plans.read("GET /next-move", suggest_move)
   })
 }
 
