@@ -84,6 +84,18 @@ test "a no-break space makes neither a new hold nor a new name" {
   })
 }
 
+test "a zero-width space makes neither a new hold nor a name" {
+  with_server(() => {
+    ann = add_person("ann")
+    _ = ann.mark(add_move("Enchufla", "open", "closed"), "shaky")
+    _ = ann.mark(add_move("Dile que no", "closed\u{200b}", "open"), "known")
+    expect step_names(admin().get("/drill?attendee={ann.id}")) == ["Enchufla", "Dile que no"]
+
+    expect admin().post("/moves", move_json("Enchufla\u{200b}", "open", "open")).status() == 409
+    expect admin().post("/moves", move_json("\u{200b}", "open", "open")).status() == 400
+  })
+}
+
 test "the moves that were saved with no-break spaces are tidied at startup" {
   old_moves: Sql = """
     insert into move (name, name_key, start_hold, start_foot, end_hold, end_foot, beats) values
