@@ -1,0 +1,49 @@
+fn chars_with(property: Str) -> List<Char> {
+  ranges = unicode.property_ranges(property) else panic("Unicode has that property")
+  var found = List<Char>()
+  for i in 0..ranges.size by 2 {
+    for code in ranges[i]..=ranges[i + 1] { found.push(Char.of(u32(code)) else continue) }
+  }
+
+  found
+}
+
+// A name that's refused does no harm.
+fn expect_same_name(typed: Str, seen: Str) {
+  expect Name.of(typed) is none or key(typed) == key(seen)
+}
+
+test "no invisible character, wherever it's put, makes another name" {
+  seen = "Vaci\u{301}lala por atra\u{301}s"
+  letters = seen.char_list().map(c => "{c}")
+  for unseen in chars_with("Default_Ignorable_Code_Point") {
+    for at in 0..=letters.size {
+      expect_same_name("{letters[..at].join("")}{unseen}{letters[at..].join("")}", seen)
+    }
+
+    expect_same_name("{unseen} cross {unseen} hand {unseen}", "cross hand")
+  }
+}
+
+test "no kind of space makes another name" {
+  for space in chars_with("White_Space") {
+    expect_same_name("{space}cross{space}{space}hand{space}", "cross hand")
+  }
+}
+
+test "a name with nothing to see is refused" {
+  for c in chars_with("Default_Ignorable_Code_Point") + chars_with("White_Space") {
+    expect Name.of("{c}") is none and Name.of("{c} {c}") is none
+  }
+}
+
+test "a name may have the invisible characters that its script needs" {
+  for name in ["\u{645}\u{6cc}\u{200c}\u{631}\u{648}\u{645}", "\u{1f46f}\u{200d}\u{2640}\u{fe0f}"] {
+    expect Name.of(name) is not none and tidy(name) == name
+  }
+}
+
+test "names that look different stay different" {
+  looks = ["cross hand", "crosshand", "cross-hand", "cross hands", "cro\u{301}ss hand", "\u{1f483}"]
+  expect Set.of(looks.map(name => key(name))).size == looks.size
+}
