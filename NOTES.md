@@ -25,8 +25,8 @@ SPEC.md is a short brief. These are the readings that were chosen, for the owner
 - When two loops have equally many requested moves, the one with the earliest recorded move is the drill. A drill begins with its earliest recorded requested move.
 - If nothing is requested, or nothing requested can be looped, the drill has no steps and lasts 0 beats.
 - The suggestion is the move that would leave the fewest requested moves out. Ties go, in turn, to one that starts where one of the class's moves starts or ends, that leaves the fewest dead ends, that can be looped, that the fewest attendees have to learn, and that was recorded first. It's null if every move is requested or familiar.
-- A hold isn't declared, and exists once a move names it. Holds and moves' names are compared without regard to case, extra spaces or the kind of space, and holds are shown in lower case. Two moves can't share a name.
-- A name can't be blank or have control characters.
+- A hold isn't declared, and exists once a move names it. Holds and moves' names are compared without regard to case, extra spaces, the kind of space or invisible characters, such as a zero-width space. A hold is shown in the form that's compared, so "Straße" is "strasse". Two moves can't share a name. If two that are saved already do, one has to be renamed when it's next corrected.
+- A name can't have control characters, or be made only of spaces and invisible characters.
 - Correcting a move keeps its marks. Deleting a move or an account deletes its marks.
 - Attendance and drills aren't saved. The same attendees, moves and marks always give the same drill.
 - Any account can attend and mark moves, even a teacher's. An attendee or an included move that doesn't exist gets 400, and one that's named twice counts once.

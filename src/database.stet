@@ -63,5 +63,29 @@ pub Migrations is db.Schema {
         from spaces where name_key || start_hold || end_hold ~ '[^ -~]'
         """,
     ),
+    // Invisible characters used to be kept too. A hold or a name that has nothing else is left as
+    // it is, and so is a name's key if another move has the tidy one or is ahead of it to get it.
+    db.step(
+      "drop_invisible_from_moves",
+      """
+        with invisible as (
+          select '[\\u00ad\\u034f\\u061c\\u115f\\u1160\\u17b4\\u17b5\\u180b-\\u180f\\u200b-\\u200f'
+            || '\\u202a-\\u202e\\u2060-\\u206f\\u3164\\ufe00-\\ufe0f\\ufeff\\uffa0\\ufff0-\\ufff8'
+            || '\\U0001bca0-\\U0001bca3\\U0001d173-\\U0001d17a\\U000e0000-\\U000e0fff]' as one),
+        saved as (select unnest(array[name_key, start_hold, end_hold]) as was from move),
+        tidied as (
+          select distinct was,
+            nullif(normalize(trim(regexp_replace(regexp_replace(was, one, '', 'g'), ' +', ' ', 'g'))), '') as tidy
+          from saved, invisible where was ~ one),
+        new_keys as (
+          select min(id) as id, tidy from move join tidied on was = name_key
+          where not exists (select 1 from move other where other.name_key = tidy) group by tidy)
+        update move set
+          start_hold = coalesce((select tidy from tidied where was = start_hold), start_hold),
+          end_hold = coalesce((select tidy from tidied where was = end_hold), end_hold),
+          name_key = coalesce((select tidy from new_keys where new_keys.id = move.id), name_key)
+        from invisible where name_key || start_hold || end_hold ~ one
+        """,
+    ),
   ]
 }

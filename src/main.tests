@@ -112,6 +112,26 @@ test "the moves that were saved with no-break spaces are tidied at startup" {
   })
 }
 
+test "the moves that were saved with invisible characters are tidied at startup" {
+  old_moves: Sql = """
+    insert into move (name, name_key, start_hold, start_foot, end_hold, end_foot, beats) values
+      ('A', 'uno\u{200b}', 'ham\u{ad}merlock', 'left', '\u{feff} cross \u{e0001} hand', 'left', 8),
+      ('B', '\u{2060}uno', 'atra\u{34f}\u{301}s', 'left', 'open', 'left', 8),
+      ('C', 'dos\u{200b}', 'open\u{fe0f}', 'left', 'open', 'left', 8),
+      ('D', 'dos', 'open', 'left', 'open', 'left', 8),
+      ('E', '\u{200b}', '\u{3164}', 'left', 'open\u{200b}', 'left', 8)
+    """
+  test_db.run(main, database.Migrations.steps[..6], inserts: [old_moves], () => {
+    expect test_db.rows("select name_key, start_hold, end_hold from move order by id") == [
+      ["uno", "hammerlock", "cross hand"],
+      ["\u{2060}uno", "atr\u{e1}s", "open"],
+      ["dos\u{200b}", "open", "open"],
+      ["dos", "open", "open"],
+      ["\u{200b}", "\u{3164}", "open"],
+    ]
+  })
+}
+
 test "a move that makes no sense is refused" {
   with_server(() => {
     for body in [

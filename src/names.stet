@@ -6,14 +6,22 @@ pub type Name = Text
     is_legible(it), "must not be blank or have control characters"
 
 fn is_legible(name: Str) -> Bool {
-  not unicode.trim(name).is_empty() and not name.char_list().any(c => c.is_unsafe_to_print())
+  not key(name).is_empty() and not name.char_list().any(c => c.is_unsafe_to_print())
 }
 
 // Drops the spaces at either end, and leaves one plain space between words.
 pub fn tidy(name: Str) -> Text { unicode.words(name).join(" ") }
 
-// Two names with the same key mean the same thing.
-pub fn key(name: Str) -> Text { unicode.name_key(tidy(name)) }
+// Two names with the same key mean the same thing. Invisible characters, such as a zero-width space
+// or a soft hyphen, come along with pasted text, so they don't count.
+pub fn key(name: Str) -> Text {
+  var visible = ""
+  for c in name.chars {
+    if not unicode.is_default_ignorable(c) { visible.push_char(c) }
+  }
+
+  unicode.name_key(tidy(visible))
+}
 
 expect tidy("  Dile  que No ") == "Dile que No"
 expect key("Cross  Hand ") == key("cross hand")
