@@ -328,6 +328,19 @@ test "students mark at once, while one of the moves is deleted" {
   })
 }
 
+test "marking one move again and again, each time under a new idempotency key, saves one row" {
+  with_server(() => {
+    (ann, basic) = (add_person("ann"), add_move("Basic", "closed", "closed"))
+    for n in 0..5 {
+      keyed = Person { ..ann, client: ann.client.with_header("idempotency-key", "key {n}") }
+      expect keyed.mark(basic, "known").status() == 200
+    }
+
+    expect test_db.rows("select count(*) from mark") == [["1"]]
+    expect test_db.rows("select count(*) from acted_once") == [["0"]]
+  })
+}
+
 // This runs many times, and loses a different reply inside `simulate` each time.
 test "a retry adds one account, even if a reply is lost" {
   with_server(() => {
