@@ -614,6 +614,13 @@ test "after any changes, the server has the same moves, marks and plans as a pla
 
 // ## Access
 
+// A student has one mark for each move at most. If they can add no other row, even to one of the
+// library's tables, they can't fill the database.
+const sizes_of_other_tables: Sql = """
+  select query_to_xml(format('select count(*) as %I from %I', tablename, tablename), false, true, '')::text
+  from pg_tables where schemaname = 'public' and tablename <> 'mark' order by tablename
+  """
+
 fn set_up_student(name: Str) -> Customer {
   (student, partner) = (add_person(name), add_person("{name} partner"))
   turn = add_move("Turn {name.size} {student.id}", "open", "open")
@@ -633,6 +640,7 @@ fn set_up_student(name: Str) -> Customer {
       ([student.client], "select * from move"),
       ([student.client], "select id, name, role, token_hash::text from account"),
       ([student.client], "select * from mark where account_id <> {student.id}"),
+      ([student.client.with_header("idempotency-key", "k")], sizes_of_other_tables),
     ],
   }
 }
