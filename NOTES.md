@@ -18,6 +18,7 @@ SPEC.md is a short brief. These are the readings that were chosen, for the owner
 4. Nobody is led into a move that they don't know, unless it's one of the requested moves.
 5. A hold is called a dead end just when the class can enter it and can never leave it.
 6. Only I change my marks, and only teachers and I see them. Only teachers change the moves and the accounts.
+7. A student can save nothing but one mark for each move, so no student can fill the database.
 
 ## Other rules
 - The class can dance the requested and the familiar moves. Dead ends and suggestions go by those too.
@@ -28,6 +29,7 @@ SPEC.md is a short brief. These are the readings that were chosen, for the owner
 - A hold isn't declared, and exists once a move names it. Holds and moves' names are compared without regard to case, extra spaces, the kind of space or invisible characters, such as a zero-width space. A hold is shown in the form that's compared, so "Straße" is "strasse". Two moves can't share a name. If two that are saved already do, one has to be renamed when it's next corrected.
 - A name can't have control characters, or be made only of spaces and invisible characters.
 - Correcting a move keeps its marks. Deleting a move or an account deletes its marks.
+- A teacher's write to the moves or the accounts is done once for each `idempotency-key` header, for a day. Marks and new tokens ignore that header, so each is done whenever it's sent, and removing a mark twice gets 404 the second time.
 - Attendance and drills aren't saved. The same attendees, moves and marks always give the same drill.
 - Any account can attend and mark moves, even a teacher's. An attendee or an included move that doesn't exist gets 400, and one that's named twice counts once.
 - Any teacher can add, delete or replace the token of any account, apart from the admin's. So a teacher could sign in as a student by replacing their token, which the student would notice.

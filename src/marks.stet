@@ -11,8 +11,11 @@ import ./dance { Move, MoveId }
 import ./lessons { MarkedMove }
 
 pub fn add_routes(edit router: http.Router<Text>) {
-  router.change("PUT /moves/:id/mark", set_mark)
-  router.change("DELETE /moves/:id/mark", remove_mark)
+  // These are safe to repeat as they are. Keeping idempotency keys would let a student add rows
+  // without limit.
+  router.change("PUT /moves/:id/mark", set_mark, key: :ignored)
+  router.change("DELETE /moves/:id/mark", remove_mark, key: :ignored)
+
   router.read("GET /marks", list_own_marks)
   router.query("GET /accounts/:id/marks", list_marks_of_account)
 }
