@@ -10,6 +10,8 @@ SPEC.md is a short brief. These are the readings that were chosen, for the owner
 - **Is a pair of holds that only lead to each other a dead end?** No, since each can be left. A requested move that leads into such a pair is still listed as left out.
 - **One school or many?** One. All of its teachers share its moves and students, and a class is whoever attends.
 - **May a teacher see a student's token?** Yes, since teachers hand them out. So rule 6 holds of whoever has my token, and a teacher who replaced it could change my marks. Closing that would take a way for students to sign in by themselves.
+- **Should deleting a teacher end the tokens that they handed out?** It doesn't, since that would lock their students out. So a teacher who kept a copy of one, even another teacher's, can use it until it's replaced.
+- **Are "lady’s wrap" and "lady's wrap" one hold?** No. Punctuation and accents count, so moves that were typed with a phone's curly apostrophe don't connect to those with a straight one. The alternative is to treat the two as one, or to have teachers declare the holds.
 
 ## Rules that must always hold
 1. Each move of a drill starts in the hold and on the foot where the last one ended, including where the loop closes.
@@ -30,6 +32,7 @@ SPEC.md is a short brief. These are the readings that were chosen, for the owner
 - A name can't have control characters, or be made only of spaces and invisible characters.
 - Correcting a move keeps its marks. Deleting a move or an account deletes its marks.
 - A teacher's write to the moves or the accounts is done once for each `idempotency-key` header, for a day. Marks and new tokens ignore that header, so each is done whenever it's sent, and removing a mark twice gets 404 the second time.
+- A request that began before its token ended may still be carried out, for a few seconds.
 - Attendance and drills aren't saved. The same attendees, moves and marks always give the same drill.
 - Any account can attend and mark moves, even a teacher's. An attendee or an included move that doesn't exist gets 400, and one that's named twice counts once.
 - Any teacher can add, delete or replace the token of any account, apart from the admin's. So a teacher could sign in as a student by replacing their token, which the student would notice.
