@@ -1,16 +1,6 @@
 # Notes
 
 ## Open questions
-SPEC.md is a short brief. These are the readings that were chosen, for the owner to confirm.
-- **Which moves are "requested"?** Every move that at least one attendee marked shaky, and any that the teacher adds for the night. A shaky move is drilled even if another attendee never learned it, and the drill names those attendees.
-- **Which moves are "familiar"?** Those that every attendee marked known. So one newcomer who has marked nothing leaves the class with no familiar moves.
-- **What if the requested moves don't all fit in one loop?** The drill is the loop that has the most of them, and the rest are listed.
-- **May a requested move come twice?** Yes, where familiar moves can't make a join or fill the last phrase, since leaving a move out would be worse. A long familiar run is preferred to a repeat.
-- **Must each move begin on count 1?** No. Only the whole drill has to be a whole number of phrases.
-- **Is a pair of holds that only lead to each other a dead end?** No, since each can be left. A requested move that leads into such a pair is still listed as left out.
-- **One school or many?** One. All of its teachers share its moves and students, and a class is whoever attends.
-- **May a teacher see a student's token?** Yes, since teachers hand them out. So rule 6 holds of whoever has my token, and a teacher who replaced it could change my marks. Closing that would take a way for students to sign in by themselves.
-- **Should deleting a teacher end the tokens that they handed out?** It doesn't, since that would lock their students out. So a teacher who kept a copy of one, even another teacher's, can use it until it's replaced.
 - **Are "lady’s wrap" and "lady's wrap" one hold?** No. Punctuation and accents count, so moves that were typed with a phone's curly apostrophe don't connect to those with a straight one. The alternative is to treat the two as one, or to have teachers declare the holds.
 
 ## Rules that must always hold
@@ -23,8 +13,15 @@ SPEC.md is a short brief. These are the readings that were chosen, for the owner
 7. A student can save nothing but one mark for each move, so no student can fill the database.
 
 ## Other rules
+- There's one school. All of its teachers share its moves and students, and a class is whoever attends.
+- The requested moves are those that at least one attendee marked shaky, and any that the teacher adds for the night. A shaky move is drilled even if another attendee never learned it, and the drill names those attendees.
+- The familiar moves are those that every attendee marked known. So one newcomer who has marked nothing leaves the class with no familiar moves.
 - The class can dance the requested and the familiar moves. Dead ends and suggestions go by those too.
 - A dead end is a hold and a foot. A way out on the other foot only counts if the class has a move that changes feet in that hold. It's `entered_by` each of the class's moves that ends there and starts anywhere else, even on the other foot.
+- A pair of holds that only lead to each other isn't a dead end, since each can be left. A requested move that leads into such a pair is still listed as left out.
+- If the requested moves don't all fit in one loop, the drill is the loop that has the most of them, and the rest are listed.
+- A requested move may come twice, where familiar moves can't make a join or fill the last phrase. A long familiar run is preferred to a repeat.
+- A move needn't begin on count 1. Only the whole drill has to be a whole number of phrases.
 - When two loops have equally many requested moves, the one with the earliest recorded move is the drill. A drill begins with its earliest recorded requested move.
 - If nothing is requested, or nothing requested can be looped, the drill has no steps and lasts 0 beats.
 - The suggestion is the move that would leave the fewest requested moves out. Ties go, in turn, to one that starts where one of the class's moves starts or ends, that leaves the fewest dead ends, that can be looped, that the fewest attendees have to learn, and that was recorded first. It's null if every move is requested or familiar.
@@ -35,4 +32,6 @@ SPEC.md is a short brief. These are the readings that were chosen, for the owner
 - A request that began before its token ended may still be carried out, for a few seconds.
 - Attendance and drills aren't saved. The same attendees, moves and marks always give the same drill.
 - Any account can attend and mark moves, even a teacher's. An attendee or an included move that doesn't exist gets 400, and one that's named twice counts once.
-- Any teacher can add, delete or replace the token of any account, apart from the admin's. So a teacher could sign in as a student by replacing their token, which the student would notice.
+- Any teacher can add, delete or replace the token of any account, apart from the admin's, and sees each token that they hand out. So rule 6 holds of whoever has my token, and a teacher who replaced it could change my marks, though I'd notice that mine had ended.
+- Deleting a teacher doesn't end the tokens that they handed out, since that would lock their students out. A teacher who kept a copy of one, even another teacher's, can use it until it's replaced.
+- `/healthz` doesn't check the database.
