@@ -132,6 +132,85 @@ test "the moves that were saved with invisible characters are tidied at startup"
   })
 }
 
+// Ann, who is account 2, finds Wrap shaky and knows Unwrap.
+fn set_up_wrap(wrap_ends_in: Str, unwrap_starts_in: Str) {
+  ann = add_person("ann")
+  _ = ann.mark(add_move("Wrap", "open", wrap_ends_in), "shaky")
+  _ = ann.mark(add_move("Unwrap", unwrap_starts_in, "open"), "known")
+}
+
+fn expect_wrap_loops(through: Str) {
+  drill = admin().get("/drill?attendee=2")
+  expect step_names(drill) == ["Wrap", "Unwrap"] and drill.int_at("left_out.size") == 0
+  expect drill.text_at("steps.0.purpose") == "practice"
+  expect drill.text_at("steps.1.purpose") == "link"
+  expect drill.int_at("beats") == 16 and drill.int_at("phrases") == 2
+  expect admin().get("/moves/1").text_at("end.hold") == through
+  expect admin().get("/dead-ends?attendee=2").int_at("items.size") == 0
+}
+
+test "a phone's apostrophe or dash doesn't break a loop" {
+  (on_phone, on_laptop, shown) =
+    each(("lady\u{2019}s wrap", "Lady's Wrap", "lady's wrap"), ("R\u{2013}R", "r-r", "r-r"))
+  with_server(() => {
+    set_up_wrap(on_phone, on_laptop)
+    expect_wrap_loops(through: shown)
+  })
+}
+
+test "a hyphen isn't a space, and an accent counts" {
+  (one, other) = each(("cross-hand", "cross hand"), ("ca\u{ed}da", "caida"))
+  with_server(() => {
+    set_up_wrap(one, other)
+    drill = admin().get("/drill?attendee=2")
+    expect drill.int_at("steps.size") == 0 and drill.text_at("left_out.0.move.name") == "Wrap"
+    expect drill.text_at("left_out.0.reason") == "no_way_back"
+  })
+}
+
+test "a move's name keeps its apostrophe, and is taken whichever is typed" {
+  with_server(() => {
+    added = admin().post("/moves", move_json("Lady\u{2019}s turn", "open", "open"))
+    expect added.status() == 201 and added.text_at("name") == "Lady\u{2019}s turn"
+    again = admin().post("/moves", move_json("lady\u{b4}s turn", "open", "open"))
+    expect again.status() == 409 and again.text_at("code") == "name_taken"
+  })
+}
+
+// Starts the server on a database from before apostrophes, quotation marks and dashes were plain.
+fn with_old_school(rows: Sql, scene: fn()) {
+  test_db.run(main, database.Migrations.steps[..7], inserts: [rows], scene)
+}
+
+const curly_school: Sql = """
+  insert into move (name, name_key, start_hold, start_foot, end_hold, end_foot, beats) values
+    ('Wrap', 'wrap', 'open', 'left', 'lady\u{2019}s wrap', 'left', 8),
+    ('Unwrap', 'unwrap', 'lady''s wrap', 'left', 'open', 'left', 8),
+    ('Lady\u{2019}s turn', 'lady\u{2019}s turn', 'open', 'left', 'open', 'left', 8),
+    ('Lady''s turn', 'lady''s turn', 'open', 'left', 'open', 'left', 8);
+  insert into account (name, role) values ('ann', 'student');
+  insert into mark values (2, 1, 'shaky'), (2, 2, 'known')
+  """
+
+test "moves that were saved with a curly apostrophe connect, and keep their ids and marks" {
+  with_old_school(curly_school, () => {
+    expect_wrap_loops(through: "lady's wrap")
+    expect test_db.rows("select id, name from move order by id")
+      == [["1", "Wrap"], ["2", "Unwrap"], ["3", "Lady\u{2019}s turn"], ["4", "Lady's turn"]]
+    expect admin().get("/accounts/2/marks").json_at("items")
+      == `[{"move_id":1,"level":"shaky"},{"move_id":2,"level":"known"}]`
+  })
+}
+
+test "of two saved moves that now share a name, one has to be renamed when it's corrected" {
+  with_old_school(curly_school, () => {
+    expect admin().put("/moves/4", move_json("Lady's turn", "open", "open")).status() == 200
+    expect admin().put("/moves/3", move_json("Lady\u{2019}s turn", "open", "open")).text_at("code")
+      == "name_taken"
+    expect admin().put("/moves/3", move_json("Right turn", "open", "open")).status() == 200
+  })
+}
+
 test "a move that makes no sense is refused" {
   with_server(() => {
     for body in [
