@@ -4,6 +4,7 @@ import keys { FakeKeys }
 import random
 import sql
 import tasks
+import unicode
 import server/access_test { Customer }
 import server/db { Schema }
 import server/request_search
@@ -13,6 +14,7 @@ import server/two_worlds
 import ./dance { Move }
 import ./drills
 import ./model
+import ./names
 import ./samples
 import ./suggestions
 
@@ -208,6 +210,55 @@ test "of two saved moves that now share a name, one has to be renamed when it's 
     expect admin().put("/moves/3", move_json("Lady\u{2019}s turn", "open", "open")).text_at("code")
       == "name_taken"
     expect admin().put("/moves/3", move_json("Right turn", "open", "open")).status() == 200
+  })
+}
+
+// The migrations have their own copy of the rule, in SQL. This tries it on each of Unicode's first
+// 12,288 characters that the old rule kept, and those include all that README.md lists.
+test "a name or a hold that was saved by the old rule is the same as one that's typed today" {
+  kept = List
+    .filled_by(0x3000, code => Char.of(u32(code)) else panic("it's no surrogate"))
+    .filter(c => not (c.is_unsafe_to_print() or c.is_space() or unicode.is_default_ignorable(c)))
+  typed = kept.chunks(30).map(chunk => "x{chunk.map(c => "{c}").join("")}x")
+  old_keys = typed.map(text => unicode.name_key(text))
+  old_moves: Sql = """
+    insert into move (name, name_key, start_hold, start_foot, end_hold, end_foot, beats)
+    select name, old_key, old_key, 'left', old_key, 'left', 8
+    from unnest({typed}::text[], {old_keys}::text[]) as old (name, old_key)
+    """
+  with_old_school(old_moves, () => {
+    saved = test_db.rows("select name, name_key, start_hold, end_hold from move order by id")
+    expect saved.size == typed.size
+    for i, text in typed {
+      key = names.key(text)
+      expect saved[i] == [text, key, key, key]
+    }
+  })
+}
+
+test "a name that saved moves share is taken for as long as any of them has it" {
+  spellings = ["Lady\u{2019}s turn", "Lady's turn", "Lady\u{2018}s turn", "Lady`s turn"]
+  old_moves: Sql = """
+    insert into move (name, name_key, start_hold, start_foot, end_hold, end_foot, beats)
+    select name, lower(name), 'open', 'left', 'open', 'left', 8
+    from unnest({spellings[..each(2, 4)]}::text[]) as name
+    """
+  (is_reversed, renames) = (each(false, true), each(false, true))
+  with_old_school(old_moves, () => {
+    ids = List.filled_by(admin().get("/moves").int_at("items.size"), i => i + 1)
+    other = add_move("Basic", "open", "open")
+    namesake = move_json("LADY\u{b4}S TURN", "open", "open")
+    for id in if is_reversed { ids.reversed() } else { ids } {
+      expect admin().post("/moves", namesake).status() == 409
+      expect admin().put("/moves/{other}", namesake).status() == 409
+      if renames {
+        expect admin().put("/moves/{id}", move_json("Turn {id}", "open", "open")).status() == 200
+      } else {
+        expect admin().delete("/moves/{id}").status() == 204
+      }
+    }
+
+    expect admin().post("/moves", namesake).status() == 201
   })
 }
 

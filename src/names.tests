@@ -47,3 +47,45 @@ test "names that look different stay different" {
   looks = ["cross hand", "crosshand", "cross-hand", "cross hands", "cro\u{301}ss hand", "\u{1f483}"]
   expect Set.of(looks.map(name => key(name))).size == looks.size
 }
+
+// Each plain character, and those that README.md says count as it.
+const look_alikes: List<(Text, Text)> = [
+  ("'", "\u{2018}\u{2019}\u{2bc}\u{60}\u{b4}"),
+  ("\"", "\u{201c}\u{201d}\u{201e}"),
+  ("-", "\u{2010}\u{2011}\u{2012}\u{2013}\u{2014}\u{2015}\u{2212}"),
+]
+
+fn every_char() -> List<Char> {
+  var found = List<Char>()
+  for code in 0..=0x10ffff { found.push(Char.of(u32(code)) else continue) }
+  found
+}
+
+test "no listed apostrophe, quotation mark or dash, wherever it's put, makes another name" {
+  for (plain, others) in look_alikes {
+    for other in others.chars {
+      for form in ["_", "_s", "r_r", "ladies_", "a _ b", "__a_"] {
+        typed = form.replace("_", "{other}")
+        expect Name.of(typed) is not none and tidy(typed) == typed
+        expect key(typed) == form.replace("_", plain)
+      }
+    }
+  }
+}
+
+// Unicode's own rules turn a few characters into listed ones, as they do U+0149 into U+02BC and n.
+test "every visible character counts as itself, apart from its case and the listed ones" {
+  set_time_limit(120s)
+  for c in every_char() {
+    if c.is_space() or unicode.is_default_ignorable(c) { continue }
+    expected = unicode.name_key("{c}").char_list().map(part => {
+      if look_alikes.first_where(((_, others)) => others.contains("{part}")) is some((plain, _)) {
+        plain
+      } else {
+        "{part}"
+      }
+    })
+
+    expect key("{c}") == expected.join("")
+  }
+}
