@@ -1,7 +1,7 @@
 # Notes
 
 ## Open questions
-- **Are "lady’s wrap" and "lady's wrap" one hold?** No. Punctuation and accents count, so moves that were typed with a phone's curly apostrophe don't connect to those with a straight one. The alternative is to treat the two as one, or to have teachers declare the holds.
+None.
 
 ## Rules that must always hold
 1. Each move of a drill starts in the hold and on the foot where the last one ended, including where the loop closes.
@@ -11,6 +11,7 @@
 5. A hold is called a dead end just when the class can enter it and can never leave it.
 6. Only I change my marks, and only teachers and I see them. Only teachers change the moves and the accounts.
 7. A student can save nothing but one mark for each move, so no student can fill the database.
+8. Two holds that differ only in the kind of apostrophe, quotation mark or dash that README.md lists are one hold, whenever they were recorded.
 
 ## Other rules
 - There's one school. All of its teachers share its moves and students, and a class is whoever attends.
@@ -25,7 +26,8 @@
 - When two loops have equally many requested moves, the one with the earliest recorded move is the drill. A drill begins with its earliest recorded requested move.
 - If nothing is requested, or nothing requested can be looped, the drill has no steps and lasts 0 beats.
 - The suggestion is the move that would leave the fewest requested moves out. Ties go, in turn, to one that starts where one of the class's moves starts or ends, that leaves the fewest dead ends, that can be looped, that the fewest attendees have to learn, and that was recorded first. It's null if every move is requested or familiar.
-- A hold isn't declared, and exists once a move names it. Holds and moves' names are compared without regard to case, extra spaces, the kind of space or invisible characters, such as a zero-width space. A hold is shown in the form that's compared, so "Straße" is "strasse". Two moves can't share a name. If two that are saved already do, one has to be renamed when it's next corrected.
+- A hold isn't declared, and exists once a move names it.
+- Two moves can't share a name. If two that are saved already do, both stay, and one has to be renamed when it's next corrected. No other move can take the name while either has it.
 - A name can't have control characters, or be made only of spaces and invisible characters.
 - Correcting a move keeps its marks. Deleting a move or an account deletes its marks.
 - A teacher's write to the moves or the accounts is done once for each `idempotency-key` header, for a day. Marks and new tokens ignore that header, so each is done whenever it's sent, and removing a mark twice gets 404 the second time.

@@ -87,5 +87,29 @@ pub Migrations is db.Schema {
         from invisible where name_key || start_hold || end_hold ~ one
         """,
     ),
+    // Each kind of apostrophe, quotation mark and dash used to be kept, and a name's key is left as
+    // above. The check stops an older build that's still serving from saving another such hold.
+    db.step(
+      "plain_punctuation_in_moves",
+      """
+        alter table move add constraint plain_holds check (
+          start_hold || end_hold !~ '[\\u2018\\u2019\\u02bc\\u0060\\u00b4\\u201c-\\u201e\\u2010-\\u2015\\u2212]'
+        ) not valid;
+        with saved as (select unnest(array[name_key, start_hold, end_hold]) as was from move),
+        tidied as (
+          select distinct was, translate(was,
+            U&'\\2018\\2019\\02bc\\0060\\00b4\\201c\\201d\\201e\\2010\\2011\\2012\\2013\\2014\\2015\\2212',
+            repeat('''', 5) || repeat('"', 3) || repeat('-', 7)) as tidy
+          from saved),
+        new_keys as (
+          select min(id) as id, tidy from move join tidied on was = name_key
+          where not exists (select 1 from move other where other.name_key = tidy) group by tidy)
+        update move set
+          start_hold = (select tidy from tidied where was = start_hold),
+          end_hold = (select tidy from tidied where was = end_hold),
+          name_key = coalesce((select tidy from new_keys where new_keys.id = move.id), name_key);
+        alter table move validate constraint plain_holds
+        """,
+    ),
   ]
 }

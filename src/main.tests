@@ -1,4 +1,5 @@
 // These tests run the real server beside an empty database, on a simulated network and clock.
+import error
 import json
 import keys { FakeKeys }
 import random
@@ -6,7 +7,7 @@ import sql
 import tasks
 import unicode
 import server/access_test { Customer }
-import server/db { Schema }
+import server/db { Db, Schema }
 import server/request_search
 import server/scenarios { Reply, TestClient, anonymous, as_user, kill, start }
 import server/test_db
@@ -232,6 +233,21 @@ test "a name or a hold that was saved by the old rule is the same as one that's 
     for i, text in typed {
       key = names.key(text)
       expect saved[i] == [text, key, key, key]
+    }
+  })
+}
+
+test "an older build that's still serving can't save a hold that wouldn't connect" {
+  with_server(() => {
+    _ = add_move("Wrap", "open", "open")
+    with Db = test_db.of_scene() {
+      for c in "\u{2019}\u{60}\u{201e}\u{2013}\u{2212}".chars {
+        for (start, end) in [("a{c}b", "open"), ("open", "a{c}b")] {
+          expect db.transaction(tx => {
+            tx.execute("update move set start_hold = {start}, end_hold = {end}")
+          }) fails error.Error { cause: :constraint("plain_holds"), .. }
+        }
+      }
     }
   })
 }

@@ -60,10 +60,13 @@ fn add_move(teacher: Teacher, edit tx: Tx, new: NewMove) -> Created<Move> {
     fail error.conflict("A school can have {max_moves} moves at most.", code: "too_many_moves")
   }
 
+  name_key = names.key(new.name)
+  if is_taken(edit tx, name_key, except: none) { fail name_taken() }
+
   added = tx.execute_one<MoveRow>("""
     insert into {access.editable_moves(teacher)}
       (name, name_key, start_hold, start_foot, end_hold, end_foot, beats)
-    values ({names.tidy(new.name)}, {names.key(new.name)}, {names.key(new.start.hold)},
+    values ({names.tidy(new.name)}, {name_key}, {names.key(new.start.hold)},
       {new.start.foot}, {names.key(new.end.hold)}, {new.end.foot}, {new.beats})
     on conflict (name_key) do nothing returning *
     """)
@@ -75,8 +78,7 @@ fn add_move(teacher: Teacher, edit tx: Tx, new: NewMove) -> Created<Move> {
 fn correct_move(teacher: Teacher, edit tx: Tx, id: MoveId, new: NewMove) -> Move {
   _ = error.found(tx.find<MoveRow>(access.moves(), id))
   name_key = names.key(new.name)
-  namesake = tx.one<MoveId>("select id from {access.moves()} where name_key = {name_key}")
-  if namesake is some(other) and other != id { fail name_taken() }
+  if is_taken(edit tx, name_key, except: id) { fail name_taken() }
 
   row.required(tx.execute_one<MoveRow>("""
     update {access.editable_moves(teacher)}
@@ -90,6 +92,14 @@ fn correct_move(teacher: Teacher, edit tx: Tx, id: MoveId, new: NewMove) -> Move
 
 fn delete_move(teacher: Teacher, edit tx: Tx, id: MoveId) {
   tx.must_change("delete from {access.editable_moves(teacher)} where id = {id}")
+}
+
+// Moves that were saved under an older rule can share a name. One of them has its key, and may keep
+// the name. The rest have stale keys, so once that one has gone, only their names show it's taken.
+fn is_taken(edit tx: Tx, name_key: Str, except: MoveId?) -> Bool {
+  holder = tx.one<MoveId>("select id from {access.moves()} where name_key = {name_key}")
+  if holder is not none { return holder != except }
+  all(edit tx).any(move => move.id != except and names.key(move.name) == name_key)
 }
 
 fn name_taken() -> error.Error {

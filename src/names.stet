@@ -20,7 +20,20 @@ pub fn key(name: Str) -> Text {
     if not unicode.is_default_ignorable(c) { visible.push_char(c) }
   }
 
-  unicode.name_key(tidy(visible))
+  // Punctuation comes last, since folding can produce some: U+0149 becomes U+02BC and n.
+  var plain = ""
+  for c in unicode.name_key(tidy(visible)).chars { plain.push_char(plain_punctuation(c)) }
+  plain
+}
+
+// Phones and word processors put these in place of the key that was pressed.
+fn plain_punctuation(c: Char) -> Char {
+  match c {
+    '\u{2018}' | '\u{2019}' | '\u{2bc}' | '\u{60}' | '\u{b4}' => '\''
+    '\u{201c}'..='\u{201e}' => '"'
+    '\u{2010}'..='\u{2015}' | '\u{2212}' => '-'
+    else => c
+  }
 }
 
 expect tidy("  Dile  que No ") == "Dile que No"
