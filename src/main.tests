@@ -520,6 +520,7 @@ fn set_up_class() -> (Person, Person) {
 }
 
 const both: Str = "attendee=2&attendee=3"
+const planning_routes: List<Text> = ["/drill", "/dead-ends", "/next-move"]
 
 fn step_names(drill: Reply) -> List<Text> {
   List.filled_by(drill.int_at("steps.size"), i => drill.text_at("steps.{i}.move.name"))
@@ -623,13 +624,34 @@ test "the next move is the one that brings a shaky move into the drill" {
 test "a class has to be of real attendees and moves, and only a teacher plans it" {
   with_server(() => {
     (ann, _) = set_up_class()
-    for path in ["/drill", "/dead-ends", "/next-move"] {
+    for path in planning_routes {
       expect admin().get(path).status() == 400
       expect admin().get("{path}?attendee=").status() == 400
       expect admin().get("{path}?{both}&attendee=99").text_at("code") == "no_such_attendee"
       expect admin().get("{path}?{both}&include=99").text_at("code") == "no_such_move"
       expect admin().get("{path}?{both}&{both}").body == admin().get("{path}?{both}").body
       expect ann.client.get("{path}?attendee={ann.id}").status() == 403
+    }
+  })
+}
+
+test "a misspelt query is refused, and doesn't plan for another class" {
+  with_server(() => {
+    (ann, _) = (add_person("ann"), add_person("bob"))
+    _ = ann.mark(add_move("Cross body lead", "closed", "open"), "shaky")
+    _ = ann.mark(add_move("Back to closed", "open", "closed"), "known")
+    drill = admin().get("/drill?attendee=2&attendee=3")
+    expect drill.int_at("steps.size") == 0 and drill.text_at("left_out.0.reason") == "no_way_back"
+    expect drill.text_at("left_out.0.move.name") == "Cross body lead"
+    expect step_names(admin().get("/drill?attendee=2&")) == ["Cross body lead", "Back to closed"]
+
+    for path in planning_routes {
+      for (name, value) in [("atendee", 3), ("includes", 1), ("Include", 1)] {
+        target = "{path}?attendee=2&{name}={value}"
+        refusal = admin().get(target)
+        expect refusal.status() == 400 and refusal.text_at("error").contains(name)
+        expect ann.client.get(target).status() == 403 and anonymous().get(target).status() == 401
+      }
     }
   })
 }
