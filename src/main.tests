@@ -656,6 +656,67 @@ test "a misspelt query is refused, and doesn't plan for another class" {
   })
 }
 
+// Each way to drop, double or capitalize one letter, and the endings that other servers allow.
+fn slips_of(name: Str) -> List<Text> {
+  var slips = ["s", "[]", ".0", " ", "=", "&"].map(ending => "{name}{ending}")
+  for at in 0..name.size {
+    (before, letter, after) = (name[..at], name[at..at + 1], name[at + 1..])
+    for typed in ["", letter.repeat(2), letter.upper_ascii()] {
+      slips.push("{before}{typed}{after}")
+    }
+  }
+
+  slips
+}
+
+test "any name that a planning route doesn't take is named in its refusal, wherever it comes" {
+  path = planning_routes[each(0..planning_routes.size)]
+  with_server(() => {
+    (ann, _) = set_up_class()
+    for name in slips_of("attendee") + slips_of("include") + ["after", "amp;include", "\u{e9}"] {
+      stray = name.percent_encode()
+      for query in ["{stray}=3", "{stray}=3&{both}", "{both}&{stray}", "include=x&{stray}="] {
+        refusal = admin().get("{path}?{query}")
+        expect refusal.status() == 400 and refusal.text_at("error").contains(name)
+      }
+
+      expect ann.client.get("{path}?{both}&{stray}=3").status() == 403
+      expect anonymous().get("{path}?{both}&{stray}=3").status() == 401
+    }
+  })
+}
+
+// There's no account or move 99, so a route that answers has ignored some of its query.
+test "no part of a planning query is ignored, however it's written" {
+  path = planning_routes[each(0..planning_routes.size)]
+  with_server(() => {
+    _ = set_up_class()
+    for separator in ["&", "&&", ";", "?", ",", "%26"] {
+      for name in ["attendee", "include", "%69nclude", "", "+", "%00", "%ff", "%zz"] {
+        for value in ["", "=", "=99", "=2,99", "=2=99"] {
+          if name.is_empty() and value.is_empty() { continue }
+          expect admin().get("{path}?{both}{separator}{name}{value}").status() == 400
+        }
+      }
+    }
+  })
+}
+
+test "a stray & is harmless, a name may be escaped, and other routes ignore unknown names" {
+  with_server(() => {
+    _ = set_up_class()
+    for path in planning_routes {
+      plain = admin().get("{path}?{both}&include=6")
+      expect plain.status() == 200
+      expect admin().get("{path}?&attendee=2&&%61ttendee=3&include=6&").body == plain.body
+    }
+
+    for path in ["/moves", "/moves/1", "/marks", "/accounts", "/accounts/2/marks", "/healthz"] {
+      expect admin().get("{path}?atendee=3").status() == 200
+    }
+  })
+}
+
 // ## The server against a plain school
 
 // What the server should have saved. A mark's key is its account's id and then its move's.
