@@ -12,6 +12,7 @@ None.
 6. Only I change my marks, and only teachers and I see them. Only teachers change the moves and the accounts.
 7. A student can save nothing but one mark for each move, so no student can fill the database.
 8. Two holds that differ only in the kind of apostrophe, quotation mark or dash that README.md lists are one hold, whenever they were recorded.
+9. No part of a planning query is silently ignored.
 
 ## Other rules
 - There's one school. All of its teachers share its moves and students, and a class is whoever attends.
@@ -34,6 +35,7 @@ None.
 - A request that began before its token ended may still be carried out, for a few seconds.
 - Attendance and drills aren't saved. The same attendees, moves and marks always give the same drill.
 - Any account can attend and mark moves, even a teacher's. An attendee or an included move that doesn't exist gets 400, and one that's named twice counts once.
+- A planning query's names are checked before its values, and the error names the first that the route doesn't take. A name is matched after its percent escapes are decoded, and an empty one, as in `&=3`, gets 400 too.
 - Any teacher can add, delete or replace the token of any account, apart from the admin's, and sees each token that they hand out. So rule 6 holds of whoever has my token, and a teacher who replaced it could change my marks, though I'd notice that mine had ended.
 - Deleting a teacher doesn't end the tokens that they handed out, since that would lock their students out. A teacher who kept a copy of one, even another teacher's, can use it until it's replaced.
 - `/healthz` doesn't check the database.

@@ -3,6 +3,7 @@
 import error
 import format
 import json { Json }
+import url
 import server/db { Tx }
 import server/http
 import server/verbs { Verbs }
@@ -30,6 +31,21 @@ const max_attendees = 200
 // This reads ?attendee=2&attendee=3&include=7.
 data ClassQuery is http.Query { attendee: List<Int> = [], include: List<MoveId> = [] }
 
+// The library skips a name that ClassQuery doesn't have, so a misspelt one would quietly plan for
+// some other class. The names are checked first, so that a bad value doesn't hide one.
+fn read_query(request: http.Request, sent: http.Later<ClassQuery>) -> ClassQuery {
+  (_, query_string) = request.target().cut('?')
+  for param in url.parse_query(query_string else "") {
+    if param.name != "attendee" and param.name != "include" {
+      refusal =
+        error.bad_request("A query can only have attendee and include.", code: "no_such_name")
+      fail error.with_field(refusal, param.name)
+    }
+  }
+
+  sent.read()
+}
+
 data Class { attendees: List<Int>, repertoire: List<MarkedMove>, included: List<MoveId> }
 
 fn Class.lesson(self) -> Lesson { Lesson.of(@repertoire, @attendees, @included) }
@@ -40,7 +56,8 @@ fn Class.marks_on(self, move: Move) -> read MarkedMove {
 
 // Reads the accounts, moves and marks as they were at one moment. An id that names nothing is
 // refused, since skipping it would quietly plan for some other class.
-fn load_class(teacher: Teacher, query: ClassQuery) -> Class {
+fn load_class(teacher: Teacher, request: http.Request, sent: http.Later<ClassQuery>) -> Class {
+  query = read_query(request, sent)
   attendees = Set.of(query.attendee).keys().sorted()
   error.check(1 <= attendees.size <= max_attendees, "Name 1 to {max_attendees} attendees.")
 
@@ -66,8 +83,12 @@ fn load_class(teacher: Teacher, query: ClassQuery) -> Class {
 data Request is Json { move_id: MoveId, shaky_for: List<Int>, new_to: List<Int> }
 data DrillReply is Json { drill: format.Flat<Drill>, requested: List<Request> }
 
-fn show_drill(teacher: Teacher, request: http.Request, query: ClassQuery) -> http.Response {
-  class = load_class(teacher, query)
+fn show_drill(
+  teacher: Teacher,
+  request: http.Request,
+  query: http.Later<ClassQuery>,
+) -> http.Response {
+  class = load_class(teacher, request, query)
 
   // The longest drills have tens of thousands of steps, so writing one is long work too.
   body = request.compute(() => {
@@ -90,8 +111,12 @@ fn show_drill(teacher: Teacher, request: http.Request, query: ClassQuery) -> htt
 data DeadEnd is Json { position: Position, entered_by: List<Move> }
 data DeadEndList is Json { items: List<DeadEnd> }
 
-fn list_dead_ends(teacher: Teacher, query: ClassQuery) -> DeadEndList {
-  danceable = load_class(teacher, query).lesson().danceable()
+fn list_dead_ends(
+  teacher: Teacher,
+  request: http.Request,
+  query: http.Later<ClassQuery>,
+) -> DeadEndList {
+  danceable = load_class(teacher, request, query).lesson().danceable()
   items = dead_ends.find(danceable).map(position => DeadEnd {
     position,
     entered_by: danceable.filter(move => move.end == position and move.start != position),
@@ -104,8 +129,12 @@ fn list_dead_ends(teacher: Teacher, query: ClassQuery) -> DeadEndList {
 data NextMove { suggestion: Suggestion? }
 NextMove is Json { writes_null = true }
 
-fn suggest_move(teacher: Teacher, request: http.Request, query: ClassQuery) -> NextMove {
-  class = load_class(teacher, query)
+fn suggest_move(
+  teacher: Teacher,
+  request: http.Request,
+  query: http.Later<ClassQuery>,
+) -> NextMove {
+  class = load_class(teacher, request, query)
   request.compute(() => NextMove {
     suggestion: suggestions.suggest(
       class.lesson(),
