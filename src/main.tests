@@ -278,6 +278,38 @@ test "a name that saved moves share is taken for as long as any of them has it" 
   })
 }
 
+test "a hold is refused if it would be shown with over 60 characters, and else can be sent back" {
+  (too_long, longest) = ("a".repeat(59) + "\u{df}", "a".repeat(58) + "\u{df}")
+  with_server(() => {
+    expect admin().post("/moves", move_json("Wrap", too_long, "open")).status() == 400
+    expect admin().post("/moves", move_json("Wrap", "open", too_long)).status() == 400
+    expect admin().get("/moves").int_at("items.size") == 0
+
+    added = admin().post("/moves", move_json("Wrap", longest, "open"))
+    expect added.status() == 201 and added.text_at("start.hold") == "a".repeat(58) + "ss"
+    expect admin().put("/moves/1", move_json("Wrap", too_long, "open")).status() == 400
+    corrected = admin().put("/moves/1", body_of(json.decode<Move>(added.body)))
+    expect corrected.status() == 200 and corrected.body == added.body
+
+    // A name is shown as it was typed, so only that has to fit.
+    expect admin().post("/moves", move_json(too_long, "open", "open")).status() == 201
+  })
+}
+
+test "a saved hold of over 60 characters stays until its move is corrected" {
+  hold = "a".repeat(59) + "ss"
+  old_move: Sql = """
+    insert into move (name, name_key, start_hold, start_foot, end_hold, end_foot, beats)
+    values ('Wrap', 'wrap', {hold}, 'left', {hold}, 'left', 8)
+    """
+  with_old_school(old_move, () => {
+    expect admin().get("/drill?attendee=1&include=1").text_at("steps.0.move.start.hold") == hold
+    expect admin().put("/moves/1", move_json("Wrap", hold, hold)).status() == 400
+    expect admin().get("/moves/1").text_at("start.hold") == hold
+    expect admin().put("/moves/1", move_json("Wrap", "wrap", "wrap")).status() == 200
+  })
+}
+
 test "a move that makes no sense is refused" {
   with_server(() => {
     for body in [
