@@ -8,7 +8,7 @@ import server/row
 import server/verbs { Verbs }
 import ./access { Teacher }
 import ./dance { Beats, Foot, Move, MoveId, Position, max_moves }
-import ./names { Name }
+import ./names { Hold, Name }
 
 pub fn add_routes(edit router: http.Router<Text>) {
   router.change("POST /moves", add_move)
@@ -52,7 +52,7 @@ fn show_move(_: SignedIn<Text>, id: MoveId) -> Move {
   error.found(db.find<MoveRow>(access.moves(), id)).move()
 }
 
-data NewPosition is Json { hold: Name, foot: Foot }
+data NewPosition is Json { hold: Hold, foot: Foot }
 data NewMove is Json { name: Name, start: NewPosition, end: NewPosition, beats: Beats }
 
 fn add_move(teacher: Teacher, edit tx: Tx, new: NewMove) -> Created<Move> {

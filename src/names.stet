@@ -5,6 +5,9 @@ pub type Name = Text
   where it.char_count() <= 60, "must have at most 60 characters",
     is_legible(it), "must not be blank or have control characters"
 
+// A hold is saved and shown as its key.
+pub type Hold = Name
+
 fn is_legible(name: Str) -> Bool {
   not key(name).is_empty() and not name.char_list().any(c => c.is_unsafe_to_print())
 }

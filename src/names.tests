@@ -89,3 +89,33 @@ test "every visible character counts as itself, apart from its case and the list
     expect key("{c}") == expected.join("")
   }
 }
+
+fn expect_can_be_sent_back(typed: Str) {
+  if Hold.of(typed) is none { return }
+  shown = key(typed)
+  expect Hold.of(shown) is not none and key(shown) == shown
+}
+
+test "a hold with any character can be sent back as it's shown" {
+  set_time_limit(120s)
+  for c in every_char() {
+    expect_can_be_sent_back("{c}")
+    if key("{c}") == "{c}" { continue }
+    for count in [20, 21, 30, 31, 60] { expect_can_be_sent_back("{c}".repeat(count)) }
+    expect_can_be_sent_back("a".repeat(59) + "{c}")
+  }
+}
+
+// Characters that grow, shrink, vanish or combine with their neighbors on the way to a key.
+const shifty: List<Char> = "aI \u{df}\u{130}\u{149}\u{390}\u{1fb3}\u{fb03}\u{1d160}\u{1fef}\u{b4}\u{2019}\u{301}\u{323}\u{344}\u{345}\u{34f}\u{200d}\u{2000}\u{2800}\u{1100}\u{1161}\u{11a8}".char_list()
+
+test "a mix of such characters can be sent back, at any length" (picks: List<u8>) {
+  mix = picks.first_items(12).map(pick => "{shifty[pick % shifty.size]}").join("")
+  for padding in 0..=60 { expect_can_be_sent_back("a".repeat(padding) + mix) }
+}
+
+test "a hold may have 60 characters, both as typed and as shown" {
+  for hold in ["a".repeat(60), "\u{df}".repeat(30), "e\u{301}".repeat(30), "\u{1f483}".repeat(60)] {
+    expect Hold.of(hold) is not none and Hold.of(hold + "a") is none
+  }
+}
