@@ -13,6 +13,7 @@ None.
 7. A student can save nothing but one mark for each move, so no student can fill the database.
 8. Two holds that differ only in the kind of apostrophe, quotation mark or dash that README.md lists are one hold, whenever they were recorded.
 9. No part of a planning query is silently ignored.
+10. Any hold that the service accepts can be sent back as it's shown, and is then the same hold.
 
 ## Other rules
 - There's one school. All of its teachers share its moves and students, and a class is whoever attends.
@@ -27,7 +28,7 @@ None.
 - When two loops have equally many requested moves, the one with the earliest recorded move is the drill. A drill begins with its earliest recorded requested move.
 - If nothing is requested, or nothing requested can be looped, the drill has no steps and lasts 0 beats.
 - The suggestion is the move that would leave the fewest requested moves out. Ties go, in turn, to one that starts where one of the class's moves starts or ends, that leaves the fewest dead ends, that can be looped, that the fewest attendees have to learn, and that was recorded first. It's null if every move is requested or familiar.
-- A hold isn't declared, and exists once a move names it.
+- A hold isn't declared, and exists once a move names it. One that was saved with over 60 characters stays until its move is corrected, and the correction has to shorten it.
 - Two moves can't share a name. If two that are saved already do, both stay, and one has to be renamed when it's next corrected. No other move can take the name while either has it.
 - A name can't have control characters, or be made only of spaces and invisible characters.
 - Correcting a move keeps its marks. Deleting a move or an account deletes its marks.

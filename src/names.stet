@@ -1,12 +1,16 @@
 // The names that people type, for moves, holds and themselves.
 import unicode
 
+const max_chars = 60
+
 pub type Name = Text
-  where it.char_count() <= 60, "must have at most 60 characters",
+  where it.char_count() <= max_chars, "must have at most 60 characters",
     is_legible(it), "must not be blank or have control characters"
 
-// A hold is saved and shown as its key.
+// A hold is shown as its key, which can be longer, and has to fit when it's sent back like that.
 pub type Hold = Name
+  where key(it).char_count() <= max_chars,
+    "must have at most 60 characters as it's shown, where ß is ss"
 
 fn is_legible(name: Str) -> Bool {
   not key(name).is_empty() and not name.char_list().any(c => c.is_unsafe_to_print())

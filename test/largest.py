@@ -41,7 +41,8 @@ def long_name(number):
 
 
 def long_hold(number):
-    """A hold is saved in Unicode's normal form, where each of these notes is three characters."""
+    """The longest that an older version could save, when the limit only held of what was typed. A
+    hold is saved in Unicode's normal form, where each of these notes is three characters."""
     return unicodedata.normalize("NFC", str(number).rjust(60, "\N{MUSICAL SYMBOL EIGHTH NOTE}"))
 
 
