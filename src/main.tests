@@ -310,6 +310,44 @@ test "a saved hold of over 60 characters stays until its move is corrected" {
   })
 }
 
+test "the blank braille cell is a space, so it's no name or hold by itself" {
+  with_server(() => {
+    for body in [
+      move_json("\u{2800}", "open", "open"),
+      move_json("Wrap", "\u{2800}", "open"),
+      move_json("Wrap", "open", "\u{2800}"),
+    ] {
+      expect admin().post("/moves", body).status() == 400
+    }
+
+    account = json.object().text("name", "\u{2800}").text("role", "student").finish()
+    expect admin().post("/accounts", account).status() == 400
+
+    added = admin().post("/moves", move_json("Dile\u{2800}que no", "two\u{2800}hand", "open"))
+    expect added.text_at("name") == "Dile que no" and added.text_at("start.hold") == "two hand"
+  })
+}
+
+test "the moves that were saved with blank braille cells are tidied at startup" {
+  old_moves: Sql = """
+    insert into move (name, name_key, start_hold, start_foot, end_hold, end_foot, beats) values
+      ('A', 'el\u{2800}uno', 'two\u{2800}hand', 'left', '\u{2800}two \u{2800} hand\u{2800}', 'left', 8),
+      ('B', 'el uno\u{2800}', 'lady\u{2019}s\u{2800}wrap', 'left', 'open', 'left', 8),
+      ('C', 'dos\u{2800}', 'open', 'left', 'open', 'left', 8),
+      ('D', 'dos', 'open', 'left', 'open', 'left', 8),
+      ('E', '\u{2800}', '\u{2800}', 'left', 'open\u{2800}', 'left', 8)
+    """
+  with_old_school(old_moves, () => {
+    expect test_db.rows("select name_key, start_hold, end_hold from move order by id") == [
+      ["el uno", "two hand", "two hand"],
+      ["el uno\u{2800}", "lady's wrap", "open"],
+      ["dos\u{2800}", "open", "open"],
+      ["dos", "open", "open"],
+      ["\u{2800}", "\u{2800}", "open"],
+    ]
+  })
+}
+
 test "a move that makes no sense is refused" {
   with_server(() => {
     for body in [
