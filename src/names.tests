@@ -8,6 +8,9 @@ fn chars_with(property: Str) -> List<Char> {
   found
 }
 
+// Unicode calls the blank braille cell a symbol, but it looks like any other space.
+fn spaces() -> List<Char> { chars_with("White_Space") + "\u{2800}".char_list() }
+
 // A name that's refused does no harm.
 fn expect_same_name(typed: Str, seen: Str) {
   expect Name.of(typed) is none or key(typed) == key(seen)
@@ -26,14 +29,24 @@ test "no invisible character, wherever it's put, makes another name" {
 }
 
 test "no kind of space makes another name" {
-  for space in chars_with("White_Space") {
+  for space in spaces() {
     expect_same_name("{space}cross{space}{space}hand{space}", "cross hand")
   }
 }
 
 test "a name with nothing to see is refused" {
-  for c in chars_with("Default_Ignorable_Code_Point") + chars_with("White_Space") {
+  for c in chars_with("Default_Ignorable_Code_Point") + spaces() {
     expect Name.of("{c}") is none and Name.of("{c} {c}") is none
+    for space in spaces() {
+      expect Name.of("{c}{space}") is none and Hold.of("{space}{c}") is none
+    }
+  }
+}
+
+test "every kind of space that can be typed is shown as one plain space" {
+  for space in spaces().filter(c => not c.is_unsafe_to_print()) {
+    typed = "{space}Two{space} {space}Hand{space}"
+    expect Hold.of(typed) is not none and tidy(typed) == "Two Hand" and key(typed) == "two hand"
   }
 }
 
@@ -76,8 +89,9 @@ test "no listed apostrophe, quotation mark or dash, wherever it's put, makes ano
 // Unicode's own rules turn a few characters into listed ones, as they do U+0149 into U+02BC and n.
 test "every visible character counts as itself, apart from its case and the listed ones" {
   set_time_limit(120s)
+  blanks = Set.of(spaces())
   for c in every_char() {
-    if c.is_space() or unicode.is_default_ignorable(c) { continue }
+    if blanks.has(c) or unicode.is_default_ignorable(c) { continue }
     expected = unicode.name_key("{c}").char_list().map(part => {
       if look_alikes.first_where(((_, others)) => others.contains("{part}")) is some((plain, _)) {
         plain
