@@ -30,7 +30,8 @@ None.
 - The suggestion is the move that would leave the fewest requested moves out. Ties go, in turn, to one that starts where one of the class's moves starts or ends, that leaves the fewest dead ends, that can be looped, that the fewest attendees have to learn, and that was recorded first. It's null if every move is requested or familiar.
 - A hold isn't declared, and exists once a move names it. One that was saved with over 60 characters stays until its move is corrected, and the correction has to shorten it.
 - Two moves can't share a name. If two that are saved already do, both stay, and one has to be renamed when it's next corrected. No other move can take the name while either has it.
-- A name can't have control characters, or be made only of spaces and invisible characters.
+- A name or a hold can't have control characters, or be made only of spaces and invisible characters. A blank one that's already saved stays until its move is corrected.
+- In a hold that's already saved, U+2800 counts as a space too, so it connects to the same hold typed today. Saved names are shown as they were.
 - Correcting a move keeps its marks. Deleting a move or an account deletes its marks.
 - A teacher's write to the moves or the accounts is done once for each `idempotency-key` header, for a day. Marks and new tokens ignore that header, so each is done whenever it's sent, and removing a mark twice gets 404 the second time.
 - A request that began before its token ended may still be carried out, for a few seconds.

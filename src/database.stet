@@ -111,5 +111,24 @@ pub Migrations is db.Schema {
         alter table move validate constraint plain_holds
         """,
     ),
+    // The blank braille cell used not to be a space. What's left as it is follows the rules for
+    // invisible characters, above.
+    db.step(
+      "blank_braille_in_moves",
+      """
+        with saved as (select unnest(array[name_key, start_hold, end_hold]) as was from move),
+        tidied as (
+          select distinct was, nullif(trim(regexp_replace(was, '[ \\u2800]+', ' ', 'g')), '') as tidy
+          from saved),
+        new_keys as (
+          select min(id) as id, tidy from move join tidied on was = name_key
+          where not exists (select 1 from move other where other.name_key = tidy) group by tidy)
+        update move set
+          start_hold = coalesce((select tidy from tidied where was = start_hold), start_hold),
+          end_hold = coalesce((select tidy from tidied where was = end_hold), end_hold),
+          name_key = coalesce((select tidy from new_keys where new_keys.id = move.id), name_key)
+        where name_key || start_hold || end_hold ~ '\\u2800'
+        """,
+    ),
   ]
 }

@@ -16,8 +16,9 @@ fn is_legible(name: Str) -> Bool {
   not key(name).is_empty() and not name.char_list().any(c => c.is_unsafe_to_print())
 }
 
-// Drops the spaces at either end, and leaves one plain space between words.
-pub fn tidy(name: Str) -> Text { unicode.words(name).join(" ") }
+// Drops the spaces at either end, and leaves one plain space between words. The blank braille cell
+// looks like a space, though Unicode doesn't count it as one.
+pub fn tidy(name: Str) -> Text { unicode.words(name.replace("\u{2800}", " ")).join(" ") }
 
 // Two names with the same key mean the same thing. Invisible characters, such as a zero-width space
 // or a soft hyphen, come along with pasted text, so they don't count.
