@@ -13,6 +13,7 @@ import ./runs { Run, is_loop, leads_to, share_loop }
 pub type Reason =
   | no_way_back    // Nothing that the class can dance leads from the move's end back to its start.
   | separate_loop  // The move can be looped, but not along with the drill's moves.
+  | excluded       // The teacher ruled the move out for tonight.
 
 pub data LeftOut is Json { move: Move, reason: Reason, explanation: Text }
 
@@ -23,6 +24,7 @@ pub spec fn is_true(moves: [Move], entry: LeftOut) -> Bool {
   match entry.reason {
     :no_way_back => not leads_to(moves, entry.move.end, entry.move.start)
     :separate_loop => leads_to(moves, entry.move.end, entry.move.start)
+    :excluded => not moves.has(entry.move)
   }
 }
 
@@ -136,12 +138,30 @@ fn most_common(groups: [Int?]) -> Int? {
   (try sizes.entry_list().min_by(entry => -entry.value)).key
 }
 
+// Adds the lesson's excluded moves to these, and puts them all in the order that they were
+// recorded.
+pub fn with_excluded(lesson: Lesson, left_out: [LeftOut]) -> List<LeftOut> {
+  claim result.size == left_out.size + lesson.excluded.size
+  claim every entry in left_out { result.has(entry) }
+  claim every move in lesson.excluded {
+    result.any(entry => entry.move == move and entry.reason is :excluded)
+  }
+
+  claim every entry in result {
+    left_out.has(entry) or (entry.reason is :excluded and lesson.excluded.has(entry.move))
+  }
+
+  excluded = lesson.excluded.map(move => leave_out(move, :excluded))
+  (left_out + excluded).sorted_by(entry => entry.move.id.value)
+}
+
 fn leave_out(move: Move, reason: Reason) -> LeftOut {
   claim result.move == move and result.reason == reason
 
   explanation = match reason {
     :no_way_back => "Nothing that the class can dance leads from {move.end} back to {move.start}."
     :separate_loop => "It needs a loop of its own, since the class can't dance both from the drill to {move.start} and back."
+    :excluded => "It was excluded, so the class can't dance it tonight."
   }
 
   LeftOut { move, reason, explanation }

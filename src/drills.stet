@@ -1,4 +1,4 @@
-// Builds tonight's drill. The claims on `plan` are rules 1 to 4 of NOTES.md.
+// Builds tonight's drill. The claims on `plan` are rules 1 to 4 and 13 of NOTES.md.
 import json { Json }
 import ./coverage { Coverage, LeftOut, is_true }
 import ./dance { Move, max_moves, phrase_beats }
@@ -32,6 +32,7 @@ spec fn are_timed(steps: [Step]) -> Bool {
 pub fn plan(lesson: Lesson) -> Drill {
   require lesson.requested.size + lesson.familiar.size <= max_moves
   spec moves = lesson.requested + lesson.familiar
+  proved require every move in lesson.excluded { not moves.has(move) }
 
   // Each move starts in the hold and on the foot where the last one ended, even as the loop closes.
   claim every i in 1..result.steps.size {
@@ -50,18 +51,26 @@ pub fn plan(lesson: Lesson) -> Drill {
   claim are_timed(result.steps)
 
   // A requested move is either danced or listed, and never both.
-  claim every move in lesson.requested {
+  claim every move in lesson.requested + lesson.excluded {
     result.steps.any(step => step.move == move) != result.left_out.any(entry => entry.move == move)
   }
+
+  // An excluded move is never danced.
+  claim every step in result.steps { not lesson.excluded.has(step.move) }
 
   // Nobody is led into a move that's neither requested nor familiar.
   claim every step in result.steps { is_allowed(lesson, step) }
 
-  // Only requested moves are listed. Each reason is true, and no loop joins that move to the drill.
+  // Only requested moves are listed. Each reason is true, and no loop joins that move to the drill
+  // unless it's excluded.
   claim every entry in result.left_out {
-    lesson.requested.has(entry.move)
-      and is_true(moves, entry)
-      and every step in result.steps { not share_loop(moves, step.move, entry.move) }
+    if entry.reason is :excluded {
+      lesson.excluded.has(entry.move)
+    } else {
+      lesson.requested.has(entry.move)
+        and is_true(moves, entry)
+        and every step in result.steps { not share_loop(moves, step.move, entry.move) }
+    }
   }
 
   // No other loop has more of the requested moves.
@@ -101,7 +110,12 @@ pub fn plan(lesson: Lesson) -> Drill {
   prove lesson.requested.count(move => connected.has(move))
     == lesson.requested.count(move => steps.any(step => step.move == move))
 
-  Drill { beats, phrases: beats / phrase_beats, steps, left_out }
+  Drill {
+    beats,
+    phrases: beats / phrase_beats,
+    steps,
+    left_out: coverage.with_excluded(lesson, left_out),
+  }
 }
 
 // A move that can't share a loop with the first of a loop's moves can't with any of them.

@@ -13,25 +13,47 @@ pub fn MarkedMove.new_to(self, attendees: [Int]) -> List<Int> {
   attendees.filter(who => not @known_by.has(who) and not @shaky_for.has(who))
 }
 
-type Standing = requested | familiar | unfamiliar
+// The moves that the teacher wants drilled tonight, and those that can't be danced, whatever their
+// marks.
+pub data Choices { included: List<MoveId> = [], excluded: List<MoveId> = [] }
 
-fn MarkedMove.standing(self, attendees: [Int], included: [MoveId]) -> Standing {
-  if included.has(@move.id) or attendees.any(who => @shaky_for.has(who)) { return :requested }
+type Standing = requested | familiar | unfamiliar | excluded
+
+// An excluded move has no part in the lesson, unless it would have been drilled.
+fn MarkedMove.standing(self, attendees: [Int], choices: Choices) -> Standing? {
+  is_wanted = choices.included.has(@move.id) or attendees.any(who => @shaky_for.has(who))
+  if choices.excluded.has(@move.id) {
+    return if is_wanted { :excluded } else { none }
+  }
+
+  if is_wanted { return :requested }
   if attendees.all(who => @known_by.has(who)) { :familiar } else { :unfamiliar }
 }
 
-// Each list is in the order that its moves were recorded.
-pub data Lesson { requested: List<Move>, familiar: List<Move>, unfamiliar: List<Move> }
+// Each list is in the order that its moves were recorded. A requested move that the teacher
+// excluded is in `excluded` alone, so the planner never sees it as one that can be danced.
+pub data Lesson {
+  requested: List<Move>,
+  familiar: List<Move>,
+  unfamiliar: List<Move>,
+  excluded: List<Move>,
+}
 
-// `included` has the moves that the teacher wants drilled, whatever their marks.
-pub fn Lesson.of(repertoire: [MarkedMove], attendees: [Int], included: [MoveId]) -> Lesson {
+pub fn Lesson.of(repertoire: [MarkedMove], attendees: [Int], choices: Choices) -> Lesson {
   // The requested moves are just those that someone here finds shaky, or the teacher included.
   claim every move: Move {
-    result.requested.has(move) == any marked in repertoire {
+    (result.requested.has(move) or result.excluded.has(move)) == any marked in repertoire {
       marked.move == move
-        and (included.has(move.id) or any who in attendees { marked.shaky_for.has(who) })
+        and (choices.included.has(move.id) or any who in attendees { marked.shaky_for.has(who) })
     }
   }
+
+  // An excluded move can't be danced or taught, and no other is called excluded.
+  claim every move in result.requested + result.familiar + result.unfamiliar {
+    not choices.excluded.has(move.id)
+  }
+
+  claim every move in result.excluded { choices.excluded.has(move.id) }
 
   // Everyone here knows each familiar move.
   claim every move in result.familiar {
@@ -40,27 +62,32 @@ pub fn Lesson.of(repertoire: [MarkedMove], attendees: [Int], included: [MoveId])
     }
   }
 
-  // No move that everyone here knows goes unused.
+  // No move that everyone here knows goes unused, unless it's excluded.
   claim every marked in repertoire {
     if every who in attendees { marked.known_by.has(who) } {
-      result.familiar.has(marked.move) or result.requested.has(marked.move)
+      result.familiar.has(marked.move)
+        or result.requested.has(marked.move)
+        or choices.excluded.has(marked.move.id)
     }
   }
 
-  // The unfamiliar moves are just those that aren't requested, and that someone here doesn't know.
+  // The unfamiliar moves are just those that are neither requested nor excluded, and that someone
+  // here doesn't know.
   claim every move: Move {
     result.unfamiliar.has(move) == any marked in repertoire {
       marked.move == move
-        and not included.has(move.id)
+        and not choices.included.has(move.id)
+        and not choices.excluded.has(move.id)
         and (every who in attendees { not marked.shaky_for.has(who) })
         and any who in attendees { not marked.known_by.has(who) }
     }
   }
 
   Lesson {
-    requested: moves_with(:requested, repertoire, attendees, included),
-    familiar: moves_with(:familiar, repertoire, attendees, included),
-    unfamiliar: moves_with(:unfamiliar, repertoire, attendees, included),
+    requested: moves_with(:requested, repertoire, attendees, choices),
+    familiar: moves_with(:familiar, repertoire, attendees, choices),
+    unfamiliar: moves_with(:unfamiliar, repertoire, attendees, choices),
+    excluded: moves_with(:excluded, repertoire, attendees, choices),
   }
 }
 
@@ -68,10 +95,10 @@ fn moves_with(
   standing: Standing,
   repertoire: [MarkedMove],
   attendees: [Int],
-  included: [MoveId],
+  choices: Choices,
 ) -> List<Move> {
   repertoire
-    .filter(marked => marked.standing(attendees, included) == standing)
+    .filter(marked => marked.standing(attendees, choices) == standing)
     .map(marked => marked.move)
 }
 

@@ -743,7 +743,10 @@ test "any name that a planning route doesn't take is named in its refusal, where
   path = planning_routes[each(0..planning_routes.size)]
   with_server(() => {
     (ann, _) = set_up_class()
-    for name in slips_of("attendee") + slips_of("include") + ["after", "amp;include", "\u{e9}"] {
+    for name in slips_of("attendee")
+        + slips_of("include")
+        + slips_of("exclude")
+        + ["after", "amp;include", "\u{e9}"] {
       stray = name.percent_encode()
       for query in ["{stray}=3", "{stray}=3&{both}", "{both}&{stray}", "include=x&{stray}="] {
         refusal = admin().get("{path}?{query}")
@@ -762,7 +765,7 @@ test "no part of a planning query is ignored, however it's written" {
   with_server(() => {
     _ = set_up_class()
     for separator in ["&", "&&", ";", "?", ",", "%26"] {
-      for name in ["attendee", "include", "%69nclude", "", "+", "%00", "%ff", "%zz"] {
+      for name in ["attendee", "include", "exclude", "%69nclude", "", "+", "%00", "%ff", "%zz"] {
         for value in ["", "=", "=99", "=2,99", "=2=99"] {
           if name.is_empty() and value.is_empty() { continue }
           expect admin().get("{path}?{both}{separator}{name}{value}").status() == 400
@@ -783,6 +786,98 @@ test "a stray & is harmless, a name may be escaped, and other routes ignore unkn
 
     for path in ["/moves", "/moves/1", "/marks", "/accounts", "/accounts/2/marks", "/healthz"] {
       expect admin().get("{path}?atendee=3").status() == 200
+    }
+  })
+}
+
+// ## Skipping a move
+
+// Each move has its start, its end, its beats, and then a letter for each student's mark: k for
+// known, s for shaky and - for none. The students are Ann (2), Bob (3) and Cy (4).
+fn set_up_school(syllabus: [(Str, Str, Str, Int, Str)]) -> List<Person> {
+  students: List<Person> = [add_person("ann"), add_person("bob"), add_person("cy")]
+  for (name, from, to, beats, letters) in syllabus {
+    id = add_move(name, from, to, beats)
+    for i, letter in letters.bytes {
+      if letter != '-' {
+        _ = students[i].mark(id, if letter == 's' { "shaky" } else { "known" })
+      }
+    }
+  }
+
+  students
+}
+
+fn set_up_eight_moves() -> List<Person> {
+  set_up_school([
+    ("Open break", "closed", "open", 8, "kkk"),
+    ("Back to closed", "open", "closed", 8, "kkk"),
+    ("Right turn", "open", "open", 8, "skk"),
+    ("Copa", "open", "open", 16, "ks-"),
+    ("Suzie Q", "apart", "apart", 8, "kss"),
+    ("Setenta", "open", "hammerlock", 8, "skk"),
+    ("Basic", "closed", "closed", 8, "skk"),
+    ("Unwind", "hammerlock", "open", 8, "---"),
+  ])
+}
+
+const all_three: Str = "attendee=2&attendee=3&attendee=4"
+
+fn reasons(plan: Reply) -> List<Text> {
+  List.filled_by(plan.int_at("left_out.size"), i => {
+    expect not plan.text_at("left_out.{i}.explanation").is_blank()
+    "{plan.text_at("left_out.{i}.move.name")}: {plan.text_at("left_out.{i}.reason")}"
+  })
+}
+
+test "an excluded move that's shaky is still requested, and is counted as left out" {
+  with_server(() => {
+    _ = set_up_eight_moves()
+    drill = admin().get("/drill?{all_three}&exclude=4")
+    expect step_names(drill) == ["Right turn", "Back to closed", "Basic", "Open break"]
+    expect reasons(drill) == ["Copa: excluded", "Suzie Q: separate_loop", "Setenta: no_way_back"]
+    expect drill.json_at("requested") == admin().get("/drill?{all_three}").json_at("requested")
+    expect admin().get("/drill?{all_three}&exclude=4&exclude=4").body == drill.body
+
+    next = admin().get("/next-move?{all_three}&exclude=4")
+    expect next.text_at("suggestion.move.name") == "Unwind"
+    expect next.json_at("suggestion.left_out") == `{"before":3,"after":2}`
+  })
+}
+
+test "reasons and dead ends go by the moves that aren't excluded" {
+  with_server(() => {
+    _ = set_up_eight_moves()
+    expect reasons(admin().get("/drill?{all_three}&exclude=2&exclude=6"))
+      == ["Suzie Q: separate_loop", "Setenta: excluded", "Basic: separate_loop"]
+
+    found = admin().get("/dead-ends?{all_three}&exclude=2&exclude=6")
+    expect found.int_at("items.size") == 1 and found.int_at("items.0.entered_by.size") == 1
+    expect found.json_at("items.0.position") == `{"hold":"open","foot":"left"}`
+    expect found.text_at("items.0.entered_by.0.name") == "Open break"
+
+    usual = admin().get("/dead-ends?{all_three}")
+    expect usual.int_at("items.size") == 1
+      and usual.text_at("items.0.position.hold") == "hammerlock"
+  })
+}
+
+test "an excluded move is never suggested" {
+  with_server(() => {
+    _ = set_up_eight_moves()
+    expect admin().get("/next-move?{all_three}&exclude=8").body == `{"suggestion":null}`
+  })
+}
+
+test "an excluded move has to exist, and can't be included too" {
+  with_server(() => {
+    _ = set_up_eight_moves()
+    for path in planning_routes {
+      unknown = admin().get("{path}?{all_three}&exclude=99")
+      expect unknown.status() == 400 and unknown.text_at("code") == "no_such_move"
+      clash = admin().get("{path}?{all_three}&include=1&include=3&exclude=2&exclude=3")
+      expect clash.status() == 400 and clash.text_at("code") == "included_and_excluded"
+      expect clash.text_at("error").contains("Move 3 ")
     }
   })
 }
@@ -857,14 +952,19 @@ fn School.expect_saved(self) {
 }
 
 // The planner has its own tests. This checks what it's given, and that its answers are sent whole.
-fn School.expect_plans(self, attendees: [Int], included: [Move]) {
+fn School.expect_plans(self, attendees: [Int], included: [Move], excluded: [Move]) {
   query = (
     attendees.reversed().map(who => "attendee={who}")
       + included.map(move => "include={move.id.value}")
+      + excluded.map(move => "exclude={move.id.value}")
   ).join("&")
+  requested =
+    @moves.filter(move => included.has(move) or not @at_level("shaky", attendees, move).is_empty())
   var lesson = samples.lesson_of([])
   for move in @moves {
-    if included.has(move) or not @at_level("shaky", attendees, move).is_empty() {
+    if excluded.has(move) {
+      if requested.has(move) { lesson.excluded.push(move) }
+    } else if requested.has(move) {
       lesson.requested.push(move)
     } else if @at_level("known", attendees, move) == attendees {
       lesson.familiar.push(move)
@@ -875,8 +975,8 @@ fn School.expect_plans(self, attendees: [Int], included: [Move]) {
 
   drill = admin().get("/drill?{query}")
   expect json.decode<drills.Drill>(drill.body) == drills.plan(lesson)
-  expect drill.int_at("requested.size") == lesson.requested.size
-  for i, move in lesson.requested {
+  expect drill.int_at("requested.size") == requested.size
+  for i, move in requested {
     expect drill.int_at("requested.{i}.move_id") == move.id.value
     expect drill.json_at("requested.{i}.shaky_for")
       == json.encode(@at_level("shaky", attendees, move))
@@ -906,7 +1006,9 @@ test "after any changes, the server has the same moves, marks and plans as a pla
       for _ in 0..4 { school.change_at_random(edit rng) }
       school.expect_saved()
       attendees = rng.sample(school.people.map(person => person.id), 1 + rng.below(3))
-      school.expect_plans(attendees.sorted(), rng.sample(school.moves, rng.below(3)))
+      included = rng.sample(school.moves, rng.below(3))
+      excluded = rng.sample(school.moves.filter(move => not included.has(move)), rng.below(3))
+      school.expect_plans(attendees.sorted(), included, excluded)
     }
   })
 }

@@ -52,7 +52,8 @@ fn prospect_of(lesson: Lesson, move: Move) -> Prospect {
   known = lesson.requested + lesson.familiar
   Prospect {
     move,
-    left_out: lesson.requested.size - best_loop(lesson.requested, lesson.familiar + [move]).size,
+    left_out: (lesson.requested + lesson.excluded).size
+      - best_loop(lesson.requested, lesson.familiar + [move]).size,
     is_near: known.flat_map(other => [other.start, other.end]).has(move.start),
     dead_ends: dead_ends_of(known + [move]).size,
     can_be_looped: can_reach(known, move.end, move.start),

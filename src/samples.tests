@@ -16,7 +16,7 @@ pub fn move(id: Int, start: Str, end: Str, beats: Beats = 8) -> Move {
 pub fn ids(moves: [Move]) -> List<Int> { moves.map(each_move => each_move.id.value) }
 
 pub fn lesson_of(requested: [Move], familiar: [Move] = [], unfamiliar: [Move] = []) -> Lesson {
-  Lesson { requested, familiar, unfamiliar }
+  Lesson { requested, familiar, unfamiliar, excluded: [] }
 }
 
 // Returns a small lesson with few positions, so that its moves often connect and often don't.

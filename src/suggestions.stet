@@ -34,11 +34,16 @@ fn Suggestion.rank(self) -> (Int, Bool, Int, Bool, Int) {
 // How many of the requested moves the drill would leave out, once the class had learned this one.
 fn left_out_after(lesson: Lesson, move: Move) -> Int {
   require lesson.requested.size + lesson.familiar.size < max_moves
+  proved require every other in lesson.requested + lesson.familiar + [move] {
+    not lesson.excluded.has(other)
+  }
+
   claim result
     == drills.plan(Lesson {
       requested: lesson.requested,
       familiar: lesson.familiar + [move],
       unfamiliar: [],
+      excluded: lesson.excluded,
     }).left_out.size
 
   claim never panics
@@ -47,15 +52,17 @@ fn left_out_after(lesson: Lesson, move: Move) -> Int {
     requested: copy lesson.requested,
     familiar: (copy lesson.familiar) + [move],
     unfamiliar: [],
+    excluded: [],
   }
 
-  Coverage.of(taught).left_out.size
+  Coverage.of(taught).left_out.size + lesson.excluded.size
 }
 
 // `new_to` gives the attendees who haven't learned a move. A tie goes to the earliest move.
 pub fn suggest(lesson: Lesson, new_to: pure fn(Move) -> List<Int>) -> Suggestion? {
   require lesson.requested.size + lesson.familiar.size + lesson.unfamiliar.size <= max_moves
   spec known = lesson.requested + lesson.familiar
+  proved require every move in known + lesson.unfamiliar { not lesson.excluded.has(move) }
 
   claim (result is none) == lesson.unfamiliar.is_empty()
   claim if result is some(best) { lesson.unfamiliar.has(best.move) }
@@ -74,7 +81,7 @@ pub fn suggest(lesson: Lesson, new_to: pure fn(Move) -> List<Int>) -> Suggestion
   }
 
   danceable = lesson.danceable()
-  left_out = Coverage.of(lesson).left_out.size
+  left_out = Coverage.of(lesson).left_out.size + lesson.excluded.size
   dead_end_count = dead_ends.find(danceable).size
 
   options = lesson.unfamiliar.map(move => {

@@ -69,7 +69,10 @@ fn expect_plain_suggestion(lesson: Lesson) {
   expect suggest(lesson, learners) == plain.map(best => Suggestion {
     move: best.move,
     new_to: learners(best.move),
-    left_out: Change { before: lesson.requested.size - in_drill.size, after: best.left_out },
+    left_out: Change {
+      before: (lesson.requested + lesson.excluded).size - in_drill.size,
+      after: best.left_out,
+    },
     dead_ends: Change { before: dead_end_count, after: best.dead_ends },
     starts_from_known_position: best.is_near,
     can_be_looped: best.can_be_looped,
@@ -78,6 +81,15 @@ fn expect_plain_suggestion(lesson: Lesson) {
 
 test "a small class gets the plain version's suggestion" {
   expect_plain_suggestion(random_lesson(each(0..2000)))
+}
+
+test "the counts of left-out moves have the excluded ones" {
+  lesson = Lesson {
+    ..random_lesson(each(0..100)),
+    excluded: [move(98, "open", "open"), move(99, "wrap", "open")],
+  }
+
+  expect_plain_suggestion(lesson)
 }
 
 test "a large class gets the plain version's suggestion" {

@@ -11,7 +11,7 @@ import ./access { Teacher }
 import ./dance { Move, MoveId, Position }
 import ./dead_ends
 import ./drills { Drill }
-import ./lessons { Lesson, MarkedMove }
+import ./lessons { Choices, Lesson, MarkedMove }
 import ./marks
 import ./moves
 import ./suggestions { Suggestion }
@@ -28,17 +28,25 @@ pub fn add_routes(edit router: http.Router<Text>) {
 
 const max_attendees = 200
 
-// This reads ?attendee=2&attendee=3&include=7.
-data ClassQuery is http.Query { attendee: List<Int> = [], include: List<MoveId> = [] }
+// This reads ?attendee=2&attendee=3&include=7&exclude=4.
+data ClassQuery is http.Query {
+  attendee: List<Int> = [],
+  include: List<MoveId> = [],
+  exclude: List<MoveId> = [],
+}
+
+const class_names: List<Text> = ["attendee", "include", "exclude"]
 
 // The library skips a name that ClassQuery doesn't have, so a misspelt one would quietly plan for
 // some other class. The names are checked first, so that a bad value doesn't hide one.
 fn read_query(request: http.Request, sent: http.Later<ClassQuery>) -> ClassQuery {
   (_, query_string) = request.target().cut('?')
   for param in url.parse_query(query_string else "") {
-    if param.name != "attendee" and param.name != "include" {
-      refusal =
-        error.bad_request("A query can only have attendee and include.", code: "no_such_name")
+    if not class_names.has(param.name) {
+      refusal = error.bad_request(
+        "A query can only have attendee, include and exclude.",
+        code: "no_such_name",
+      )
       fail error.with_field(refusal, param.name)
     }
   }
@@ -46,9 +54,9 @@ fn read_query(request: http.Request, sent: http.Later<ClassQuery>) -> ClassQuery
   sent.read()
 }
 
-data Class { attendees: List<Int>, repertoire: List<MarkedMove>, included: List<MoveId> }
+data Class { attendees: List<Int>, repertoire: List<MarkedMove>, choices: Choices }
 
-fn Class.lesson(self) -> Lesson { Lesson.of(@repertoire, @attendees, @included) }
+fn Class.lesson(self) -> Lesson { Lesson.of(@repertoire, @attendees, @choices) }
 
 fn Class.marks_on(self, move: Move) -> read MarkedMove {
   @repertoire.first_where(marked => marked.move.id == move.id) else panic("it's the class's move")
@@ -70,17 +78,37 @@ fn load_class(teacher: Teacher, request: http.Request, sent: http.Later<ClassQue
     marks.with_marks(teacher, edit tx, moves.all(edit tx), attendees)
   })
 
-  for id in query.include {
+  for id in query.include + query.exclude {
     if not repertoire.any(marked => marked.move.id == id) {
       fail error.bad_request("There's no move {id.value}.", code: "no_such_move")
     }
   }
 
-  Class { attendees, repertoire, included: query.include }
+  excluded = Set.of(query.exclude)
+  if query.include.first_where(id => excluded.has(id)) is some(id) {
+    fail error.bad_request(
+      "Move {id.value} can't be both included and excluded.",
+      code: "included_and_excluded",
+    )
+  }
+
+  Class {
+    attendees,
+    repertoire,
+    choices: Choices { included: query.include, excluded: query.exclude },
+  }
 }
 
 // Tells the teacher whom to watch during a requested move.
 data Request is Json { move_id: MoveId, shaky_for: List<Int>, new_to: List<Int> }
+
+fn Class.requests(self, lesson: Lesson) -> List<Request> {
+  (lesson.requested + lesson.excluded).sorted_by(move => move.id.value).map(move => {
+    marked = @marks_on(move)
+    Request { move_id: move.id, shaky_for: marked.shaky_for, new_to: marked.new_to(@attendees) }
+  })
+}
+
 data DrillReply is Json { drill: format.Flat<Drill>, requested: List<Request> }
 
 fn show_drill(
@@ -93,15 +121,7 @@ fn show_drill(
   // The longest drills have tens of thousands of steps, so writing one is long work too.
   body = request.compute(() => {
     lesson = class.lesson()
-    requested = lesson.requested.map(move => {
-      marked = class.marks_on(move)
-      Request {
-        move_id: move.id,
-        shaky_for: marked.shaky_for,
-        new_to: marked.new_to(class.attendees),
-      }
-    })
-
+    requested = class.requests(lesson)
     json.encode(DrillReply { drill: format.Flat(drills.plan(lesson)), requested })
   })
 
@@ -125,7 +145,7 @@ fn list_dead_ends(
   DeadEndList { items }
 }
 
-// It's null when the class has nothing left to learn, apart from the requested moves.
+// It's null when the class has nothing left to learn, apart from the requested and excluded moves.
 data NextMove { suggestion: Suggestion? }
 NextMove is Json { writes_null = true }
 
