@@ -9,13 +9,21 @@ import ./paths { Network, Paths }
 import ./runs { Run, is_run, leads_to }
 import ./tours { Distances }
 
-// A run costs its beats, and this much more for each requested move that it repeats. That's more
-// than the longest run of familiar moves, so a run only repeats a move when it has to.
+pub type Aim = fewest_repeats | fewest_beats
+
+// A run costs its beats. If the aim is the fewest repeats, it costs this much more for each
+// requested move in it. That's more than the longest run of familiar moves, so a run then only
+// repeats a move when it has to.
 pub const repeat_cost = max_moves * phrase_beats * max_beats
 
 // The network has a node for each position and each offset into a phrase, so a search finds the
 // cheapest run of each length modulo eight. It has an edge for each move and each offset.
-pub type Joiner { beats: List<Int>, pub readonly floor: Floor, network: Network }
+pub type Joiner {
+  pub readonly aim: Aim,
+  beats: List<Int>,
+  pub readonly floor: Floor,
+  network: Network,
+}
   claim @beats.size == @floor.moves.size, every i, move in @floor.moves { @beats[i] == move.beats }
   claim @network.node_count == @floor.position_count * phrase_beats
   claim @network.edges.size == @beats.size * phrase_beats
@@ -31,9 +39,9 @@ spec fn is_edge(floor: Floor, move: Int, offset: Int, edge: (Int, Int)) -> Bool 
     and edge.1 == floor.edges[move].1 * 8 + (offset + floor.moves[move].beats) % 8
 }
 
-pub fn Joiner.new(lesson: Lesson) -> Joiner {
+pub fn Joiner.new(lesson: Lesson, aim: Aim = :fewest_repeats) -> Joiner {
   require lesson.requested.size + lesson.familiar.size <= max_moves
-  claim identical(result.floor.moves, lesson.requested + lesson.familiar)
+  claim identical(result.floor.moves, lesson.requested + lesson.familiar), result.aim == aim
   claim never panics
 
   moves = lesson.danceable()
@@ -43,7 +51,12 @@ pub fn Joiner.new(lesson: Lesson) -> Joiner {
     invariant edges.size == index * phrase_beats and are_edges(floor, edges, costs)
 
     beats = moves[index].beats
-    cost = if index < lesson.requested.size { beats + repeat_cost } else { beats }
+    cost = if aim is :fewest_repeats and index < lesson.requested.size {
+      beats + repeat_cost
+    } else {
+      beats
+    }
+
     for offset in 0..phrase_beats {
       edges.push((node(start, offset), node(end, offset + beats)))
       costs.push(u32(cost))
@@ -51,7 +64,7 @@ pub fn Joiner.new(lesson: Lesson) -> Joiner {
   }
 
   network = Network(floor.position_count * phrase_beats, edges, costs)
-  Joiner { beats: moves.map(move => Int(move.beats)), floor, network }
+  Joiner { aim, beats: moves.map(move => Int(move.beats)), floor, network }
 }
 
 // The cheapest runs that begin as this move ends, with offsets that count from the move's start.
@@ -171,6 +184,16 @@ pub fn Joiner.join(self, order: [Int]) -> List<Int> {
   }
 
   walk
+}
+
+// Returns the shortest loop of whole phrases that begins with this move, if it has a way back.
+pub fn Joiner.shortest_loop(self, move: Int) -> List<Int>? {
+  spec moves = @floor.moves
+  proved require @aim is :fewest_beats, 0 <= move < moves.size
+
+  runs = @runs_after(move)
+  if runs.cost(@node_before(move, 0)) is none { return none }
+  @leg(move, runs, move, 0)
 }
 
 fn following(order: [Int], i: Int) -> Int {

@@ -1,4 +1,5 @@
-import ./samples { ids, lesson_of, move }
+import ./model
+import ./samples { ids, large_lesson, lesson_of, move, random_lesson }
 
 // Joins the requested moves in their order, and returns the ids of the loop's moves.
 fn joined(requested: [Move], familiar: [Move]) -> List<Int> {
@@ -39,4 +40,20 @@ test "even 2,000 familiar moves are preferred to one repeat" {
     List.filled_by(499, i => move(2 + i, "{i}", "{(i + 1) % 499}", if i == 0 { 249 } else { 256 }))
   walk = joined([move(1, "0", "0", 4)], ring)
   expect walk.count(id => id == 1) == 1 and walk.size == 1 + 4 * 499
+}
+
+test "the shortest loop repeats a requested move if that saves a phrase" {
+  lesson = lesson_of([move(1, "a", "a", 4), move(2, "a", "b")], [move(3, "a", "a", 12)])
+  joiner = Joiner(lesson, :fewest_beats)
+  expect joiner.shortest_loop(0) == some([0, 0]) and joiner.shortest_loop(1) is none
+}
+
+test "each move's shortest loop is as long as the plain version says" {
+  seed = each(0..300)
+  lesson = if seed < 30 { large_lesson(seed) } else { random_lesson(seed) }
+  (joiner, moves) = (Joiner(lesson, :fewest_beats), lesson.danceable())
+  for index, wanted in moves {
+    beats = joiner.shortest_loop(index).map(walk => walk.sum(step => Int(moves[step].beats)))
+    expect beats == model.fewest_phrases(moves, wanted).map(phrases => 8 * phrases)
+  }
 }

@@ -74,3 +74,23 @@ pub fn next_move(lesson: Lesson, learner_count: fn(Move) -> Int) -> Prospect? {
   options = with_least(options, option => learner_count(option.move))
   options.min_by(option => option.move.id.value)
 }
+
+// The fewest phrases of any loop that holds this move. It goes on a beat at a time, noting where
+// the class could be on each.
+pub fn fewest_phrases(moves: [Move], move: Move) -> Int? {
+  if not can_reach(moves, move.end, move.start) { return none }
+
+  var arrivals = Map<Int, List<Position>>(), beat = Int(move.beats)
+  arrivals[beat] = [move.end]
+  loop {
+    here = arrivals.swap_remove(beat) else []
+    if beat % 8 == 0 and here.has(move.start) { return beat / 8 }
+    for next in moves {
+      if here.has(next.start) {
+        arrivals.get_or_insert(beat + next.beats, []).push_unique(next.end)
+      }
+    }
+
+    beat += 1
+  }
+}
