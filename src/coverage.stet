@@ -8,14 +8,21 @@ import json { Json }
 import ./dance { Move, max_moves }
 import ./floor { Floor }
 import ./lessons { Lesson }
-import ./runs { Run, is_loop, leads_to, share_loop }
+import ./runs { Run, is_loop, leads_to, needs_phrases, share_loop }
 
 pub type Reason =
   | no_way_back    // Nothing that the class can dance leads from the move's end back to its start.
   | separate_loop  // The move can be looped, but not along with the drill's moves.
   | excluded       // The teacher ruled the move out for tonight.
+  | too_long       // Every loop that holds the move is over the practice's limit.
 
-pub data LeftOut is Json { move: Move, reason: Reason, explanation: Text }
+// Only a move that's too long has `phrases_needed`, the fewest phrases of any loop that holds it.
+pub data LeftOut is Json {
+  move: Move,
+  reason: Reason,
+  explanation: Text,
+  phrases_needed: Int? = none,
+}
 
 pub data Coverage { connected: List<Move>, left_out: List<LeftOut> }
 
@@ -25,6 +32,7 @@ pub spec fn is_true(moves: [Move], entry: LeftOut) -> Bool {
     :no_way_back => not leads_to(moves, entry.move.end, entry.move.start)
     :separate_loop => leads_to(moves, entry.move.end, entry.move.start)
     :excluded => not moves.has(entry.move)
+    :too_long => entry.phrases_needed is some(phrases) and needs_phrases(moves, entry.move, phrases)
   }
 }
 
@@ -155,14 +163,15 @@ pub fn with_excluded(lesson: Lesson, left_out: [LeftOut]) -> List<LeftOut> {
   (left_out + excluded).sorted_by(entry => entry.move.id.value)
 }
 
-fn leave_out(move: Move, reason: Reason) -> LeftOut {
-  claim result.move == move and result.reason == reason
+pub fn leave_out(move: Move, reason: Reason, phrases_needed: Int? = none) -> LeftOut {
+  claim result.move == move and result.reason == reason and result.phrases_needed == phrases_needed
 
   explanation = match reason {
     :no_way_back => "Nothing that the class can dance leads from {move.end} back to {move.start}."
     :separate_loop => "It needs a loop of its own, since the class can't dance both from the drill to {move.start} and back."
     :excluded => "It was excluded, so the class can't dance it tonight."
+    :too_long => "Even the shortest loop that holds it has more phrases than the limit."
   }
 
-  LeftOut { move, reason, explanation }
+  LeftOut { move, reason, explanation, phrases_needed }
 }

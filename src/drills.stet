@@ -14,7 +14,7 @@ pub data Step is Json { phrase: Int, count: Int, purpose: Purpose, move: Move }
 // There are no steps if none of the requested moves can be looped.
 pub data Drill is Json { beats: Int, phrases: Int, steps: List<Step>, left_out: List<LeftOut> }
 
-spec fn is_allowed(lesson: Lesson, step: Step) -> Bool {
+pub spec fn is_allowed(lesson: Lesson, step: Step) -> Bool {
   match step.purpose {
     :practice => lesson.requested.has(step.move)
     :link => lesson.familiar.has(step.move)
@@ -22,7 +22,7 @@ spec fn is_allowed(lesson: Lesson, step: Step) -> Bool {
 }
 
 // Whether each step begins just as the earlier ones are over.
-spec fn are_timed(steps: [Step]) -> Bool {
+pub spec fn are_timed(steps: [Step]) -> Bool {
   every i, step in steps {
     1 <= step.count <= 8
       and 8 * (step.phrase - 1) + step.count - 1 == steps[..i].sum(earlier => earlier.move.beats)
@@ -86,18 +86,11 @@ pub fn plan(lesson: Lesson) -> Drill {
   claim terminates
 
   Coverage { connected, left_out } = Coverage.of(lesson)
-  indexes = connected.map(move => lesson.requested.find(move) else panic("it was requested"))
-  prove every i, index in indexes { 0 <= index < moves.size and moves[index] == connected[i] }
-
-  joiner = Joiner(lesson)
-  order = joiner.arrange(indexes)
-  walk = joiner.join(order)
+  walk = walk_through(lesson, connected)
   steps = steps_of(lesson, walk)
   beats = steps.sum(step => Int(step.move.beats))
 
-  prove every i, move in connected {
-    walk.has(indexes[i]) and steps.any(step => step.move == move)
-  }
+  prove every move in connected { steps.any(step => step.move == move) }
 
   prove every entry in left_out {
     every i, step in steps {
@@ -118,6 +111,34 @@ pub fn plan(lesson: Lesson) -> Drill {
   }
 }
 
+// Returns the drill's loop through these requested moves, as indexes into the danceable ones.
+pub fn walk_through(lesson: Lesson, connected: [Move]) -> List<Int> {
+  spec moves = lesson.requested + lesson.familiar
+  proved require moves.size <= max_moves, connected.size <= max_moves
+  proved require every a in connected {
+    lesson.requested.has(a) and every b in connected { share_loop(moves, a, b) }
+  }
+
+  claim result.is_empty() == connected.is_empty(), beats_of(moves, result) % 8 == 0
+  claim if connected.size > 0 {
+    is_walk(moves, result, connected[0].start, connected[0].start)
+      and moves[result[0]] == connected[0]
+  }
+
+  claim every move in connected {
+    any index in result { moves[index] == move }
+  }
+
+  claim never panics
+  claim terminates
+
+  indexes = connected.map(move => lesson.requested.find(move) else panic("it was requested"))
+  prove every i, index in indexes { 0 <= index < moves.size and moves[index] == connected[i] }
+
+  joiner = Joiner(lesson)
+  joiner.join(joiner.arrange(indexes))
+}
+
 // A move that can't share a loop with the first of a loop's moves can't with any of them.
 proof fn stays_apart(moves: [Move], walk: [Int], i: Int, outsider: Move) {
   require 0 <= i < walk.size, 0 <= walk[0] < moves.size
@@ -132,7 +153,7 @@ proof fn stays_apart(moves: [Move], walk: [Int], i: Int, outsider: Move) {
 }
 
 // `walk` has indexes into the lesson's danceable moves.
-fn steps_of(lesson: Lesson, walk: [Int]) -> List<Step> {
+pub fn steps_of(lesson: Lesson, walk: [Int]) -> List<Step> {
   spec all = lesson.requested + lesson.familiar
   proved require every index in walk { 0 <= index < all.size }
   claim result.size == walk.size, every i, step in result { step.move == all[walk[i]] }

@@ -6,7 +6,7 @@ import ./dance { Move, Position, max_beats, max_moves, phrase_beats }
 import ./floor { Floor }
 import ./lessons { Lesson }
 import ./paths { Network, Paths }
-import ./runs { Run, is_run, leads_to }
+import ./runs { Run, is_run, leads_to, length }
 import ./tours { Distances }
 
 pub type Aim = fewest_repeats | fewest_beats
@@ -133,6 +133,8 @@ pub spec fn beats_of(moves: [Move], walk: [Int]) -> Int {
 
   walk.sum(i => if 0 <= i < moves.size { Int(moves[i].beats) } else { 0 })
 }
+
+pub fn Joiner.length(self, walk: [Int]) -> Int { walk.sum(move => @beats[move]) }
 
 // Returns the cheapest loop of whole phrases that has these moves in this order.
 pub fn Joiner.join(self, order: [Int]) -> List<Int> {

@@ -29,6 +29,28 @@ pub spec fn share_loop(moves: [Move], a: Move, b: Move) -> Bool {
   leads_to(moves, a.end, b.start) and leads_to(moves, b.end, a.start)
 }
 
+pub spec fn length(run: [Move]) -> Int {
+  claim result >= 0
+
+  run.sum(move => move.beats)
+}
+
+// Whether `run` is a loop of whole phrases that holds this move.
+pub spec fn is_drill_of(moves: [Move], run: [Move], move: Move) -> Bool {
+  is_loop(moves, run) and run.has(move) and length(run) % 8 == 0
+}
+
+// Whether the shortest loop of whole phrases that holds this move has this many.
+pub spec fn needs_phrases(moves: [Move], move: Move, phrases: Int) -> Bool {
+  opaque
+  (any run: Run {
+    is_drill_of(moves, run.moves, move) and length(run.moves) == 8 * phrases
+  })
+    and every run: Run {
+      if is_drill_of(moves, run.moves, move) { length(run.moves) >= 8 * phrases }
+    }
+}
+
 // ## Lemmas
 
 pub proof fn run_leads(moves: [Move], run: [Move], from: Position, to: Position) {

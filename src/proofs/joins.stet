@@ -21,12 +21,6 @@ spec fn is_search_after(joiner: Joiner, move: Int, found: Paths) -> Bool {
     }
 }
 
-spec fn length(run: [Move]) -> Int {
-  claim result >= 0
-
-  run.sum(move => move.beats)
-}
-
 proof fn run_is_reached(joiner: Joiner, from: Int, found: Paths, run: [Move], to: Int) {
   spec moves = joiner.floor.moves
 

@@ -1,0 +1,46 @@
+// Plans the practice as several short drills.
+import json { Json }
+import ./coverage { Coverage, LeftOut }
+import ./dance { Move, max_moves, phrase_beats }
+import ./drills { Step }
+import ./joins { Joiner }
+import ./lessons { Lesson }
+import ./loops { Loop }
+
+pub type MaxPhrases = Int where 1 <= it <= 64
+
+pub data ShortDrill is Json { beats: Int, phrases: Int, steps: List<Step> }
+pub data Practice is Json { drills: List<ShortDrill>, left_out: List<LeftOut> }
+
+pub fn plan(lesson: Lesson, max_phrases: MaxPhrases) -> Practice {
+  require lesson.requested.size + lesson.familiar.size <= max_moves
+
+  joiner = Joiner(lesson, :fewest_beats)
+  limit = max_phrases * phrase_beats
+  whole = drills.walk_through(lesson, Coverage.of(lesson).connected)
+  var walks: List<Loop> = if 0 < joiner.length(whole) <= limit { [whole] } else { [] }
+
+  var left_out = List<LeftOut>()
+  for index, move in lesson.requested {
+    if walks.any(walk => walk.has(index)) { continue }
+    match joiner.shortest_loop(index) {
+      none => left_out.push(coverage.leave_out(move, :no_way_back))
+      some(walk) if joiner.length(walk) <= limit => walks.push(walk)
+      some(walk) =>
+        left_out.push(coverage.leave_out(move, :too_long, joiner.length(walk) / phrase_beats))
+    }
+  }
+
+  Practice {
+    drills: loops.without_spares(walks, lesson.requested.size).map(walk => drill_of(lesson, walk)),
+    left_out: coverage.with_excluded(lesson, left_out),
+  }
+}
+
+// The drill begins with the loop's earliest recorded requested move.
+fn drill_of(lesson: Lesson, walk: [Int]) -> ShortDrill {
+  first = walk.find_min_by(move => move) else panic("a loop has a move")
+  steps = drills.steps_of(lesson, loops.rotated(walk, first))
+  beats = steps.sum(step => Int(step.move.beats))
+  ShortDrill { beats, phrases: beats / phrase_beats, steps }
+}

@@ -1,0 +1,78 @@
+import ./model
+import ./samples { ids, large_lesson, lesson_of, move, random_lesson }
+
+fn ShortDrill.moves(self) -> List<Move> { @steps.map(step => step.move) }
+
+fn Practice.ids(self) -> List<List<Int>> { @drills.map(drill => ids(drill.moves())) }
+
+test "with nothing that can be drilled, there are no drills" {
+  expect plan(lesson_of([], [move(1, "a", "a")]), 8) == Practice { drills: [], left_out: [] }
+  expect plan(lesson_of([move(1, "a", "b")], [], [move(2, "b", "a")]), 8).drills.is_empty()
+}
+
+test "a move that's too long says how many phrases it needs" {
+  practice = plan(lesson_of([move(1, "a", "a", 12)]), 2)
+  expect practice.drills.is_empty() and practice.left_out[0].phrases_needed == 3
+  expect practice.left_out[0].explanation
+    == "Even the shortest loop that holds it has more phrases than the limit."
+}
+
+test "a move is repeated if a familiar run wouldn't fit" {
+  lesson = lesson_of([move(1, "a", "a", 4)], [move(2, "a", "a", 20)])
+  expect plan(lesson, 3).ids() == [[1, 2]] and plan(lesson, 2).ids() == [[1, 1]]
+}
+
+fn expect_loop(lesson: Lesson, drill: ShortDrill, max_phrases: Int) {
+  moves = drill.moves()
+  expect moves.first() == lesson.requested.first_where(wanted => moves.has(wanted))
+
+  var beats = 0
+  for i, step in drill.steps {
+    expect step.move.end == moves[(i + 1) % moves.size].start
+    expect (step.phrase, step.count) == (beats / 8 + 1, beats % 8 + 1)
+    expect (if step.purpose is :practice { lesson.requested } else { lesson.familiar }).has(
+      step.move
+    )
+    beats += step.move.beats
+  }
+
+  expect beats == drill.beats and beats == 8 * drill.phrases and 0 < drill.phrases <= max_phrases
+}
+
+// The requested moves that are in this drill and no other.
+fn Practice.own_moves(self, lesson: Lesson, drill: ShortDrill) -> List<Move> {
+  lesson.requested.filter(wanted => @drills.filter(other => other.moves().has(wanted)) == [drill])
+}
+
+fn expect_practice(lesson: Lesson, max_phrases: MaxPhrases) {
+  practice = plan(lesson, max_phrases)
+  for drill in practice.drills {
+    expect_loop(lesson, drill, max_phrases)
+    expect not practice.own_moves(lesson, drill).is_empty()
+  }
+
+  danced = practice.drills.flat_map(drill => drill.moves())
+  missing = lesson.requested.filter(wanted => not danced.has(wanted))
+  expect practice.left_out.map(entry => entry.move) == missing
+  for entry in practice.left_out {
+    needed = model.fewest_phrases(lesson.requested + lesson.familiar, entry.move)
+    expect entry.phrases_needed == needed
+    expect match needed {
+      none => entry.reason is :no_way_back
+      some(phrases) => entry.reason is :too_long and phrases > max_phrases
+    }
+  }
+
+  whole = drills.plan(lesson)
+  if 0 < whole.phrases <= max_phrases {
+    expect practice.drills.any(drill => drill.steps == whole.steps)
+  }
+}
+
+test "a small class's practice keeps every rule" {
+  expect_practice(random_lesson(each(0..400)), each(1, 2, 3, 5, 8))
+}
+
+test "a large class's practice keeps every rule" {
+  expect_practice(large_lesson(each(0..30)), each(3, 8, 20, 64))
+}
