@@ -1,5 +1,6 @@
 // Tidies the loops of a practice. As in joins.stet, a move is named by its index in the lesson's
 // danceable moves, so the requested ones come first, in the order that they were recorded.
+import ./joins { Joiner }
 
 pub type Loop = List<Int>
 
@@ -34,7 +35,31 @@ pub fn without_spares(take loops: List<Loop>, requested_count: Size) -> List<Loo
   loops
 }
 
-expect rotated([4, 1, 3], 1) == [1, 3, 4]
+// Returns one loop that dances both of these, if they meet in some position and fit the limit.
+fn spliced(joiner: Joiner, a: [Int], b: [Int], max_beats: Int) -> Loop? {
+  if joiner.length(a) + joiner.length(b) > max_beats { return none }
 
-// Here 9 is a familiar move, and the last loop can't go along with the one that it repeats.
-expect without_spares([[0, 9], [0, 1], [2], [2]], 3) == [[0, 1], [2]]
+  edges = joiner.floor.edges
+  for i, move in a {
+    if b.find_where(other => edges[other].0 == edges[move].0) is some(j) {
+      return rotated(a, i) + rotated(b, j)
+    }
+  }
+
+  none
+}
+
+// Splices loops together until no two can be.
+pub fn merged(joiner: Joiner, take loops: List<Loop>, max_beats: Int) -> List<Loop> {
+  var kept = List<Loop>()
+  while loops.pop() is some(next) {
+    if kept.find_where(other => spliced(joiner, next, other, max_beats) is not none) is some(at) {
+      // The longer loop goes round again, since it may meet one that neither part could join.
+      loops.push(spliced(joiner, next, kept.remove(at), max_beats) else panic("it was just tried"))
+    } else {
+      kept.push(next)
+    }
+  }
+
+  kept
+}

@@ -31,8 +31,9 @@ pub fn plan(lesson: Lesson, max_phrases: MaxPhrases) -> Practice {
     }
   }
 
+  tidied = loops.merged(joiner, loops.without_spares(walks, lesson.requested.size), limit)
   Practice {
-    drills: loops.without_spares(walks, lesson.requested.size).map(walk => drill_of(lesson, walk)),
+    drills: tidied.map(walk => drill_of(lesson, walk)),
     left_out: coverage.with_excluded(lesson, left_out),
   }
 }

@@ -51,6 +51,13 @@ fn expect_practice(lesson: Lesson, max_phrases: MaxPhrases) {
     expect not practice.own_moves(lesson, drill).is_empty()
   }
 
+  for i, a in practice.drills {
+    for b in practice.drills[..i] {
+      meet = a.steps.any(step => b.steps.any(other => other.move.start == step.move.start))
+      expect not meet or a.phrases + b.phrases > max_phrases
+    }
+  }
+
   danced = practice.drills.flat_map(drill => drill.moves())
   missing = lesson.requested.filter(wanted => not danced.has(wanted))
   expect practice.left_out.map(entry => entry.move) == missing
