@@ -63,3 +63,26 @@ pub fn merged(joiner: Joiner, take loops: List<Loop>, max_beats: Int) -> List<Lo
 
   kept
 }
+
+// Puts the loops in order of need. `marks` has the number of shaky marks on each requested move.
+pub fn most_needed_first(loops: [Loop], take marks: List<Int>) -> List<Loop> {
+  count = marks.size
+  var waiting = List.filled_by(loops.size, at => Waiting {
+    walk: loops[at],
+    requested: Set.of(loops[at].filter(move => move < count)).keys(),
+    own_move: own_move(loops, at, count) else panic("the spare loops were dropped"),
+  })
+
+  var ordered = List<Loop>()
+  while waiting.find_min_by(one => (-one.requested.sum(move => marks[move]), one.own_move))
+      is some(at) {
+    next = waiting.remove(at)
+    for move in next.requested { marks[move] = 0 }
+    ordered.push(next.walk)
+  }
+
+  ordered
+}
+
+// `requested` has each of the loop's requested moves once.
+data Waiting { walk: Loop, requested: List<Int>, own_move: Int }

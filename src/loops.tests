@@ -17,3 +17,12 @@ test "loops in one hold don't meet if they're on different feet" {
   joiner = Joiner(lesson_of([move(0, "a", "a"), move(1, "a/right", "a/right")]))
   expect merged(joiner, [[0], [1]], 64).size == 2
 }
+
+test "a mark counts once, however often its move is danced" {
+  expect most_needed_first([[0, 0, 0], [1]], [1, 2]) == [[1], [0, 0, 0]]
+  expect most_needed_first([[0, 1], [0, 2], [3]], [3, 1, 1, 2]) == [[0, 1], [3], [0, 2]]
+}
+
+test "a tie ignores the moves that another loop has, even one that has already come" {
+  expect most_needed_first([[0, 3], [2], [0, 1]], [0, 5, 1, 1]) == [[0, 1], [2], [0, 3]]
+}

@@ -12,7 +12,8 @@ pub type MaxPhrases = Int where 1 <= it <= 64
 pub data ShortDrill is Json { beats: Int, phrases: Int, steps: List<Step> }
 pub data Practice is Json { drills: List<ShortDrill>, left_out: List<LeftOut> }
 
-pub fn plan(lesson: Lesson, max_phrases: MaxPhrases) -> Practice {
+// `mark_count` gives the number of attendees who find a move shaky.
+pub fn plan(lesson: Lesson, max_phrases: MaxPhrases, mark_count: pure fn(Move) -> Int) -> Practice {
   require lesson.requested.size + lesson.familiar.size <= max_moves
 
   joiner = Joiner(lesson, :fewest_beats)
@@ -32,8 +33,9 @@ pub fn plan(lesson: Lesson, max_phrases: MaxPhrases) -> Practice {
   }
 
   tidied = loops.merged(joiner, loops.without_spares(walks, lesson.requested.size), limit)
+  ordered = loops.most_needed_first(tidied, lesson.requested.map(move => mark_count(move)))
   Practice {
-    drills: tidied.map(walk => drill_of(lesson, walk)),
+    drills: ordered.map(walk => drill_of(lesson, walk)),
     left_out: coverage.with_excluded(lesson, left_out),
   }
 }

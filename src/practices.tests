@@ -3,15 +3,22 @@ import ./samples { ids, large_lesson, lesson_of, move, random_lesson }
 
 fn ShortDrill.moves(self) -> List<Move> { @steps.map(step => step.move) }
 
+// Some moves have no marks, as when the teacher includes them.
+fn marks_on(wanted: Move) -> Int { wanted.id.value % 3 }
+
+fn planned(lesson: Lesson, max_phrases: MaxPhrases) -> Practice {
+  plan(lesson, max_phrases, marks_on)
+}
+
 fn Practice.ids(self) -> List<List<Int>> { @drills.map(drill => ids(drill.moves())) }
 
 test "with nothing that can be drilled, there are no drills" {
-  expect plan(lesson_of([], [move(1, "a", "a")]), 8) == Practice { drills: [], left_out: [] }
-  expect plan(lesson_of([move(1, "a", "b")], [], [move(2, "b", "a")]), 8).drills.is_empty()
+  expect planned(lesson_of([], [move(1, "a", "a")]), 8) == Practice { drills: [], left_out: [] }
+  expect planned(lesson_of([move(1, "a", "b")], [], [move(2, "b", "a")]), 8).drills.is_empty()
 }
 
 test "a move that's too long says how many phrases it needs" {
-  practice = plan(lesson_of([move(1, "a", "a", 12)]), 2)
+  practice = planned(lesson_of([move(1, "a", "a", 12)]), 2)
   expect practice.drills.is_empty() and practice.left_out[0].phrases_needed == 3
   expect practice.left_out[0].explanation
     == "Even the shortest loop that holds it has more phrases than the limit."
@@ -19,7 +26,7 @@ test "a move that's too long says how many phrases it needs" {
 
 test "a move is repeated if a familiar run wouldn't fit" {
   lesson = lesson_of([move(1, "a", "a", 4)], [move(2, "a", "a", 20)])
-  expect plan(lesson, 3).ids() == [[1, 2]] and plan(lesson, 2).ids() == [[1, 1]]
+  expect planned(lesson, 3).ids() == [[1, 2]] and planned(lesson, 2).ids() == [[1, 1]]
 }
 
 fn expect_loop(lesson: Lesson, drill: ShortDrill, max_phrases: Int) {
@@ -44,8 +51,24 @@ fn Practice.own_moves(self, lesson: Lesson, drill: ShortDrill) -> List<Move> {
   lesson.requested.filter(wanted => @drills.filter(other => other.moves().has(wanted)) == [drill])
 }
 
+fn expect_most_needed_first(lesson: Lesson, practice: Practice) {
+  own_ids = practice.drills.map(drill => practice.own_moves(lesson, drill)[0].id.value)
+  var undrilled = copy lesson.requested
+  for i, drill in practice.drills {
+    needs = practice.drills.map(other => {
+      undrilled.filter(wanted => other.moves().has(wanted)).sum(wanted => marks_on(wanted))
+    })
+
+    for later in i + 1..needs.size {
+      expect needs[i] > needs[later] or (needs[i] == needs[later] and own_ids[i] < own_ids[later])
+    }
+
+    undrilled.retain(wanted => not drill.moves().has(wanted))
+  }
+}
+
 fn expect_practice(lesson: Lesson, max_phrases: MaxPhrases) {
-  practice = plan(lesson, max_phrases)
+  practice = planned(lesson, max_phrases)
   for drill in practice.drills {
     expect_loop(lesson, drill, max_phrases)
     expect not practice.own_moves(lesson, drill).is_empty()
@@ -57,6 +80,8 @@ fn expect_practice(lesson: Lesson, max_phrases: MaxPhrases) {
       expect not meet or a.phrases + b.phrases > max_phrases
     }
   }
+
+  expect_most_needed_first(lesson, practice)
 
   danced = practice.drills.flat_map(drill => drill.moves())
   missing = lesson.requested.filter(wanted => not danced.has(wanted))
