@@ -16,6 +16,7 @@ import ./dance { Move }
 import ./drills
 import ./model
 import ./names
+import ./practices
 import ./samples
 import ./suggestions
 
@@ -590,7 +591,7 @@ fn set_up_class() -> (Person, Person) {
 }
 
 const both: Str = "attendee=2&attendee=3"
-const planning_routes: List<Text> = ["/drill", "/dead-ends", "/next-move"]
+const planning_routes: List<Text> = ["/drill", "/dead-ends", "/next-move", "/practice"]
 
 fn step_names(drill: Reply) -> List<Text> {
   List.filled_by(drill.int_at("steps.size"), i => drill.text_at("steps.{i}.move.name"))
@@ -882,6 +883,141 @@ test "an excluded move has to exist, and can't be included too" {
   })
 }
 
+// ## Short drills
+
+// The names of each drill's moves.
+fn drill_names(practice: Reply) -> List<Text> {
+  json.decode<practices.Practice>(practice.body).drills
+    .map(drill => drill.steps.map(step => step.move.name).join(", "))
+}
+
+test "a practice has the loop of /drill, and a drill for a move that needs its own" {
+  with_server(() => {
+    _ = set_up_eight_moves()
+    (practice, drill) = (admin().get("/practice?{all_three}"), admin().get("/drill?{all_three}"))
+    expect step_names(drill)[0] == "Right turn"
+    expect step_names(drill)[1..].sorted() == ["Back to closed", "Basic", "Copa", "Open break"]
+    expect practice.json_at("drills.0")
+      == `{"beats":48,"phrases":6,"steps":`
+        + drill.json_at("steps")
+        + `,"shaky_for":[2,3],"new_to":[4]}`
+    expect drill_names(practice)[1..] == ["Suzie Q"]
+    expect practice.json_at("drills.1.shaky_for") == "[3,4]"
+    expect practice.json_at("drills.1.new_to") == "[]"
+    expect reasons(practice) == ["Setenta: no_way_back"]
+    expect practice.json_at("left_out.0") == drill.json_at("left_out.1")
+    expect practice.json_at("requested") == drill.json_at("requested")
+    expect admin().get("/practice?{all_three}&exclude=8").body == practice.body
+  })
+}
+
+test "a lower limit splits the drills, and leaves out a move that's too long" {
+  with_server(() => {
+    _ = set_up_eight_moves()
+    three = admin().get("/practice?{all_three}&max_phrases=3")
+    expect drill_names(three) == ["Right turn, Copa", "Suzie Q", "Basic"]
+    expect three.int_at("drills.0.phrases") == 3
+
+    one = admin().get("/practice?{all_three}&max_phrases=1")
+    expect drill_names(one) == ["Suzie Q", "Right turn", "Basic"]
+    expect reasons(one) == ["Copa: too_long", "Setenta: no_way_back"]
+    expect one.int_at("left_out.0.phrases_needed") == 2
+    expect not one.json_at("left_out.1").contains("phrases_needed")
+  })
+}
+
+test "a practice goes without its excluded moves" {
+  with_server(() => {
+    _ = set_up_eight_moves()
+    no_copa = admin().get("/practice?{all_three}&exclude=4")
+    expect drill_names(no_copa) == ["Right turn, Back to closed, Basic, Open break", "Suzie Q"]
+    expect no_copa.int_at("drills.0.phrases") == 4
+    expect no_copa.json_at("drills.0.shaky_for") == "[2]"
+      and no_copa.json_at("drills.0.new_to") == "[]"
+    expect reasons(no_copa) == ["Copa: excluded", "Setenta: no_way_back"]
+    expect no_copa.int_at("requested.1.move_id") == 4
+
+    no_link = admin().get("/practice?{all_three}&exclude=2&exclude=6")
+    expect drill_names(no_link) == ["Right turn, Copa", "Suzie Q", "Basic"]
+    expect reasons(no_link) == ["Setenta: excluded"]
+
+    only_cy = admin().get("/practice?attendee=4&exclude=5")
+    expect only_cy.json_at("drills") == "[]" and reasons(only_cy) == ["Suzie Q: excluded"]
+  })
+}
+
+test "without the move that fills its phrase, a move needs a longer drill" {
+  with_server(() => {
+    _ = set_up_school([
+      ("Long turn", "closed", "closed", 12, "s--"),
+      ("Tap", "closed", "closed", 4, "k--"),
+    ])
+    expect drill_names(admin().get("/practice?attendee=2&max_phrases=2")) == ["Long turn, Tap"]
+
+    two = admin().get("/practice?attendee=2&max_phrases=2&exclude=2")
+    expect drill_names(two).is_empty() and reasons(two) == ["Long turn: too_long"]
+    expect two.int_at("left_out.0.phrases_needed") == 3
+
+    three = admin().get("/practice?attendee=2&max_phrases=3&exclude=2")
+    expect drill_names(three) == ["Long turn, Long turn"]
+    expect three.int_at("drills.0.steps.1.phrase") == 2
+      and three.int_at("drills.0.steps.1.count") == 5
+  })
+}
+
+test "a move's marks only count toward the first drill that has it" {
+  with_server(() => {
+    _ = set_up_school([
+      ("Wrap", "open", "cuddle", 8, "sss"),
+      ("Unwrap", "cuddle", "open", 8, "skk"),
+      ("Spin out", "cuddle", "open", 8, "skk"),
+      ("Suzie Q", "apart", "apart", 8, "kss"),
+    ])
+
+    practice = admin().get("/practice?{all_three}&max_phrases=2")
+    expect drill_names(practice) == ["Wrap, Unwrap", "Suzie Q", "Wrap, Spin out"]
+    expect reasons(practice).is_empty()
+  })
+}
+
+test "the limit is 8 phrases unless it's given, and can be 64" {
+  with_server(() => {
+    _ = set_up_school([
+      ("Eight", "a", "a", 64, "s--"),
+      ("Nine", "b", "b", 72, "s--"),
+      ("Out", "c", "d", 256, "s--"),
+      ("In", "d", "c", 256, "k--"),
+    ])
+    expect drill_names(admin().get("/practice?attendee=2")) == ["Eight"]
+    expect drill_names(admin().get("/practice?attendee=2&max_phrases=64"))
+      == ["Eight", "Nine", "Out, In"]
+  })
+}
+
+test "only /practice takes a limit, and only one from 1 to 64" {
+  with_server(() => {
+    ann = set_up_eight_moves()[0]
+    for value in [
+      "=0", "=65", "=2.5", "=", "", "=-1", "=4.0", "=1e1", "=+4", "=4,4", "=4&max_phrases=4",
+      "=&max_phrases=4", "=4&%6dax_phrases=4", "=18446744073709551620",
+    ] {
+      expect admin().get("/practice?{all_three}&max_phrases{value}").status() == 400
+    }
+
+    // An underscore has no capital, so one of the slips is no slip.
+    slips = slips_of("max_phrases").filter(name => name != "max_phrases")
+    strays = slips.map(name => ("/practice", name))
+      + planning_routes.filter(path => path != "/practice").map(path => (path, "max_phrases"))
+    for (path, name) in strays {
+      refusal = admin().get("{path}?{all_three}&{name.percent_encode()}=4")
+      expect refusal.status() == 400 and refusal.text_at("code") == "no_such_name"
+    }
+
+    expect ann.client.get("/practice?{all_three}").status() == 403
+    expect anonymous().get("/practice?{all_three}").status() == 401
+  })
+}
+
 // ## The server against a plain school
 
 // What the server should have saved. A mark's key is its account's id and then its move's.
@@ -952,7 +1088,13 @@ fn School.expect_saved(self) {
 }
 
 // The planner has its own tests. This checks what it's given, and that its answers are sent whole.
-fn School.expect_plans(self, attendees: [Int], included: [Move], excluded: [Move]) {
+fn School.expect_plans(
+  self,
+  attendees: [Int],
+  included: [Move],
+  excluded: [Move],
+  max_phrases: practices.MaxPhrases,
+) {
   query = (
     attendees.reversed().map(who => "attendee={who}")
       + included.map(move => "include={move.id.value}")
@@ -983,6 +1125,17 @@ fn School.expect_plans(self, attendees: [Int], included: [Move], excluded: [Move
     expect drill.json_at("requested.{i}.new_to") == json.encode(@at_level("none", attendees, move))
   }
 
+  practice = admin().get("/practice?{query}&max_phrases={max_phrases}")
+  planned = practices.plan(lesson, max_phrases, move => @at_level("shaky", attendees, move).size)
+  expect json.decode<practices.Practice>(practice.body) == planned
+  expect practice.json_at("requested") == drill.json_at("requested")
+  for i, short in planned.drills {
+    for (field, level) in [("shaky_for", "shaky"), ("new_to", "none")] {
+      watched = attendees.filter(who => short.steps.any(step => @level(who, step.move) == level))
+      expect practice.json_at("drills.{i}.{field}") == json.encode(watched)
+    }
+  }
+
   found = admin().get("/dead-ends?{query}")
   positions = List.filled_by(found.int_at("items.size"), i => found.json_at("items.{i}.position"))
   plain = model.dead_ends_of(lesson.requested + lesson.familiar)
@@ -1008,7 +1161,7 @@ test "after any changes, the server has the same moves, marks and plans as a pla
       attendees = rng.sample(school.people.map(person => person.id), 1 + rng.below(3))
       included = rng.sample(school.moves, rng.below(3))
       excluded = rng.sample(school.moves.filter(move => not included.has(move)), rng.below(3))
-      school.expect_plans(attendees.sorted(), included, excluded)
+      school.expect_plans(attendees.sorted(), included, excluded, 1 + rng.below(8))
     }
   })
 }
@@ -1036,6 +1189,7 @@ fn set_up_student(name: Str) -> Customer {
       "/next-move",
       "/drill",
       "/dead-ends",
+      "/practice",
     ],
     never_changes: [
       ([student.client], "select * from move"),
@@ -1099,6 +1253,7 @@ fn pry(edit worlds: two_worlds.Worlds, ann: Person, bo: Person) {
     "/drill?attendee={ann.id}",
     "/dead-ends?{both}",
     "/next-move?{both}",
+    "/practice?{both}",
   ])
 }
 

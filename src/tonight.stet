@@ -8,12 +8,14 @@ import server/db { Tx }
 import server/http
 import server/verbs { Verbs }
 import ./access { Teacher }
+import ./coverage { LeftOut }
 import ./dance { Move, MoveId, Position }
 import ./dead_ends
 import ./drills { Drill }
 import ./lessons { Choices, Lesson, MarkedMove }
 import ./marks
 import ./moves
+import ./practices { MaxPhrases, Practice, ShortDrill }
 import ./suggestions { Suggestion }
 
 pub fn add_routes(edit router: http.Router<Text>) {
@@ -23,6 +25,7 @@ pub fn add_routes(edit router: http.Router<Text>) {
     plans.read("GET /dead-ends", list_dead_ends)
     plans.read("GET /drill", show_drill)
     plans.read("GET /next-move", suggest_move)
+    plans.read("GET /practice", show_practice)
   })
 }
 
@@ -37,21 +40,19 @@ data ClassQuery is http.Query {
 
 const class_names: List<Text> = ["attendee", "include", "exclude"]
 
-// The library skips a name that ClassQuery doesn't have, so a misspelt one would quietly plan for
+// The library skips a name that a route doesn't read, so a misspelt one would quietly plan for
 // some other class. The names are checked first, so that a bad value doesn't hide one.
-fn read_query(request: http.Request, sent: http.Later<ClassQuery>) -> ClassQuery {
+fn check_names(request: http.Request, taken: [Text]) {
   (_, query_string) = request.target().cut('?')
   for param in url.parse_query(query_string else "") {
-    if not class_names.has(param.name) {
+    if not taken.has(param.name) {
       refusal = error.bad_request(
-        "A query can only have attendee, include and exclude.",
+        "A query can only have attendee, include and exclude, and on /practice max_phrases.",
         code: "no_such_name",
       )
       fail error.with_field(refusal, param.name)
     }
   }
-
-  sent.read()
 }
 
 data Class { attendees: List<Int>, repertoire: List<MarkedMove>, choices: Choices }
@@ -64,8 +65,14 @@ fn Class.marks_on(self, move: Move) -> read MarkedMove {
 
 // Reads the accounts, moves and marks as they were at one moment. An id that names nothing is
 // refused, since skipping it would quietly plan for some other class.
-fn load_class(teacher: Teacher, request: http.Request, sent: http.Later<ClassQuery>) -> Class {
-  query = read_query(request, sent)
+fn load_class(
+  teacher: Teacher,
+  request: http.Request,
+  sent: http.Later<ClassQuery>,
+  other_names: [Text] = [],
+) -> Class {
+  check_names(request, class_names + other_names)
+  query = sent.read()
   attendees = Set.of(query.attendee).keys().sorted()
   error.check(1 <= attendees.size <= max_attendees, "Name 1 to {max_attendees} attendees.")
 
@@ -123,6 +130,60 @@ fn show_drill(
     lesson = class.lesson()
     requested = class.requests(lesson)
     json.encode(DrillReply { drill: format.Flat(drills.plan(lesson)), requested })
+  })
+
+  http.json(200, body)
+}
+
+data PracticeQuery is http.Query { max_phrases: MaxPhrases = 8 }
+
+// A drill, with the attendees to watch during any of its moves.
+data WatchedDrill is Json {
+  drill: format.Flat<ShortDrill>,
+  shaky_for: List<Int>,
+  new_to: List<Int>,
+}
+
+data PracticeReply is Json {
+  drills: List<WatchedDrill>,
+  left_out: List<LeftOut>,
+  requested: List<Request>,
+}
+
+// Everyone knows the familiar moves, so only the requested ones have anyone to watch.
+fn watched(take drill: ShortDrill, requested: [Request]) -> WatchedDrill {
+  danced = Set.of(drill.steps.map(step => step.move.id))
+  var shaky_for = Set<Int>(), new_to = Set<Int>()
+  for request in requested {
+    if not danced.has(request.move_id) { continue }
+    shaky_for.extend(request.shaky_for)
+    new_to.extend(request.new_to)
+  }
+
+  WatchedDrill {
+    drill: format.Flat(drill),
+    shaky_for: shaky_for.keys().sorted(),
+    new_to: new_to.keys().sorted(),
+  }
+}
+
+fn show_practice(
+  teacher: Teacher,
+  request: http.Request,
+  query: http.Later<ClassQuery>,
+  limit: http.Later<PracticeQuery>,
+) -> http.Response {
+  class = load_class(teacher, request, query, other_names: ["max_phrases"])
+  max_phrases = limit.read().max_phrases
+
+  body = request.compute(() => {
+    lesson = class.lesson()
+    requested = class.requests(lesson)
+    Practice { drills: planned, left_out } =
+      practices.plan(lesson, max_phrases, move => class.marks_on(move).shaky_for.size)
+    var shown = List<WatchedDrill>()
+    for drill in take planned { shown.push(watched(drill, requested)) }
+    json.encode(PracticeReply { drills: shown, left_out, requested })
   })
 
   http.json(200, body)
