@@ -5,6 +5,7 @@ part proofs/joins
 import ./dance { Move, Position, max_beats, max_moves, phrase_beats }
 import ./floor { Floor }
 import ./lessons { Lesson }
+import ./packing { Stops }
 import ./paths { Network, Paths }
 import ./runs { Run, is_run, leads_to, length }
 import ./tours { Distances }
@@ -117,6 +118,28 @@ pub fn Joiner.arrange(self, moves: [Int]) -> List<Int> {
   }
 
   tours.short_tour(Distances { count: moves.size, costs }).map(stop => moves[stop])
+}
+
+// Shares these moves among a few loops that fit the limit, and returns each loop's moves in order.
+pub fn Joiner.pack(self, moves: [Int], beat_limit: Int) -> List<List<Int>> {
+  proved require @aim is :fewest_beats, can_join(@floor.moves, moves)
+  claim every order in result { can_join(@floor.moves, order) }
+
+  var legs = List<packing.Lengths>()
+  for from in moves {
+    runs = @runs_after(from)
+    for to in moves {
+      var lengths: packing.Lengths = [packing.no_way; 8]
+      for offset, cost in @costs_by_offset(runs, to) {
+        if cost is some(run) { lengths[offset] = i32(@beats[from] + run) }
+      }
+
+      legs.push(lengths)
+    }
+  }
+
+  packing.pack(Stops { count: moves.size, legs }, beat_limit)
+    .map(order => order.map(stop => moves[stop]))
 }
 
 // Whether each of these moves starts where the last one ended, from one position to the other.

@@ -36,8 +36,8 @@ pub fn without_spares(take loops: List<Loop>, requested_count: Size) -> List<Loo
 }
 
 // Returns one loop that dances both of these, if they meet in some position and fit the limit.
-fn spliced(joiner: Joiner, a: [Int], b: [Int], max_beats: Int) -> Loop? {
-  if joiner.length(a) + joiner.length(b) > max_beats { return none }
+fn spliced(joiner: Joiner, a: [Int], b: [Int], beat_limit: Int) -> Loop? {
+  if joiner.length(a) + joiner.length(b) > beat_limit { return none }
 
   edges = joiner.floor.edges
   for i, move in a {
@@ -50,12 +50,12 @@ fn spliced(joiner: Joiner, a: [Int], b: [Int], max_beats: Int) -> Loop? {
 }
 
 // Splices loops together until no two can be.
-pub fn merged(joiner: Joiner, take loops: List<Loop>, max_beats: Int) -> List<Loop> {
+pub fn merged(joiner: Joiner, take loops: List<Loop>, beat_limit: Int) -> List<Loop> {
   var kept = List<Loop>()
   while loops.pop() is some(next) {
-    if kept.find_where(other => spliced(joiner, next, other, max_beats) is not none) is some(at) {
+    if kept.find_where(other => spliced(joiner, next, other, beat_limit) is not none) is some(at) {
       // The longer loop goes round again, since it may meet one that neither part could join.
-      loops.push(spliced(joiner, next, kept.remove(at), max_beats) else panic("it was just tried"))
+      loops.push(spliced(joiner, next, kept.remove(at), beat_limit) else panic("it was just tried"))
     } else {
       kept.push(next)
     }

@@ -94,3 +94,57 @@ pub fn fewest_phrases(moves: [Move], move: Move) -> Int? {
     beat += 1
   }
 }
+
+// `danced` has a bit for each requested move.
+data Progress { position: Position, offset: Int, danced: Int }
+
+// For each set of requested moves that a loop within the limit has, the fewest phrases that it
+// takes.
+fn loops_within(lesson: Lesson, max_phrases: Int) -> Map<Int, Int> {
+  var found = Map<Int, Int>()
+  moves = lesson.requested + lesson.familiar
+  for home in Set.of(lesson.requested.map(move => move.start)) {
+    var arrivals = List.filled(8 * max_phrases + 1, List<Progress>()), seen = Set<Progress>()
+    arrivals[0].push(Progress { position: home, offset: 0, danced: 0 })
+    for beat in 0..arrivals.size {
+      for now in copy arrivals[beat] {
+        if not seen.add(now) { continue }
+        if now.position == home and now.offset == 0 and beat > 0 {
+          found[now.danced] = min(found.get(now.danced) else max_phrases, beat / 8)
+        }
+
+        for i, move in moves {
+          if move.start != now.position or beat + move.beats >= arrivals.size { continue }
+          arrivals[beat + move.beats].push(Progress {
+            position: move.end,
+            offset: (beat + move.beats) % 8,
+            danced: if i < lesson.requested.size { now.danced | (1 << i) } else { now.danced },
+          })
+        }
+      }
+    }
+  }
+
+  found
+}
+
+// The fewest drills that have every move that fits the limit, and then their fewest phrases in all.
+pub fn least_practice(lesson: Lesson, max_phrases: Int) -> (Int, Int) {
+  options = loops_within(lesson, max_phrases)
+  var wanted = 0
+  for danced, _ in options { wanted |= danced }
+
+  // Some drill has the first move that's still missing, so only those are tried.
+  var best = Map.of_pairs([(0, (0, 0))])
+  for done in 0..wanted {
+    (drills, phrases) = best.get(done) else continue
+    missing = wanted & ~done
+    for danced, more in options {
+      if (danced & missing & -missing) == 0 { continue }
+      effort = (drills + 1, phrases + more)
+      best[done | danced] = min(best.get(done | danced) else effort, effort)
+    }
+  }
+
+  best.get(wanted) else panic("each of them is in a loop")
+}

@@ -21,14 +21,24 @@ pub fn plan(lesson: Lesson, max_phrases: MaxPhrases, mark_count: pure fn(Move) -
   whole = drills.walk_through(lesson, Coverage.of(lesson).connected)
   var walks: List<Loop> = if 0 < joiner.length(whole) <= limit { [whole] } else { [] }
 
-  var left_out = List<LeftOut>()
+  var wanted = List<Int>(), left_out = List<LeftOut>()
   for index, move in lesson.requested {
     if walks.any(walk => walk.has(index)) { continue }
     match joiner.shortest_loop(index) {
       none => left_out.push(coverage.leave_out(move, :no_way_back))
-      some(walk) if joiner.length(walk) <= limit => walks.push(walk)
+      some(walk) if joiner.length(walk) <= limit => wanted.push(index)
       some(walk) =>
         left_out.push(coverage.leave_out(move, :too_long, joiner.length(walk) / phrase_beats))
+    }
+  }
+
+  usual = Joiner(lesson)
+  groups = joiner.floor.loop_groups(lesson.requested.size)
+  for _, group in wanted.group_by(index => groups[index]) {
+    for order in joiner.pack(group, limit) {
+      // A requested move is only repeated if that saves a phrase.
+      (shortest, plain) = (joiner.join(order), usual.join(order))
+      walks.push(if joiner.length(shortest) < joiner.length(plain) { shortest } else { plain })
     }
   }
 

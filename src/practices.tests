@@ -1,5 +1,5 @@
 import ./model
-import ./samples { ids, large_lesson, lesson_of, move, random_lesson }
+import ./samples { ids, large_lesson, lesson_of, move, random_lesson, syllabus_lesson }
 
 fn ShortDrill.moves(self) -> List<Move> { @steps.map(step => step.move) }
 
@@ -107,4 +107,46 @@ test "a small class's practice keeps every rule" {
 
 test "a large class's practice keeps every rule" {
   expect_practice(large_lesson(each(0..30)), each(3, 8, 20, 64))
+}
+
+test "a separate loop only repeats a move if that saves a phrase" {
+  requested = [move(1, "a", "a"), move(2, "b", "b", 4)]
+  expect planned(lesson_of(requested, [move(3, "b", "b", 4)]), 8).ids() == [[2, 3], [1]]
+  expect planned(lesson_of(requested, [move(3, "b", "b", 12)]), 8).ids() == [[2, 2], [1]]
+}
+
+test "moves whose own loops don't meet still share a drill" {
+  requested = [
+    move(1, "a", "a"),
+    move(2, "a", "a"),
+    move(3, "a", "a"),
+    move(4, "b", "b"),
+    move(7, "c", "c"),
+  ]
+  familiar = [move(5, "b", "c"), move(6, "c", "b")]
+  expect planned(lesson_of(requested, familiar), 4).ids()[1..] == [[4, 5, 7, 6]]
+}
+
+// The loop of /drill has to be used if it fits, even where a shorter one exists, so those classes
+// aren't compared. Returns how many were.
+fn expect_least_practices(lessons: [Lesson], max_phrases: MaxPhrases) -> Int {
+  compared = lessons.filter(lesson => drills.plan(lesson).phrases > max_phrases)
+  for lesson in compared {
+    found = planned(lesson, max_phrases).drills
+    expect (found.size, found.sum(drill => drill.phrases))
+      == model.least_practice(lesson, max_phrases)
+  }
+
+  compared.size
+}
+
+test "a small class gets the fewest drills, and then the fewest phrases" {
+  lessons = List.filled_by(1000, seed => random_lesson(seed))
+  expect expect_least_practices(lessons, each(2, 4, 8)) >= 50
+}
+
+test "so does a class with 12 requested moves from a syllabus of 36" {
+  set_time_limit(120s)
+  lessons = List.filled_by(100, seed => syllabus_lesson(seed))
+  expect expect_least_practices(lessons, each(4, 8, 12)) >= 90
 }

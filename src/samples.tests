@@ -58,3 +58,21 @@ pub fn large_lesson(seed: Int) -> Lesson {
 }
 
 fn numbered(position: Int) -> Text { "hold {position / 2}/{Foot.all[position % 2].name}" }
+
+// Returns a class's lesson from a syllabus of 36 moves, most of which last whole phrases and start
+// or end in one of the first few positions. A third of them are requested.
+pub fn syllabus_lesson(seed: Int) -> Lesson {
+  lengths: List<Beats> = [8, 8, 8, 8, 8, 8, 16, 16, 4, 12]
+  var rng = random.new(u64(seed)), lesson = lesson_of([])
+  for id in 1..=36 {
+    (start, end) = (rng.below(1 + rng.below(12)), rng.below(1 + rng.below(12)))
+    added = move(id, numbered(start), numbered(end), lengths[rng.below(lengths.size)])
+    match id % 6 {
+      0 | 3 => lesson.requested.push(added)
+      1 => lesson.unfamiliar.push(added)
+      else => lesson.familiar.push(added)
+    }
+  }
+
+  lesson
+}
