@@ -25,7 +25,12 @@ pub fn add_routes(edit router: http.Router<Text>) {
     plans.read("GET /dead-ends", list_dead_ends)
     plans.read("GET /drill", show_drill)
     plans.read("GET /next-move", suggest_move)
-    plans.read("GET /practice", show_practice)
+
+    // The longest practice has 220,000 steps, and they're all held both as values and as JSON.
+    plans.with(
+      http.Options { memory: 1 << 30 },
+      large => large.read("GET /practice", show_practice),
+    )
   })
 }
 

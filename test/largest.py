@@ -9,6 +9,7 @@ import time
 import unicodedata
 import urllib.error
 import urllib.request
+from collections import Counter
 from concurrent.futures import ThreadPoolExecutor
 
 ADMIN_TOKEN = "a token for the largest classes"
@@ -64,7 +65,8 @@ def load(moves):
     )
 
 
-def check_drill(drill, moves, left_out_count):
+def check_loop(drill, moves):
+    """Returns the ids of the drill's moves."""
     danced = [step["move"] for step in drill["steps"]]
     beats = 0
     for i, step in enumerate(drill["steps"]):
@@ -73,11 +75,40 @@ def check_drill(drill, moves, left_out_count):
         assert moves[danced[i]["id"] - 1][3] == {"practice": "shaky", "link": "known"}[step["purpose"]]
         beats += danced[i]["beats"]
     assert beats == drill["beats"] == 8 * drill["phrases"]
+    return {move["id"] for move in danced}
 
+
+def check_drill(drill, moves, left_out_count):
+    danced = check_loop(drill, moves)
     shaky = {id for id, move in enumerate(moves, 1) if move[3] == "shaky"}
     left_out = {entry["move"]["id"] for entry in drill["left_out"]}
-    assert shaky - {move["id"] for move in danced} == left_out
+    assert shaky - danced == left_out
     assert len(left_out) == left_out_count, len(left_out)
+
+
+def check_practice(practice, moves, max_phrases):
+    drills = practice["drills"]
+    shaky = {id for id, move in enumerate(moves, 1) if move[3] == "shaky"}
+    practiced = [check_loop(drill, moves) & shaky for drill in drills]
+    holds = [{step["move"]["start"]["hold"] for step in drill["steps"]} for drill in drills]
+    drill_counts = Counter(id for ids in practiced for id in ids)
+    for i, drill in enumerate(drills):
+        assert drill["phrases"] <= max_phrases and drill["steps"][0]["move"]["id"] == min(practiced[i])
+        assert drill["shaky_for"] == list(ATTENDEES) and drill["new_to"] == []
+        assert any(drill_counts[id] == 1 for id in practiced[i])
+        assert all(drill["phrases"] + drills[j]["phrases"] > max_phrases or not holds[i] & holds[j] for j in range(i))
+
+    assert [entry["move"]["id"] for entry in practice["left_out"]] == sorted(shaky - set(drill_counts))
+    assert all(entry["reason"] == "no_way_back" or entry["phrases_needed"] > max_phrases for entry in practice["left_out"])
+
+
+def practice_of(name, query, moves, max_phrases):
+    began = time.monotonic()
+    practice = call("GET", f"/practice?{query}&max_phrases={max_phrases}")
+    took, drills = time.monotonic() - began, practice["drills"]
+    print(f"{name}: /practice took {took:.2f} s for {len(drills)} drills of up to {max_phrases} phrases", flush=True)
+    check_practice(practice, moves, max_phrases)
+    return drills
 
 
 def shapes():
@@ -135,6 +166,28 @@ def plan_at_every_size(query):
         assert (call("GET", f"/next-move?{plan}")["suggestion"] is None) == (count == half)
 
 
+def plan_the_longest_practice(query):
+    """Each shaky move takes eight laps of a ring to fill its last phrase, and no two fit together."""
+    ring = [(i, (i + 1) % 63, 1, "known") for i in range(63)]
+    moves = ring + [(0, 1, 9, "shaky")] * (MAX_MOVES - 63)
+    load(moves)
+    drills = practice_of("the longest practice", query, moves, 64)
+    assert [len(drill["steps"]) for drill in drills] == [8 * 63] * (MAX_MOVES - 63)
+
+
+def find_hidden_drills(query):
+    """The moves are made by shuffling drills that each just fill the limit, so the fewest is known."""
+    rng = random.Random(2)
+    for max_phrases, hold_count in [(4, 12), (8, 12), (8, 40), (16, 40), (64, 40)]:
+        fewest = MAX_MOVES // max_phrases
+        loops = [[rng.randrange(hold_count) for _ in range(max_phrases)] for _ in range(fewest)]
+        moves = [(loop[i - 1], loop[i], 8, "shaky") for loop in loops for i in range(max_phrases)]
+        rng.shuffle(moves)
+        load(moves)
+        drills = practice_of(f"{fewest} hidden drills", query, moves, max_phrases)
+        assert fewest <= len(drills) <= fewest + fewest // 10 + 1
+
+
 def main():
     wait_until_up()
     for number in ATTENDEES:
@@ -149,6 +202,7 @@ def main():
         assert refusal.code == 400
 
     plan_at_every_size(query)
+    find_hidden_drills(query)
     for name, moves, left_out_count in shapes():
         load(moves)
         assert len(call("GET", "/moves")["items"]) == MAX_MOVES
@@ -158,6 +212,10 @@ def main():
             print(f"{name}: {path} took {time.monotonic() - began:.2f} s", flush=True)
             if path == "/drill":
                 check_drill(reply, moves, left_out_count)
+        for max_phrases in [8, 64]:
+            practice_of(name, query, moves, max_phrases)
+
+    plan_the_longest_practice(query)
 
 
 server = subprocess.Popen([os.environ["PROGRAM"]], env={**os.environ, "ADMIN_TOKEN": ADMIN_TOKEN})
