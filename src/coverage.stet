@@ -49,7 +49,9 @@ pub fn Coverage.of(lesson: Lesson) -> Coverage {
   claim result.connected.size + result.left_out.size == lesson.requested.size
   claim every move in result.connected { lesson.requested.has(move) }
   claim every entry in result.left_out {
-    lesson.requested.has(entry.move) and is_true(moves, entry)
+    lesson.requested.has(entry.move)
+      and is_true(moves, entry)
+      and entry.reason is :no_way_back | :separate_loop
   }
 
   // The connected moves can all be in one loop, and none of the others can join them.
@@ -83,9 +85,11 @@ pub fn Coverage.of(lesson: Lesson) -> Coverage {
     }
 
     invariant every entry in left_out {
-      is_true(moves, entry) and any i in 0..index {
-        lesson.requested[i] == entry.move and (chosen is none or groups[i] != chosen)
-      }
+      is_true(moves, entry)
+        and entry.reason is :no_way_back | :separate_loop
+        and any i in 0..index {
+          lesson.requested[i] == entry.move and (chosen is none or groups[i] != chosen)
+        }
     }
 
     invariant every i in 0..index {

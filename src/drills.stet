@@ -68,6 +68,7 @@ pub fn plan(lesson: Lesson) -> Drill {
       lesson.excluded.has(entry.move)
     } else {
       lesson.requested.has(entry.move)
+        and entry.reason is :no_way_back | :separate_loop
         and is_true(moves, entry)
         and every step in result.steps { not share_loop(moves, step.move, entry.move) }
     }

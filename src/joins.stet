@@ -6,8 +6,8 @@ import ./dance { Move, Position, max_beats, max_moves, phrase_beats }
 import ./floor { Floor }
 import ./lessons { Lesson }
 import ./packing { Stops }
-import ./paths { Network, Paths }
-import ./runs { Run, is_run, leads_to, length }
+import ./paths { Network, Paths, cost_of }
+import ./runs { Run, is_run, leads_to, length, needs_phrases }
 import ./tours { Distances }
 
 pub type Aim = fewest_repeats | fewest_beats
@@ -31,6 +31,7 @@ pub type Joiner {
   claim every i, edge in @network.edges {
     is_edge(@floor, i / phrase_beats, i % phrase_beats, edge)
   }
+  claim if @aim is :fewest_beats { are_beats(@floor, @network.costs) }
 
 fn node(position: Int, offset: Int) -> Int { position * phrase_beats + offset % phrase_beats }
 
@@ -50,6 +51,7 @@ pub fn Joiner.new(lesson: Lesson, aim: Aim = :fewest_repeats) -> Joiner {
   var edges = List<(Int, Int)>(), costs = List<u32>()
   for index, (start, end) in floor.edges {
     invariant edges.size == index * phrase_beats and are_edges(floor, edges, costs)
+    invariant if aim is :fewest_beats { are_beats(floor, costs) }
 
     beats = moves[index].beats
     cost = if aim is :fewest_repeats and index < lesson.requested.size {
@@ -71,7 +73,7 @@ pub fn Joiner.new(lesson: Lesson, aim: Aim = :fewest_repeats) -> Joiner {
 // The cheapest runs that begin as this move ends, with offsets that count from the move's start.
 fn Joiner.runs_after(self, move: Int) -> Paths {
   proved require 0 <= move < @beats.size
-  claim is_search_after(self, move, result)
+  claim is_search_after(self, move, result), has_no_shortcut(@network, result)
 
   @network.paths_from(node(@floor.edges[move].1, @beats[move]))
 }
@@ -157,7 +159,20 @@ pub spec fn beats_of(moves: [Move], walk: [Int]) -> Int {
   walk.sum(i => if 0 <= i < moves.size { Int(moves[i].beats) } else { 0 })
 }
 
-pub fn Joiner.length(self, walk: [Int]) -> Int { walk.sum(move => @beats[move]) }
+pub fn Joiner.length(self, walk: [Int]) -> Int {
+  proved require every move in walk { 0 <= move < @floor.moves.size }
+  claim result == beats_of(@floor.moves, walk)
+
+  walk.sum(move => @beats[move])
+}
+
+// Whether these moves close, and last a whole number of phrases.
+pub spec fn is_whole_loop(moves: [Move], walk: [Int]) -> Bool {
+  walk.size > 0
+    and 0 <= walk[0] < moves.size
+    and is_walk(moves, walk, moves[walk[0]].start, moves[walk[0]].start)
+    and beats_of(moves, walk) % 8 == 0
+}
 
 // Returns the cheapest loop of whole phrases that has these moves in this order.
 pub fn Joiner.join(self, order: [Int]) -> List<Int> {
@@ -215,10 +230,20 @@ pub fn Joiner.join(self, order: [Int]) -> List<Int> {
 pub fn Joiner.shortest_loop(self, move: Int) -> List<Int>? {
   spec moves = @floor.moves
   proved require @aim is :fewest_beats, 0 <= move < moves.size
+  claim (result is none) == not leads_to(moves, moves[move].end, moves[move].start)
+  claim if result is some(walk) {
+    is_whole_loop(moves, walk)
+      and walk[0] == move
+      and needs_phrases(moves, moves[move], beats_of(moves, walk) / 8)
+  }
 
   runs = @runs_after(move)
+  proof way_back_fills_phrases(self, move, runs)
   if runs.cost(@node_before(move, 0)) is none { return none }
-  @leg(move, runs, move, 0)
+
+  walk = @leg(move, runs, move, 0)
+  proof cheapest_is_shortest(self, move, runs, walk)
+  walk
 }
 
 fn following(order: [Int], i: Int) -> Int {
@@ -235,6 +260,9 @@ fn Joiner.leg(self, from: Int, runs: Paths, to: Int, offset: Int) -> List<Int> {
   claim 0 < result.size <= 1 << 32, result[0] == from
   claim is_walk(moves, result, moves[from].start, moves[to].start),
     beats_of(moves, result) % 8 == offset
+  claim if @aim is :fewest_beats {
+    beats_of(moves, result) == moves[from].beats + runs.cost_to(@floor.edges[to].0 * 8 + offset)
+  }
 
   path = runs.edges_to(@node_before(to, offset))
   var walk: List<Int> = [from]
@@ -243,6 +271,9 @@ fn Joiner.leg(self, from: Int, runs: Paths, to: Int, offset: Int) -> List<Int> {
     invariant is_walk(moves, walk, moves[from].start, moves[walk[done]].end)
     invariant @floor.edges[walk[done]].1 * 8 + beats_of(moves, walk) % 8
       == if done == 0 { runs.from } else { @network.edges[path[done - 1]].1 }
+    invariant if @aim is :fewest_beats {
+      beats_of(moves, walk) == moves[from].beats + cost_of(@network.costs, path[..done])
+    }
 
     prove is_edge(@floor, edge / 8, edge % 8, @network.edges[edge])
     prove @floor.edges[walk[done]].1 == @floor.edges[edge / 8].0

@@ -96,17 +96,19 @@ const max_insertions = 10_000
 // The most stops that a round picks at random.
 const max_picks = 8
 
-// Each stop is in one of the trips. Any that fits the limit by itself is in one that does too.
+// Each stop is in one of the trips, unless it's over the limit by itself.
 pub fn pack(stops: Stops, beat_limit: Int) -> List<Order> {
-  all = List.filled_by(stops.count, stop => stop)
+  all = List
+    .filled_by(stops.count, stop => stop)
+    .filter(stop => stops.leg(stop, stop)[0] <= beat_limit)
   var trips = List<Trip>(), rng = random.new(0)
   for stop in all.sorted_by(stop => -stops.leg(stop, stop)[0]) {
     insert(edit trips, stops, stop, beat_limit)
   }
 
   var insertions = 0
-  while insertions < min(insertions_per_stop * stops.count, max_insertions) {
-    var removed = rng.sample(all, 1 + rng.below(min(stops.count, max_picks)))
+  while insertions < min(insertions_per_stop * all.size, max_insertions) {
+    var removed = rng.sample(all, 1 + rng.below(min(all.size, max_picks)))
 
     // Taking out a whole trip gives the others a chance to do without it.
     if rng.below(2) == 0 {

@@ -8,7 +8,7 @@ pub type Network {
   pub readonly node_count: Size,
   pub readonly edges: ProofOnly<List<(Int, Int)>>,
   links: graph.Network,
-  costs: List<u32>,
+  pub readonly costs: List<u32>,
 }
   claim @links.graph.node_count == @node_count, @links.edge_count == @costs.size
   claim are_weighted(@node_count, @edges, @costs)
@@ -24,7 +24,7 @@ pub spec fn are_weighted(node_count: Int, edges: [(Int, Int)], costs: [u32]) -> 
 
 pub fn Network.new(node_count: graph.Count, edges: [(Int, Int)], take costs: List<u32>) -> Network {
   proved require are_weighted(node_count, edges, costs), edges.size <= 1 << 30
-  claim result.node_count == node_count, identical(result.edges, edges)
+  claim result.node_count == node_count, identical(result.edges, edges), result.costs == old costs
 
   links = graph.Network.from_edges(node_count, edges) else panic("each edge joins two nodes")
   Network { node_count, edges: proof_only(edges), links, costs }
@@ -46,12 +46,20 @@ pub type Paths {
 
 pub spec fn Paths.reach(self, node: Int) -> Bool { @found.has_path(node) }
 
+pub spec fn Paths.cost_to(self, node: Int) -> Int { @found.cost_spec(node) }
+
 pub fn Network.paths_from(self, from: Int) -> Paths {
   require 0 <= from < @node_count
   claim result.from == from, identical(result.network, self)
   claim result.reach(from),
     every edge in @edges {
       if result.reach(edge.0) { result.reach(edge.1) }
+    }
+
+  // No edge is a shortcut.
+  claim result.cost_to(from) == 0,
+    every i, edge in @edges {
+      if result.reach(edge.0) { result.cost_to(edge.1) <= result.cost_to(edge.0) + @costs[i] }
     }
 
   // allow(slow-guard): the list of starts has one item.
@@ -82,10 +90,15 @@ pub spec fn is_path(edges: [(Int, Int)], path: [Int], from: Int, to: Int) -> Boo
     and every i in 1..path.size { edges[path[i]].0 == edges[path[i - 1]].1 }
 }
 
+pub spec fn cost_of(costs: [u32], path: [Int]) -> Int {
+  path.sum(edge => if 0 <= edge < costs.size { Int(costs[edge]) } else { 0 })
+}
+
 // Returns the numbers of the edges on the cheapest path to this node.
 pub fn Paths.edges_to(self, to: Int) -> List<Int> {
   proved require 0 <= to < @network.node_count, @reach(to)
   claim is_path(@network.edges, result, @from, to), result.size <= u32.max_value()
+  claim cost_of(@network.costs, result) == @cost_to(to)
   claim never panics
   claim terminates
 
@@ -94,6 +107,7 @@ pub fn Paths.edges_to(self, to: Int) -> List<Int> {
     invariant 0 <= node < @network.node_count and @reach(node)
     invariant backward.size + @found.cost_spec(node) <= u32.max_value()
     invariant is_path(@network.edges, backward.reversed(), node, to)
+    invariant cost_of(@network.costs, backward.reversed()) + @cost_to(node) == @cost_to(to)
     decreases @found.cost_spec(node)
 
     (previous, edge) = @found.last_step(node) else panic("a path has a last edge")

@@ -1,58 +1,212 @@
-// Plans the practice as several short drills.
+// Plans the practice as several short drills. The claims on `plan` are rules 11 to 13 of NOTES.md.
+part proofs/practices
+
 import json { Json }
-import ./coverage { Coverage, LeftOut }
+import ./coverage { Coverage, LeftOut, is_true }
 import ./dance { Move, max_moves, phrase_beats }
-import ./drills { Step }
-import ./joins { Joiner }
+import ./drills { Step, are_timed, is_allowed }
+import ./joins { Joiner, beats_of }
 import ./lessons { Lesson }
-import ./loops { Loop }
+import ./loops { Loop, all_fit, any_has, fits }
+import ./runs { Run, is_drill_of, length }
 
 pub type MaxPhrases = Int where 1 <= it <= 64
 
 pub data ShortDrill is Json { beats: Int, phrases: Int, steps: List<Step> }
 pub data Practice is Json { drills: List<ShortDrill>, left_out: List<LeftOut> }
 
+// Whether the drill closes, is as long as it says, which is whole phrases within the limit, and has
+// only requested and familiar moves.
+spec fn is_sound(lesson: Lesson, drill: ShortDrill, max_phrases: Int) -> Bool {
+  drill.steps.size > 0
+    and (every i in 1..drill.steps.size {
+      drill.steps[i].move.start == drill.steps[i - 1].move.end
+    })
+    and drill.steps[0].move.start == drill.steps[drill.steps.size - 1].move.end
+    and drill.steps.sum(step => step.move.beats) == drill.beats
+    and drill.beats == 8 * drill.phrases
+    and drill.phrases <= max_phrases
+    and are_timed(drill.steps)
+    and every step in drill.steps { is_allowed(lesson, step) }
+}
+
+spec fn is_drilled(planned: [ShortDrill], move: Move) -> Bool {
+  any drill in planned { drill.steps.any(step => step.move == move) }
+}
+
+// Whether the reason is true, and keeps the move out of any drill within the limit.
+spec fn is_ruled_out(moves: [Move], entry: LeftOut, max_phrases: Int) -> Bool {
+  is_true(moves, entry) and match entry.reason {
+    :no_way_back => true
+    :too_long => entry.phrases_needed is some(phrases) and phrases > max_phrases
+    :separate_loop | :excluded => false
+  }
+}
+
 // `mark_count` gives the number of attendees who find a move shaky.
 pub fn plan(lesson: Lesson, max_phrases: MaxPhrases, mark_count: pure fn(Move) -> Int) -> Practice {
   require lesson.requested.size + lesson.familiar.size <= max_moves
+  spec moves = lesson.requested + lesson.familiar
+  proved require every move in lesson.excluded { not moves.has(move) }
+
+  claim every drill in result.drills { is_sound(lesson, drill, max_phrases) }
+
+  // A requested move is either danced or listed, and never both.
+  claim every move in lesson.requested + lesson.excluded {
+    is_drilled(result.drills, move) != result.left_out.any(entry => entry.move == move)
+  }
+
+  // Only requested moves are listed, each with the true reason.
+  claim every entry in result.left_out {
+    if entry.reason is :excluded {
+      lesson.excluded.has(entry.move)
+    } else {
+      lesson.requested.has(entry.move) and is_ruled_out(moves, entry, max_phrases)
+    }
+  }
+
+  // No move goes unpracticed that some loop within the limit could have held.
+  claim every move in lesson.requested {
+    every other: Run {
+      if is_drill_of(moves, other.moves, move) and length(other.moves) <= 8 * max_phrases {
+        is_drilled(result.drills, move)
+      }
+    }
+  }
+
+  // An excluded move is never danced.
+  claim every move in lesson.excluded { not is_drilled(result.drills, move) }
 
   joiner = Joiner(lesson, :fewest_beats)
   limit = max_phrases * phrase_beats
-  whole = drills.walk_through(lesson, Coverage.of(lesson).connected)
-  var walks: List<Loop> = if 0 < joiner.length(whole) <= limit { [whole] } else { [] }
+  (walks, left_out) = completed(lesson, joiner, proposed(lesson, joiner, limit), max_phrases)
+  spec untidied = walks
+  tidied = loops.merged(joiner, loops.without_spares(walks, lesson.requested.size), limit)
+  ordered = loops.most_needed_first(tidied, lesson.requested.map(move => mark_count(move)))
+  planned = drills_of(lesson, ordered, max_phrases)
 
-  var wanted = List<Int>(), left_out = List<LeftOut>()
-  for index, move in lesson.requested {
-    if walks.any(walk => walk.has(index)) { continue }
-    match joiner.shortest_loop(index) {
-      none => left_out.push(coverage.leave_out(move, :no_way_back))
-      some(walk) if joiner.length(walk) <= limit => wanted.push(index)
-      some(walk) =>
-        left_out.push(coverage.leave_out(move, :too_long, joiner.length(walk) / phrase_beats))
-    }
+  prove every index, move in lesson.requested {
+    if any_has(untidied, index) { any_has(ordered, index) and is_drilled(planned, move) }
   }
+
+  prove every entry in left_out {
+    every drill in planned { not drill.steps.any(step => step.move == entry.move) }
+  } by {
+    is_never_danced(lesson, entry, drill, max_phrases)
+  }
+
+  prove every entry in left_out {
+    every other: Run {
+      not (is_drill_of(moves, other.moves, entry.move) and length(other.moves) <= 8 * max_phrases)
+    }
+  } by {
+    fits_no_loop(moves, entry, other.moves, max_phrases)
+  }
+
+  Practice { drills: planned, left_out: coverage.with_excluded(lesson, left_out) }
+}
+
+// Returns the loop of /drill if it fits, and a few loops for the other requested moves.
+fn proposed(lesson: Lesson, joiner: Joiner, limit: Int) -> List<Loop> {
+  spec moves = lesson.requested + lesson.familiar
+  proved require identical(joiner.floor.moves, moves), joiner.aim is :fewest_beats
+  claim all_fit(moves, result, limit)
+
+  whole = drills.walk_through(lesson, Coverage.of(lesson).connected)
+  keeps_whole = not whole.is_empty() and joiner.length(whole) <= limit
+  var walks: List<Loop> = if keeps_whole { [whole] } else { [] }
 
   usual = Joiner(lesson)
   groups = joiner.floor.loop_groups(lesson.requested.size)
-  for _, group in wanted.group_by(index => groups[index]) {
-    for order in joiner.pack(group, limit) {
+  indexes = List.filled_by(groups.size, index => index)
+  for first, group in groups {
+    invariant all_fit(moves, walks, limit)
+
+    if group != first or (keeps_whole and whole.has(first)) { continue }
+    members = indexes.filter(index => groups[index] == group)
+    proof group_can_join(moves, groups, first, members)
+    for order in joiner.pack(members, limit) {
+      invariant all_fit(moves, walks, limit)
+
       // A requested move is only repeated if that saves a phrase.
       (shortest, plain) = (joiner.join(order), usual.join(order))
-      walks.push(if joiner.length(shortest) < joiner.length(plain) { shortest } else { plain })
+      walk = if joiner.length(shortest) < joiner.length(plain) { shortest } else { plain }
+
+      // The search isn't proved, so its loops are checked. A bad one would only mean more drills.
+      if not walk.is_empty() and joiner.length(walk) <= limit { walks.push(walk) }
     }
   }
 
-  tidied = loops.merged(joiner, loops.without_spares(walks, lesson.requested.size), limit)
-  ordered = loops.most_needed_first(tidied, lesson.requested.map(move => mark_count(move)))
-  Practice {
-    drills: ordered.map(walk => drill_of(lesson, walk)),
-    left_out: coverage.with_excluded(lesson, left_out),
+  walks
+}
+
+// Each requested move that's in none of these loops gets its shortest, or else is left out.
+fn completed(
+  lesson: Lesson,
+  joiner: Joiner,
+  take walks: List<Loop>,
+  max_phrases: MaxPhrases,
+) -> (List<Loop>, List<LeftOut>) {
+  spec moves = lesson.requested + lesson.familiar
+  proved require identical(joiner.floor.moves, moves), joiner.aim is :fewest_beats
+  proved require all_fit(moves, walks, 8 * max_phrases)
+  claim all_fit(moves, result.0, 8 * max_phrases)
+  claim every index, move in lesson.requested {
+    any_has(result.0, index) or result.1.any(entry => entry.move == move)
   }
+
+  claim every entry in result.1 {
+    lesson.requested.has(entry.move) and is_ruled_out(moves, entry, max_phrases)
+  }
+
+  var left_out = List<LeftOut>()
+  for index, move in lesson.requested {
+    invariant all_fit(moves, walks, 8 * max_phrases)
+    invariant every i in 0..index {
+      any_has(walks, i) or left_out.any(entry => entry.move == lesson.requested[i])
+    }
+
+    invariant every entry in left_out {
+      lesson.requested.has(entry.move) and is_ruled_out(moves, entry, max_phrases)
+    }
+
+    if walks.any(walk => walk.has(index)) { continue }
+    match joiner.shortest_loop(index) {
+      none => left_out.push(coverage.leave_out(move, :no_way_back))
+      some(walk) => {
+        phrases = joiner.length(walk) / phrase_beats
+        if phrases <= max_phrases {
+          walks.push(walk)
+        } else {
+          left_out.push(coverage.leave_out(move, :too_long, phrases))
+        }
+      }
+    }
+  }
+
+  (walks, left_out)
+}
+
+fn drills_of(lesson: Lesson, walks: [Loop], max_phrases: MaxPhrases) -> List<ShortDrill> {
+  spec moves = lesson.requested + lesson.familiar
+  proved require all_fit(moves, walks, 8 * max_phrases)
+  claim every drill in result { is_sound(lesson, drill, max_phrases) }
+  claim every index, move in moves {
+    if any_has(walks, index) { is_drilled(result, move) }
+  }
+
+  walks.map(walk => drill_of(lesson, walk))
 }
 
 // The drill begins with the loop's earliest recorded requested move.
 fn drill_of(lesson: Lesson, walk: [Int]) -> ShortDrill {
+  spec moves = lesson.requested + lesson.familiar
+  proved require joins.is_whole_loop(moves, walk)
+  claim is_sound(lesson, result, beats_of(moves, walk) / 8)
+  claim every index in walk { result.steps.any(step => step.move == moves[index]) }
+
   first = walk.find_min_by(move => move) else panic("a loop has a move")
+  proof loops.rotation_is_loop(moves, walk, first)
   steps = drills.steps_of(lesson, loops.rotated(walk, first))
   beats = steps.sum(step => Int(step.move.beats))
   ShortDrill { beats, phrases: beats / phrase_beats, steps }

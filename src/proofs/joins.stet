@@ -193,7 +193,7 @@ proof fn laps_add_up(
   if count > 0 { laps_add_up(moves, run, from, lap, home, count - 1) }
 }
 
-proof fn walks_join(
+pub proof fn walks_join(
   moves: [Move],
   first: [Int],
   second: [Int],
@@ -204,4 +204,113 @@ proof fn walks_join(
   require is_walk(moves, first, from, middle), is_walk(moves, second, middle, to)
   claim is_walk(moves, first + second, from, to)
   claim beats_of(moves, first + second) == beats_of(moves, first) + beats_of(moves, second)
+}
+
+// ## The cheapest loop is the shortest
+
+// Whether each of the network's first edges costs just its move's beats.
+spec fn are_beats(floor: Floor, costs: [u32]) -> Bool {
+  every i, cost in costs {
+    i / 8 < floor.moves.size and cost == floor.moves[i / 8].beats
+  }
+}
+
+spec fn has_no_shortcut(network: Network, found: Paths) -> Bool {
+  opaque
+  found.cost_to(found.from) == 0 and every i, edge in network.edges {
+    if found.reach(edge.0) {
+      found.cost_to(edge.1) <= found.cost_to(edge.0) + network.costs[i]
+    }
+  }
+}
+
+// A loop that's danced eight times lasts a whole number of phrases.
+proof fn way_back_fills_phrases(joiner: Joiner, move: Int, found: Paths) {
+  spec moves = joiner.floor.moves
+
+  require is_search_after(joiner, move, found)
+
+  claim if leads_to(moves, moves[move].end, moves[move].start) {
+    found.reach(joiner.floor.edges[move].0 * 8)
+  }
+
+  (home, end) = (moves[move].start, moves[move].end)
+  prove every run: Run {
+    if is_run(moves, run.moves, end, home) { found.reach(joiner.floor.edges[move].0 * 8) }
+  } by {
+    lap = [moves[move]] + run.moves
+    runs.runs_join(moves, [moves[move]], run.moves, home, end, home)
+    laps_add_up(moves, run.moves, end, lap, home, 7)
+    run_is_reached(joiner, move, found, with_laps(run.moves, lap, 7), move)
+  }
+}
+
+proof fn run_costs_no_less(joiner: Joiner, from: Int, found: Paths, run: [Move], to: Int) {
+  spec moves = joiner.floor.moves
+
+  require joiner.aim is :fewest_beats, has_no_shortcut(joiner.network, found)
+  require is_search_after(joiner, from, found), 0 <= to < moves.size
+  require is_run(moves, run, moves[from].end, moves[to].start)
+  decreases run.size
+
+  claim found.cost_to(joiner.floor.edges[to].0 * 8 + (moves[from].beats + length(run)) % 8)
+    <= length(run)
+
+  if run.last() is some(step) and moves.find(step) is some(last) {
+    earlier = run[..run.size - 1]
+    run_is_reached(joiner, from, found, earlier, last)
+    run_costs_no_less(joiner, from, found, earlier, last)
+    offset = (moves[from].beats + length(earlier)) % 8
+    prove is_edge(joiner.floor, last, offset, joiner.network.edges[last * 8 + offset])
+    prove joiner.network.costs[last * 8 + offset] == step.beats
+    prove length(run) == length(earlier) + step.beats
+  }
+}
+
+pub spec fn moves_of(moves: [Move], walk: [Int]) -> [Move] {
+  require every i in walk { 0 <= i < moves.size }
+
+  walk.map(i => moves[i])
+}
+
+pub proof fn walk_is_drill(moves: [Move], walk: [Int], move: Int) {
+  require is_whole_loop(moves, walk), walk.has(move)
+  claim runs.is_drill_of(moves, moves_of(moves, walk), moves[move])
+  claim length(moves_of(moves, walk)) == beats_of(moves, walk)
+
+  walk_is_as_long(moves, walk)
+}
+
+proof fn walk_is_as_long(moves: [Move], walk: [Int]) {
+  require every i in walk { 0 <= i < moves.size }
+  claim length(moves_of(moves, walk)) == beats_of(moves, walk)
+
+  if walk.size > 0 { walk_is_as_long(moves, walk[..walk.size - 1]) }
+}
+
+// Any loop that holds the move can begin with it, and the rest is then a run that the search tried.
+proof fn cheapest_is_shortest(joiner: Joiner, move: Int, found: Paths, walk: [Int]) {
+  spec moves = joiner.floor.moves
+
+  require joiner.aim is :fewest_beats, has_no_shortcut(joiner.network, found)
+  require is_search_after(joiner, move, found), is_whole_loop(moves, walk), walk[0] == move
+  require beats_of(moves, walk) == moves[move].beats + found.cost_to(joiner.floor.edges[move].0 * 8)
+
+  claim leads_to(moves, moves[move].end, moves[move].start)
+  claim needs_phrases(moves, moves[move], beats_of(moves, walk) / 8)
+
+  walk_is_drill(moves, walk, move)
+  runs.loop_is_shared(moves, moves_of(moves, walk), 0, 0)
+  prove every run: Run {
+    if runs.is_drill_of(moves, run.moves, moves[move]) {
+      length(run.moves) >= beats_of(moves, walk)
+    }
+  } by {
+    if run.moves.find(moves[move]) is some(at) {
+      runs.rest_leads_back(moves, run.moves, at)
+      run_costs_no_less(joiner, move, found, run.moves[at + 1..] + run.moves[..at], move)
+    }
+  }
+
+  runs.drill_is_shortest(moves, moves_of(moves, walk), moves[move], beats_of(moves, walk) / 8)
 }
