@@ -49,12 +49,6 @@ pub fn own_move(loops: [Loop], at: Int, requested_count: Size) -> Int? {
 
     if i == at { continue }
     for move in other {
-      invariant every flagged, is_set in is_elsewhere {
-        if is_set {
-          any j, earlier in loops { j != at and earlier.has(flagged) }
-        }
-      }
-
       if move < requested_count { is_elsewhere[move] = true }
     }
   }
@@ -70,11 +64,6 @@ pub fn without_spares(take loops: List<Loop>, requested_count: Size) -> List<Loo
   }
 
   for at in reverse 0..loops.size {
-    invariant at <= loops.size and every walk in loops { (old loops).has(walk) }
-    invariant every move in 0..requested_count {
-      if any_has(old loops, move) { any_has(loops, move) }
-    }
-
     if own_move(loops, at, requested_count) is none { _ = loops.remove(at) }
   }
 

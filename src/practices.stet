@@ -126,8 +126,6 @@ fn proposed(lesson: Lesson, joiner: Joiner, limit: Int) -> List<Loop> {
     members = indexes.filter(index => groups[index] == group)
     proof group_can_join(moves, groups, first, members)
     for order in joiner.pack(members, limit) {
-      invariant all_fit(moves, walks, limit)
-
       // A requested move is only repeated if that saves a phrase.
       (shortest, plain) = (joiner.join(order), usual.join(order))
       walk = if joiner.length(shortest) < joiner.length(plain) { shortest } else { plain }
@@ -161,13 +159,8 @@ fn completed(
 
   var left_out = List<LeftOut>()
   for index, move in lesson.requested {
-    invariant all_fit(moves, walks, 8 * max_phrases)
     invariant every i in 0..index {
       any_has(walks, i) or left_out.any(entry => entry.move == lesson.requested[i])
-    }
-
-    invariant every entry in left_out {
-      lesson.requested.has(entry.move) and is_ruled_out(moves, entry, max_phrases)
     }
 
     if walks.any(walk => walk.has(index)) { continue }

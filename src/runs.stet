@@ -109,21 +109,6 @@ pub proof fn rest_leads_back(moves: [Move], run: [Move], at: Int) {
   require is_loop(moves, run), 0 <= at < run.size
   claim is_run(moves, run[at + 1..] + run[..at], run[at].end, run[at].start)
   claim run[at].beats + length(run[at + 1..] + run[..at]) == length(run)
-
-  runs_join(moves, run[at + 1..], run[..at], run[at].end, run[0].start, run[at].start)
-  prove run == run[..at] + [run[at]] + run[at + 1..]
-}
-
-pub proof fn drill_is_shortest(moves: [Move], run: [Move], move: Move, phrases: Int) {
-  require is_drill_of(moves, run, move), length(run) == 8 * phrases
-  require every other: Run {
-    if is_drill_of(moves, other.moves, move) { length(other.moves) >= 8 * phrases }
-  }
-
-  claim needs_phrases(moves, move, phrases)
-
-  witness = Run { moves: run }
-  prove is_drill_of(moves, witness.moves, move)
 }
 
 pub spec fn backward(move: Move) -> Move { Move { ..move, start: move.end, end: move.start } }

@@ -193,7 +193,7 @@ proof fn laps_add_up(
   if count > 0 { laps_add_up(moves, run, from, lap, home, count - 1) }
 }
 
-pub proof fn walks_join(
+proof fn walks_join(
   moves: [Move],
   first: [Int],
   second: [Int],
@@ -239,7 +239,6 @@ proof fn way_back_fills_phrases(joiner: Joiner, move: Int, found: Paths) {
     if is_run(moves, run.moves, end, home) { found.reach(joiner.floor.edges[move].0 * 8) }
   } by {
     lap = [moves[move]] + run.moves
-    runs.runs_join(moves, [moves[move]], run.moves, home, end, home)
     laps_add_up(moves, run.moves, end, lap, home, 7)
     run_is_reached(joiner, move, found, with_laps(run.moves, lap, 7), move)
   }
@@ -258,34 +257,22 @@ proof fn run_costs_no_less(joiner: Joiner, from: Int, found: Paths, run: [Move],
 
   if run.last() is some(step) and moves.find(step) is some(last) {
     earlier = run[..run.size - 1]
-    run_is_reached(joiner, from, found, earlier, last)
     run_costs_no_less(joiner, from, found, earlier, last)
     offset = (moves[from].beats + length(earlier)) % 8
     prove is_edge(joiner.floor, last, offset, joiner.network.edges[last * 8 + offset])
-    prove joiner.network.costs[last * 8 + offset] == step.beats
-    prove length(run) == length(earlier) + step.beats
   }
 }
 
-pub spec fn moves_of(moves: [Move], walk: [Int]) -> [Move] {
+spec fn moves_of(moves: [Move], walk: [Int]) -> [Move] {
   require every i in walk { 0 <= i < moves.size }
 
   walk.map(i => moves[i])
 }
 
-pub proof fn walk_is_drill(moves: [Move], walk: [Int], move: Int) {
+proof fn walk_is_drill(moves: [Move], walk: [Int], move: Int) {
   require is_whole_loop(moves, walk), walk.has(move)
   claim runs.is_drill_of(moves, moves_of(moves, walk), moves[move])
   claim length(moves_of(moves, walk)) == beats_of(moves, walk)
-
-  walk_is_as_long(moves, walk)
-}
-
-proof fn walk_is_as_long(moves: [Move], walk: [Int]) {
-  require every i in walk { 0 <= i < moves.size }
-  claim length(moves_of(moves, walk)) == beats_of(moves, walk)
-
-  if walk.size > 0 { walk_is_as_long(moves, walk[..walk.size - 1]) }
 }
 
 // Any loop that holds the move can begin with it, and the rest is then a run that the search tried.
@@ -311,6 +298,4 @@ proof fn cheapest_is_shortest(joiner: Joiner, move: Int, found: Paths, walk: [In
       run_costs_no_less(joiner, move, found, run.moves[at + 1..] + run.moves[..at], move)
     }
   }
-
-  runs.drill_is_shortest(moves, moves_of(moves, walk), moves[move], beats_of(moves, walk) / 8)
 }

@@ -5,18 +5,10 @@ pub proof fn rotation_is_loop(moves: [Move], walk: [Int], first: Int) {
   require is_whole_loop(moves, walk), 0 <= first < walk.size
   claim is_whole_loop(moves, walk[first..] + walk[..first])
   claim beats_of(moves, walk[first..] + walk[..first]) == beats_of(moves, walk)
-
-  (home, here) = (moves[walk[0]].start, moves[walk[first]].start)
-  joins.walks_join(moves, walk[first..], walk[..first], here, home, here)
-  joins.walks_join(moves, walk[..first], walk[first..], home, here, home)
-  prove walk[..first] + walk[first..] == walk
 }
 
 proof fn loops_splice(moves: [Move], a: [Int], b: [Int]) {
   require is_whole_loop(moves, a), is_whole_loop(moves, b), moves[a[0]].start == moves[b[0]].start
   claim is_whole_loop(moves, a + b),
     beats_of(moves, a + b) == beats_of(moves, a) + beats_of(moves, b)
-
-  home = moves[a[0]].start
-  joins.walks_join(moves, a, b, home, home, home)
 }

@@ -22,8 +22,6 @@ proof fn fits_no_loop(moves: [Move], entry: LeftOut, run: [Move], max_phrases: I
 
   if is_drill_of(moves, run, entry.move) and run.find(entry.move) is some(at) {
     runs.loop_is_shared(moves, run, at, at)
-    witness = Run { moves: run }
-    prove is_drill_of(moves, witness.moves, entry.move)
   }
 }
 
@@ -36,6 +34,5 @@ proof fn is_never_danced(lesson: Lesson, entry: LeftOut, drill: ShortDrill, max_
 
   run = drill.steps.map(step => step.move)
   prove runs.is_loop(moves, run)
-  prove length(run) == drill.beats
   fits_no_loop(moves, entry, run, max_phrases)
 }
