@@ -123,6 +123,7 @@ pub fn Joiner.arrange(self, moves: [Int]) -> List<Int> {
 }
 
 // Shares these moves among a few loops that fit the limit, and returns each loop's moves in order.
+// A move that no such loop could hold is in none.
 pub fn Joiner.pack(self, moves: [Int], beat_limit: Int) -> List<List<Int>> {
   proved require @aim is :fewest_beats, can_join(@floor.moves, moves)
   claim every order in result { can_join(@floor.moves, order) }

@@ -122,6 +122,7 @@ fn proposed(lesson: Lesson, joiner: Joiner, limit: Int) -> List<Loop> {
   for first, group in groups {
     invariant all_fit(moves, walks, limit)
 
+    // A group is packed once, at its earliest move, unless the loop of /drill has it.
     if group != first or (keeps_whole and whole.has(first)) { continue }
     members = indexes.filter(index => groups[index] == group)
     proof group_can_join(moves, groups, first, members)
