@@ -999,7 +999,7 @@ test "only /practice takes a limit, and only one from 1 to 64" {
     ann = set_up_eight_moves()[0]
     for value in [
       "=0", "=65", "=2.5", "=", "", "=-1", "=4.0", "=1e1", "=+4", "=4,4", "=4&max_phrases=4",
-      "=&max_phrases=4", "=4&%6dax_phrases=4", "=18446744073709551620",
+      "=&max_phrases=4", "=4&max_phrases=", "=4&%6dax_phrases=4", "=18446744073709551620",
     ] {
       expect admin().get("/practice?{all_three}&max_phrases{value}").status() == 400
     }

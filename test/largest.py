@@ -188,6 +188,17 @@ def find_hidden_drills(query):
         assert fewest <= len(drills) <= fewest + fewest // 10 + 1
 
 
+def exclude_every_move(query):
+    load([(0, 0, 8, "shaky")] * MAX_MOVES)
+    plan = query + "".join(f"&exclude={id}" for id in range(1, MAX_MOVES + 1))
+    for path, danced in [("/drill", "steps"), ("/practice", "drills")]:
+        reply = call("GET", f"{path}?{plan}")
+        assert reply[danced] == [] and len(reply["requested"]) == MAX_MOVES
+        assert [entry["reason"] for entry in reply["left_out"]] == ["excluded"] * MAX_MOVES
+    assert call("GET", f"/dead-ends?{plan}")["items"] == []
+    assert call("GET", f"/next-move?{plan}")["suggestion"] is None
+
+
 def main():
     wait_until_up()
     for number in ATTENDEES:
@@ -203,6 +214,7 @@ def main():
 
     plan_at_every_size(query)
     find_hidden_drills(query)
+    exclude_every_move(query)
     for name, moves, left_out_count in shapes():
         load(moves)
         assert len(call("GET", "/moves")["items"]) == MAX_MOVES
