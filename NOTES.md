@@ -1,7 +1,7 @@
 # Notes
 
 ## Open questions
-- Should a short drill take a longer run of familiar moves to avoid repeating a requested one, as `/drill` does? The ticket asks both for today's rules and for the fewest phrases. For now the fewest phrases win, so a short drill repeats a move if that saves a phrase. The loop that `/drill` gives is never shortened.
+- Should a student be able to get a practice with a classmate, such as a partner at home? The ticket gives students the same query and reply as a teacher, but a practice shows each attendee's marks, in `shaky_for` and `new_to` and by the moves that it uses, and rule 6 forbids that. For now rule 6 wins, so a student who names any attendee but themselves gets 403. Allowing it would take a change to rule 6, such as letting a student share their marks.
 
 ## Rules that must always hold
 1. Each move of a drill starts in the hold and on the foot where the last one ended, including where the loop closes.
@@ -14,15 +14,17 @@
 8. Two holds that differ only in the kind of apostrophe, quotation mark or dash that README.md lists are one hold, whenever they were recorded.
 9. No part of a planning query is silently ignored.
 10. Any hold that the service accepts can be sent back as it's shown, and is then the same hold.
-11. Every drill of a practice keeps rules 1, 2 and 4, and is within the teacher's limit.
+11. Every drill of a practice keeps rules 1, 2 and 4, and is within the limit that was asked for.
 12. A requested move is missing from a practice only if it's excluded or no loop within the limit could hold it, and it's listed with the true reason.
 13. An excluded move is never danced or suggested.
+14. A student who names no attendee gets exactly the practice that a teacher would get for that student with the same choices.
+15. Asking for a practice saves nothing and changes no mark.
 
 ## Other rules
 - There's one school. All of its teachers share its moves and students, and a class is whoever attends.
-- The requested moves are those that at least one attendee marked shaky, and any that the teacher adds for the night. A shaky move is drilled even if another attendee never learned it, and the drill names those attendees.
+- The requested moves are those that at least one attendee marked shaky, and any that the query includes. A shaky move is drilled even if another attendee never learned it, and the drill names those attendees.
 - The familiar moves are those that every attendee marked known. So one newcomer who has marked nothing leaves the class with no familiar moves.
-- The class can dance the requested and the familiar moves, apart from any that the teacher excludes for the night. Reasons, dead ends and suggestions go by those too.
+- The class can dance the requested and the familiar moves, apart from any that the query excludes. Reasons, dead ends and suggestions go by those too.
 - An excluded move that's shaky is still requested, so it's listed as left out, and the suggestion's counts have it. Any other excluded move isn't listed. The left-out moves are in the order that they were recorded, whatever their reasons.
 - A dead end is a hold and a foot. A way out on the other foot only counts if the class has a move that changes feet in that hold. It's `entered_by` each of the class's moves that ends there and starts anywhere else, even on the other foot.
 - A pair of holds that only lead to each other isn't a dead end, since each can be left. A requested move that leads into such a pair is still listed as left out.
@@ -31,7 +33,7 @@
 - A move needn't begin on count 1. Only the whole drill has to be a whole number of phrases.
 - When two loops have equally many requested moves, the one with the earliest recorded move is the drill. A drill begins with its earliest recorded requested move.
 - If nothing is requested, or nothing requested can be looped, the drill has no steps and lasts 0 beats.
-- A practice aims for the fewest drills, and then the fewest phrases in all. Each drill has a requested move that no other has, and no two that pass through the same hold and foot would together fit the limit.
+- A practice aims for the fewest drills, and then the fewest phrases in all. The owner has settled that the fewest phrases win over avoiding a repeat, since that's more practice in less time. Each drill has a requested move that no other has, and no two that pass through the same hold and foot would together fit the limit.
 - If the loop that `/drill` gives has steps and fits the limit, it's one of the practice's drills, step for step.
 - The next drill of a practice is always the one with the most attendees' shaky marks on moves that no earlier drill has. A tie goes to the one with the earliest recorded requested move that's in no other drill, earlier or later.
 - The suggestion is the move that would leave the fewest requested moves out. Ties go, in turn, to one that starts where one of the class's moves starts or ends, that leaves the fewest dead ends, that can be looped, that the fewest attendees have to learn, and that was recorded first. It's null if every move is requested, familiar or excluded.
@@ -44,6 +46,7 @@
 - A request that began before its token ended may still be carried out, for a few seconds.
 - Attendance and drills aren't saved. The same moves, marks and query always give the same drills.
 - Any account can attend and mark moves, even a teacher's. An attendee, or an included or excluded move, that doesn't exist gets 400, and one that's named twice counts once. A move that's both included and excluded gets 400, and so does a second `max_phrases`, even if it's the same.
+- A student who names another attendee gets 403 whether or not that account exists, so they can't tell which accounts do. An empty `attendee=` isn't the same as none, and gets 400.
 - A planning query's names are checked before its values, and the error names the first that the route doesn't take. A name is matched after its percent escapes are decoded, and an empty one, as in `&=3`, gets 400 too.
 - Any teacher can add, delete or replace the token of any account, apart from the admin's, and sees each token that they hand out. So rule 6 holds of whoever has my token, and a teacher who replaced it could change my marks, though I'd notice that mine had ended.
 - Deleting a teacher doesn't end the tokens that they handed out, since that would lock their students out. A teacher who kept a copy of one, even another teacher's, can use it until it's replaced.
