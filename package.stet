@@ -11,4 +11,4 @@ limits src/main.stet
   nobody may use other opt-outs
 
   // One file reads and writes the marks.
-  only src/marks may use src/access.own_marks, src/access.all_marks
+  only src/marks may use src/access.own_marks, src/access.all_marks, src/access.marks_seen_by

@@ -1,11 +1,12 @@
 // Who is calling, and which rows they may reach. A statement takes each table from one of these
 // functions, so a handler can't forget whose rows they are.
 
+import error
 import json { Json }
 import keys
 import sql { Row }
 import server/auth
-import server/http { SignedIn, Staff }
+import server/http { MaybeStaff, SignedIn, Staff }
 import server/row_ids { Id }
 import server/tables
 
@@ -39,6 +40,29 @@ pub fn sign_in(request: http.SignInRequest, admin_token: keys.Key) -> auth.SignI
   })
 }
 
+// Whoever asks for a plan.
+pub type Asker = teacher(Teacher) | student(SignedIn<Text>)
+
+pub fn Asker.of(caller: MaybeStaff<Text>) -> Asker {
+  if caller.staff is some(teacher) { :teacher(teacher) } else { :student(caller.caller) }
+}
+
+// Returns whom to plan for, given the attendees that a query names. A plan tells of their marks, so
+// a student's is for that student alone, who needn't be named.
+pub fn Asker.attendees(self, named: [Int]) -> List<Int> {
+  match self {
+    :teacher(_) => named
+    :student(student) => {
+      own_id = student.id.to_int() else panic("`sign_in` gives an account's id")
+      if named.any(who => who != own_id) {
+        fail error.forbidden("A student can only ask for their own practice.")
+      }
+
+      [own_id]
+    }
+  }
+}
+
 // ## Tables
 
 pub type Accounts {}
@@ -57,6 +81,13 @@ pub type AccountId = Id<Accounts>
 
 pub fn accounts(teacher: Teacher) -> sql.Writable<Accounts, sql.Everyone> {
   Accounts.whole().for_staff(teacher)
+}
+
+pub fn accounts_seen_by(asker: Asker) -> sql.Rows<Accounts> {
+  match asker {
+    :teacher(teacher) => accounts(teacher).read_only()
+    :student(student) => Accounts.readable(student.owner())
+  }
 }
 
 pub type Moves {}
@@ -84,4 +115,11 @@ pub fn own_marks(caller: SignedIn<Text>) -> sql.Writable<Marks> { Marks.writable
 // A teacher sees everyone's marks, but can't change them.
 pub fn all_marks(teacher: Teacher) -> sql.Rows<Marks> {
   Marks.whole().for_staff(teacher).read_only()
+}
+
+pub fn marks_seen_by(asker: Asker) -> sql.Rows<Marks> {
+  match asker {
+    :teacher(teacher) => all_marks(teacher)
+    :student(student) => own_marks(student).read_only()
+  }
 }

@@ -36,6 +36,7 @@ spec fn is_for_students(route: Str) -> Bool {
     or route == "GET /marks"
     or route == "PUT /moves/:id/mark"
     or route == "DELETE /moves/:id/mark"
+    or route == "GET /practice"
 }
 
 // Every other route is for teachers alone, apart from the health check.

@@ -593,6 +593,11 @@ fn set_up_class() -> (Person, Person) {
 const both: Str = "attendee=2&attendee=3"
 const planning_routes: List<Text> = ["/drill", "/dead-ends", "/next-move", "/practice"]
 
+// A student may call /practice, so there it's her query that's refused, and not her role.
+fn student_refusal(path: Str) -> Int {
+  if path == "/practice" { 400 } else { 403 }
+}
+
 fn step_names(drill: Reply) -> List<Text> {
   List.filled_by(drill.int_at("steps.size"), i => drill.text_at("steps.{i}.move.name"))
 }
@@ -692,7 +697,7 @@ test "the next move is the one that brings a shaky move into the drill" {
   })
 }
 
-test "a class has to be of real attendees and moves, and only a teacher plans it" {
+test "a class has to be of real attendees and moves, and a student plans only her practice" {
   with_server(() => {
     (ann, _) = set_up_class()
     for path in planning_routes {
@@ -701,7 +706,8 @@ test "a class has to be of real attendees and moves, and only a teacher plans it
       expect admin().get("{path}?{both}&attendee=99").text_at("code") == "no_such_attendee"
       expect admin().get("{path}?{both}&include=99").text_at("code") == "no_such_move"
       expect admin().get("{path}?{both}&{both}").body == admin().get("{path}?{both}").body
-      expect ann.client.get("{path}?attendee={ann.id}").status() == 403
+      expect ann.client.get("{path}?attendee={ann.id}").status()
+        == if path == "/practice" { 200 } else { 403 }
     }
   })
 }
@@ -721,7 +727,8 @@ test "a misspelt query is refused, and doesn't plan for another class" {
         target = "{path}?attendee=2&{name}={value}"
         refusal = admin().get(target)
         expect refusal.status() == 400 and refusal.text_at("error").contains(name)
-        expect ann.client.get(target).status() == 403 and anonymous().get(target).status() == 401
+        expect ann.client.get(target).status() == student_refusal(path)
+        expect anonymous().get(target).status() == 401
       }
     }
   })
@@ -754,7 +761,7 @@ test "any name that a planning route doesn't take is named in its refusal, where
         expect refusal.status() == 400 and refusal.text_at("error").contains(name)
       }
 
-      expect ann.client.get("{path}?{both}&{stray}=3").status() == 403
+      expect ann.client.get("{path}?{both}&{stray}=3").status() == student_refusal(path)
       expect anonymous().get("{path}?{both}&{stray}=3").status() == 401
     }
   })
@@ -1018,6 +1025,127 @@ test "only /practice takes a limit, and only one from 1 to 64" {
   })
 }
 
+// ## A student's practice
+
+fn phrases_of(practice: Reply) -> List<Int> {
+  json.decode<practices.Practice>(practice.body).drills.map(drill => drill.phrases)
+}
+
+test "a student who names no attendee gets the practice that a teacher would get for her" {
+  with_server(() => {
+    ann = set_up_eight_moves()[0].client
+    practice = ann.get("/practice")
+    expect drill_names(practice) == ["Right turn, Back to closed, Basic, Open break"]
+    expect phrases_of(practice) == [4]
+    expect practice.json_at("drills.0.shaky_for") == "[2]"
+    expect practice.json_at("drills.0.new_to") == "[]"
+    expect reasons(practice) == ["Setenta: no_way_back"]
+    expect practice.int_at("requested.size") == 3
+    expect [0, 1, 2].map(i => practice.int_at("requested.{i}.move_id")) == [3, 6, 7]
+
+    expect ann.get("/practice?attendee=2").body == practice.body
+    expect ann.get("/practice?attendee=2&attendee=2").body == practice.body
+    expect admin().get("/practice?attendee=2").body == practice.body
+  })
+}
+
+test "a student sets the limit of her drills" {
+  with_server(() => {
+    practice = set_up_eight_moves()[0].client.get("/practice?max_phrases=2")
+    expect drill_names(practice) == ["Right turn", "Basic"] and phrases_of(practice) == [1, 1]
+    expect reasons(practice) == ["Setenta: no_way_back"]
+  })
+}
+
+test "a student includes a move that's new to her and excludes another, and no mark changes" {
+  with_server(() => {
+    ann = set_up_eight_moves()[0].client
+    marks = ann.get("/marks").body
+    practice = ann.get("/practice?include=8&exclude=7")
+    expect drill_names(practice) == ["Right turn, Setenta, Unwind"] and phrases_of(practice) == [3]
+    expect practice.json_at("drills.0.shaky_for") == "[2]"
+    expect practice.json_at("drills.0.new_to") == "[2]"
+    expect reasons(practice) == ["Basic: excluded"]
+    expect ann.get("/marks").body == marks
+    expect test_db.rows("select * from mark where move_id = 8").is_empty()
+  })
+}
+
+test "another student gets his own drills, and is told of a move that's too long" {
+  with_server(() => {
+    bob = set_up_eight_moves()[1].client
+    practice = bob.get("/practice")
+    expect drill_names(practice) == ["Copa", "Suzie Q"] and phrases_of(practice) == [2, 1]
+    expect reasons(practice).is_empty()
+
+    one = bob.get("/practice?max_phrases=1")
+    expect drill_names(one) == ["Suzie Q"] and reasons(one) == ["Copa: too_long"]
+    expect one.int_at("left_out.0.phrases_needed") == 2
+  })
+}
+
+test "a student with nothing shaky gets an empty practice" {
+  with_server(() => {
+    cy = set_up_eight_moves()[2]
+    expect drill_names(cy.client.get("/practice")) == ["Suzie Q"]
+
+    _ = cy.mark(5, "known")
+    for student in [cy, add_person("newcomer")] {
+      practice = student.client.get("/practice")
+      expect practice.status() == 200
+      expect practice.body == `{"drills":[],"left_out":[],"requested":[]}`
+    }
+  })
+}
+
+test "a student's bad query gets the error that a teacher's would" {
+  with_server(() => {
+    ann = set_up_eight_moves()[0].client
+    expect ann.get("/practice?exclude=99").text_at("code") == "no_such_move"
+    expect ann.get("/practice?maxphrases=4").text_at("code") == "no_such_name"
+
+    for query in [
+      "max_phrases=0", "max_phrases=65", "max_phrases=", "max_phrases=4&max_phrases=4",
+      "exclude=99", "include=99", "include=3&exclude=3", "include=", "maxphrases=4", "atendee=3",
+      "attendee", "attendee=", "attendee=me", "attendee=2,3", "attendee=2;attendee=3", "=3",
+    ] {
+      refusal = admin().get("/practice?{query}&attendee=2")
+      expect refusal.status() == 400
+      for reply in [ann.get("/practice?{query}"), ann.get("/practice?{query}&attendee=2")] {
+        expect reply.status() == 400 and reply.body == refusal.body
+      }
+    }
+  })
+}
+
+test "the other plans stay for teachers, who still have to name the class" {
+  with_server(() => {
+    ann = set_up_eight_moves()[0].client
+    for path in ["/drill", "/dead-ends", "/next-move"] {
+      expect ann.get("{path}?attendee=2").status() == 403 and ann.get(path).status() == 403
+    }
+
+    expect admin().get("/practice").status() == 400
+    expect add_person("celia", "teacher").client.get("/practice").status() == 400
+    expect anonymous().get("/practice").status() == 401
+  })
+}
+
+// Account 1 is the admin's, 3 is Bob's, and there's no 99.
+test "a student who names anyone else gets the same refusal, whoever it is" {
+  with_server(() => {
+    ann = set_up_eight_moves()[0].client
+    refusal = ann.get("/practice?attendee=3")
+    expect refusal.text_at("error") == "A student can only ask for their own practice."
+    for who in [1, 3, 99, 0, -2] {
+      for query in ["attendee={who}", "attendee=2&attendee={who}", "%61ttendee={who}&attendee=2"] {
+        reply = ann.get("/practice?{query}")
+        expect reply.status() == 403 and reply.body == refusal.body
+      }
+    }
+  })
+}
+
 // ## The server against a plain school
 
 // What the server should have saved. A mark's key is its account's id and then its move's.
@@ -1189,7 +1317,6 @@ fn set_up_student(name: Str) -> Customer {
       "/next-move",
       "/drill",
       "/dead-ends",
-      "/practice",
     ],
     never_changes: [
       ([student.client], "select * from move"),
@@ -1210,6 +1337,8 @@ test "each route keeps students apart" {
       :shared_reply("GET /moves"),
       :shared_input("GET /moves/:id", "id"),
       :shared_input("PUT /moves/:id/mark", "id"),
+      :shared_input("GET /practice", "include"),
+      :shared_input("GET /practice", "exclude"),
     ],
     read_rows: test_db.rows,
   )

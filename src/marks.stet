@@ -6,7 +6,7 @@ import sql { Row }
 import server/db { Tx }
 import server/http { SignedIn }
 import server/verbs { Verbs }
-import ./access { Teacher }
+import ./access { Asker, Teacher }
 import ./dance { Move, MoveId }
 import ./lessons { MarkedMove }
 
@@ -54,16 +54,11 @@ fn list_marks_of_account(teacher: Teacher, edit tx: Tx, id: Int) -> MarkList {
 
 data Markers is Row { move_id: MoveId, level: Level, accounts: List<Int> }
 
-// Returns each of the moves with the marks that these accounts gave it.
-pub fn with_marks(
-  teacher: Teacher,
-  edit tx: Tx,
-  moves: [Move],
-  accounts: [Int],
-) -> List<MarkedMove> {
+// Returns each of the moves with the marks that these accounts gave it, if the asker may see them.
+pub fn with_marks(asker: Asker, edit tx: Tx, moves: [Move], accounts: [Int]) -> List<MarkedMove> {
   rows = tx.all<Markers>("""
     select move_id, level, array_agg(account_id order by account_id) as accounts
-    from {access.all_marks(teacher)} where account_id = any({accounts}) group by move_id, level
+    from {access.marks_seen_by(asker)} where account_id = any({accounts}) group by move_id, level
     """)
 
   markers = Map.of(rows, row => ((row.move_id, row.level), row.accounts))

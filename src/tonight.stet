@@ -1,13 +1,14 @@
-// The routes that plan a class for tonight's attendees. They save nothing, and only teachers may
-// call them, since their answers tell of the students' marks.
+// The routes that plan a class for tonight's attendees. They save nothing. Their answers tell of
+// the attendees' marks, so they're for teachers, except that a student may ask for their own
+// practice.
 import error
 import format
 import json { Json }
 import url
 import server/db { Tx }
-import server/http
+import server/http { MaybeStaff }
 import server/verbs { Verbs }
-import ./access { Teacher }
+import ./access { Asker, Teacher }
 import ./coverage { LeftOut }
 import ./dance { Move, MoveId, Position }
 import ./dead_ends
@@ -71,23 +72,24 @@ fn Class.marks_on(self, move: Move) -> read MarkedMove {
 // Reads the accounts, moves and marks as they were at one moment. An id that names nothing is
 // refused, since skipping it would quietly plan for some other class.
 fn load_class(
-  teacher: Teacher,
+  asker: Asker,
   request: http.Request,
   sent: http.Later<ClassQuery>,
   other_names: [Text] = [],
 ) -> Class {
   check_names(request, class_names + other_names)
   query = sent.read()
-  attendees = Set.of(query.attendee).keys().sorted()
+  attendees = Set.of(asker.attendees(query.attendee)).keys().sorted()
   error.check(1 <= attendees.size <= max_attendees, "Name 1 to {max_attendees} attendees.")
 
   repertoire = db.snapshot(tx => {
-    found = tx.all<Int>("select id from {access.accounts(teacher)} where id = any({attendees})")
+    accounts = access.accounts_seen_by(asker)
+    found = tx.all<Int>("select id from {accounts} where id = any({attendees})")
     if attendees.first_where(who => not found.has(who)) is some(missing) {
       fail error.bad_request("There's no account {missing}.", code: "no_such_attendee")
     }
 
-    marks.with_marks(teacher, edit tx, moves.all(edit tx), attendees)
+    marks.with_marks(asker, edit tx, moves.all(edit tx), attendees)
   })
 
   for id in query.include + query.exclude {
@@ -111,7 +113,7 @@ fn load_class(
   }
 }
 
-// Tells the teacher whom to watch during a requested move.
+// Tells whom to watch during a requested move.
 data Request is Json { move_id: MoveId, shaky_for: List<Int>, new_to: List<Int> }
 
 fn Class.requests(self, lesson: Lesson) -> List<Request> {
@@ -128,7 +130,7 @@ fn show_drill(
   request: http.Request,
   query: http.Later<ClassQuery>,
 ) -> http.Response {
-  class = load_class(teacher, request, query)
+  class = load_class(:teacher(teacher), request, query)
 
   // The longest drills have tens of thousands of steps, so writing one is long work too.
   body = request.compute(() => {
@@ -173,12 +175,12 @@ fn watched(take drill: ShortDrill, requested: [Request]) -> WatchedDrill {
 }
 
 fn show_practice(
-  teacher: Teacher,
+  caller: MaybeStaff<Text>,
   request: http.Request,
   query: http.Later<ClassQuery>,
   limit: http.Later<PracticeQuery>,
 ) -> http.Response {
-  class = load_class(teacher, request, query, other_names: ["max_phrases"])
+  class = load_class(Asker.of(caller), request, query, other_names: ["max_phrases"])
   max_phrases = limit.read().max_phrases
 
   body = request.compute(() => {
@@ -202,7 +204,7 @@ fn list_dead_ends(
   request: http.Request,
   query: http.Later<ClassQuery>,
 ) -> DeadEndList {
-  danceable = load_class(teacher, request, query).lesson().danceable()
+  danceable = load_class(:teacher(teacher), request, query).lesson().danceable()
   items = dead_ends.find(danceable).map(position => DeadEnd {
     position,
     entered_by: danceable.filter(move => move.end == position and move.start != position),
@@ -220,7 +222,7 @@ fn suggest_move(
   request: http.Request,
   query: http.Later<ClassQuery>,
 ) -> NextMove {
-  class = load_class(teacher, request, query)
+  class = load_class(:teacher(teacher), request, query)
   request.compute(() => NextMove {
     suggestion: suggestions.suggest(
       class.lesson(),
