@@ -1146,6 +1146,22 @@ test "a student who names anyone else gets the same refusal, whoever it is" {
   })
 }
 
+test "students who ask at once, while one of them marks a move, each get their own practice" {
+  with_server(() => {
+    students = set_up_eight_moves()
+    before = students.map(student => admin().get("/practice?attendee={student.id}").body)
+    replies = tasks.map_index(7, i => {
+      if i == 6 { students[0].mark(8, "known") } else { students[i % 3].client.get("/practice") }
+    })
+
+    anns_after = admin().get("/practice?attendee=2").body
+    expect anns_after != before[0]
+    for i, reply in replies[..6] {
+      expect reply.body == before[i % 3] or (i % 3 == 0 and reply.body == anns_after)
+    }
+  })
+}
+
 // ## The server against a plain school
 
 // What the server should have saved. A mark's key is its account's id and then its move's.
@@ -1215,6 +1231,10 @@ fn School.expect_saved(self) {
   }
 }
 
+fn choices_query(included: [Move], excluded: [Move]) -> List<Text> {
+  included.map(move => "include={move.id.value}") + excluded.map(move => "exclude={move.id.value}")
+}
+
 // The planner has its own tests. This checks what it's given, and that its answers are sent whole.
 fn School.expect_plans(
   self,
@@ -1224,9 +1244,7 @@ fn School.expect_plans(
   max_phrases: practices.MaxPhrases,
 ) {
   query = (
-    attendees.reversed().map(who => "attendee={who}")
-      + included.map(move => "include={move.id.value}")
-      + excluded.map(move => "exclude={move.id.value}")
+    attendees.reversed().map(who => "attendee={who}") + choices_query(included, excluded)
   ).join("&")
   requested =
     @moves.filter(move => included.has(move) or not @at_level("shaky", attendees, move).is_empty())
@@ -1290,6 +1308,30 @@ test "after any changes, the server has the same moves, marks and plans as a pla
       included = rng.sample(school.moves, rng.below(3))
       excluded = rng.sample(school.moves.filter(move => not included.has(move)), rng.below(3))
       school.expect_plans(attendees.sorted(), included, excluded, 1 + rng.below(8))
+    }
+  })
+}
+
+test "after any changes, a student gets what a teacher would get for her, and nothing is saved" {
+  set_time_limit(120s)
+  seed = each(0..4)
+  with_server(() => {
+    var rng = random.new(u64(seed))
+    var school = School { people: [add_person("ann"), add_person("bo")] }
+    for id in 1..=6 { school.record_move(edit rng, id) }
+    for _ in 0..15 {
+      for _ in 0..4 { school.change_at_random(edit rng) }
+      included = rng.sample(school.moves, rng.below(3))
+      excluded = rng.sample(school.moves.filter(move => not included.has(move)), rng.below(3))
+      limit = "max_phrases={1 + rng.below(8)}"
+      choices = "{limit}&{choices_query(included, excluded).join("&")}"
+      for student in school.people {
+        practice = student.client.get("/practice?{choices}")
+        expect practice.status() == 200
+        expect practice.body == admin().get("/practice?{choices}&attendee={student.id}").body
+      }
+
+      school.expect_saved()
     }
   })
 }
@@ -1383,6 +1425,9 @@ fn pry(edit worlds: two_worlds.Worlds, ann: Person, bo: Person) {
     "/dead-ends?{both}",
     "/next-move?{both}",
     "/practice?{both}",
+    "/practice?attendee={ann.id}&include=6",
+    "/practice?include=6",
+    "/practice?include=5",  // Only move 6 leads back from this one.
   ])
 }
 
