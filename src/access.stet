@@ -50,6 +50,14 @@ pub fn Asker.of(caller: MaybeStaff<Text>) -> Asker {
 // Returns whom to plan for, given the attendees that a query names. A plan tells of their marks, so
 // a student's is for that student alone, who needn't be named.
 pub fn Asker.attendees(self, named: [Int]) -> List<Int> {
+  // A teacher's class is just whom they name.
+  claim if self is :teacher(_) { succeeds and result == named }
+
+  // A student is refused just when they name someone else, and otherwise attends alone.
+  claim if self is :student(student) and student.id.to_int() is some(own_id) {
+    succeeds == (every who in named { who == own_id }) and if succeeds { result == [own_id] }
+  }
+
   match self {
     :teacher(_) => named
     :student(student) => {

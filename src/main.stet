@@ -36,13 +36,14 @@ spec fn is_for_students(route: Str) -> Bool {
     or route == "GET /marks"
     or route == "PUT /moves/:id/mark"
     or route == "DELETE /moves/:id/mark"
-    or route == "GET /practice"
 }
 
-// Every other route is for teachers alone, apart from the health check.
+// Every other route is for teachers alone, apart from the health check and the practice, which
+// needs a token and is told whether it's a teacher's.
 claim before http.Router.adds(_, route, _) {
   route.entry is :staff
     or (route.entry is :credential and is_for_students(route.text))
+    or (route.entry is :maybe_staff and route.text == "GET /practice")
     or route.text == "GET /healthz"
 }
 
