@@ -199,6 +199,22 @@ def exclude_every_move(query):
     assert call("GET", f"/next-move?{plan}")["suggestion"] is None
 
 
+def practice_at_home():
+    """Students ask at the same time, each with every move shaky or included, and each gets what a
+    teacher would get for them."""
+    rng, students = random.Random(3), ATTENDEES[:4]
+    load([(rng.randrange(12), rng.randrange(12), rng.randint(1, 256), "shaky" if i % 2 else None) for i in range(MAX_MOVES)])
+    path = "/practice?max_phrases=64" + "".join(f"&include={id}" for id in range(1, MAX_MOVES + 1))
+
+    def ask(account):
+        practice = call("GET", path, token=call("POST", f"/accounts/{account}/token")["token"])
+        assert practice == call("GET", f"{path}&attendee={account}")
+        return len({step["move"]["id"] for drill in practice["drills"] for step in drill["steps"]})
+
+    with ThreadPoolExecutor(len(students)) as pool:
+        assert list(pool.map(ask, students)) == [MAX_MOVES] * len(students)
+
+
 def main():
     wait_until_up()
     for number in ATTENDEES:
@@ -215,6 +231,7 @@ def main():
     plan_at_every_size(query)
     find_hidden_drills(query)
     exclude_every_move(query)
+    practice_at_home()
     for name, moves, left_out_count in shapes():
         load(moves)
         assert len(call("GET", "/moves")["items"]) == MAX_MOVES
