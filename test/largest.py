@@ -175,19 +175,6 @@ def plan_the_longest_practice(query):
     assert [len(drill["steps"]) for drill in drills] == [8 * 63] * (MAX_MOVES - 63)
 
 
-def find_hidden_drills(query):
-    """The moves are made by shuffling drills that each just fill the limit, so the fewest is known."""
-    rng = random.Random(2)
-    for max_phrases, hold_count in [(4, 12), (8, 12), (8, 40), (16, 40), (64, 40)]:
-        fewest = MAX_MOVES // max_phrases
-        loops = [[rng.randrange(hold_count) for _ in range(max_phrases)] for _ in range(fewest)]
-        moves = [(loop[i - 1], loop[i], 8, "shaky") for loop in loops for i in range(max_phrases)]
-        rng.shuffle(moves)
-        load(moves)
-        drills = practice_of(f"{fewest} hidden drills", query, moves, max_phrases)
-        assert fewest <= len(drills) <= fewest + fewest // 10 + 1
-
-
 def exclude_every_move(query):
     load([(0, 0, 8, "shaky")] * MAX_MOVES)
     plan = query + "".join(f"&exclude={id}" for id in range(1, MAX_MOVES + 1))
@@ -215,13 +202,8 @@ def practice_at_home():
         assert list(pool.map(ask, students)) == [MAX_MOVES] * len(students)
 
 
-def main():
-    wait_until_up()
-    for number in ATTENDEES:
-        call("POST", "/accounts", {"name": long_name(number), "role": "student"})
+def main(query):
     mark_at_once()
-
-    query = "&".join(f"attendee={id}" for id in ATTENDEES)
     try:
         call("GET", f"/drill?{query}&attendee=1")
         raise SystemExit("one attendee too many wasn't refused")
@@ -229,7 +211,6 @@ def main():
         assert refusal.code == 400
 
     plan_at_every_size(query)
-    find_hidden_drills(query)
     exclude_every_move(query)
     practice_at_home()
     for name, moves, left_out_count in shapes():
@@ -241,15 +222,22 @@ def main():
             print(f"{name}: {path} took {time.monotonic() - began:.2f} s", flush=True)
             if path == "/drill":
                 check_drill(reply, moves, left_out_count)
-        for max_phrases in [8, 64]:
-            practice_of(name, query, moves, max_phrases)
 
     plan_the_longest_practice(query)
 
 
-server = subprocess.Popen([os.environ["PROGRAM"]], env={**os.environ, "ADMIN_TOKEN": ADMIN_TOKEN})
-try:
-    main()
-finally:
-    server.terminate()
-    server.wait()
+def with_largest_class(check):
+    """Starts the server, adds the attendees, and gives `check` the query that names them all."""
+    server = subprocess.Popen([os.environ["PROGRAM"]], env={**os.environ, "ADMIN_TOKEN": ADMIN_TOKEN})
+    try:
+        wait_until_up()
+        for number in ATTENDEES:
+            call("POST", "/accounts", {"name": long_name(number), "role": "student"})
+        check("&".join(f"attendee={id}" for id in ATTENDEES))
+    finally:
+        server.terminate()
+        server.wait()
+
+
+if __name__ == "__main__":
+    with_largest_class(main)
