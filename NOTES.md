@@ -1,7 +1,7 @@
 # Notes
 
 ## Open questions
-- Should a student be able to get a practice with a classmate, such as a partner at home? The ticket gives students the same query and reply as a teacher, but a practice shows each attendee's marks, in `shaky_for` and `new_to` and by the moves that it uses, and rule 6 forbids that. For now rule 6 wins, so a student who names any attendee but themselves gets 403. Allowing it would take a change to rule 6, such as letting a student share their marks.
+None.
 
 ## Rules that must always hold
 1. Each move of a drill starts in the hold and on the foot where the last one ended, including where the loop closes.
@@ -23,10 +23,11 @@
 ## Other rules
 - There's one school. All of its teachers share its moves and students, and a class is whoever attends.
 - The requested moves are those that at least one attendee marked shaky, and any that the query includes. A shaky move is drilled even if another attendee never learned it, and the drill names those attendees.
-- The familiar moves are those that every attendee marked known. So one newcomer who has marked nothing leaves the class with no familiar moves.
+- The familiar moves are those that every attendee marked known. So one newcomer who has marked nothing leaves the class with no familiar moves. A plan doesn't name the attendee who keeps a move from being familiar, even if that leaves a requested move with no way back.
 - The class can dance the requested and the familiar moves, apart from any that the query excludes. Reasons, dead ends and suggestions go by those too.
 - An excluded move that's shaky is still requested, so it's listed as left out, and the suggestion's counts have it. Any other excluded move isn't listed. The left-out moves are in the order that they were recorded, whatever their reasons.
 - A dead end is a hold and a foot. A way out on the other foot only counts if the class has a move that changes feet in that hold. It's `entered_by` each of the class's moves that ends there and starts anywhere else, even on the other foot.
+- A dead end has to be entered from another hold. So being stuck on the wrong foot isn't reported in a hold that none of the class's moves leads into, such as the one where they begin.
 - A pair of holds that only lead to each other isn't a dead end, since each can be left. A requested move that leads into such a pair is still listed as left out.
 - If the requested moves don't all fit in one loop, `/drill` gives the loop that has the most of them, and the rest are listed.
 - A requested move may come twice, where familiar moves can't make a join or fill the last phrase. On `/drill`, a long familiar run is preferred to a repeat. In a practice's other drills, a requested move may also come again, or be in several drills, to fit the limit or to save a phrase.
@@ -37,17 +38,21 @@
 - If the loop that `/drill` gives has steps and fits the limit, it's one of the practice's drills, step for step.
 - The next drill of a practice is always the one with the most attendees' shaky marks on moves that no earlier drill has. A tie goes to the one with the earliest recorded requested move that's in no other drill, earlier or later.
 - The suggestion is the move that would leave the fewest requested moves out. Ties go, in turn, to one that starts where one of the class's moves starts or ends, that leaves the fewest dead ends, that can be looped, that the fewest attendees have to learn, and that was recorded first. It's null if every move is requested, familiar or excluded.
+- The suggestion may bring nothing in and make a new dead end, since starting where the class has been comes before leaving the fewest dead ends.
 - A hold isn't declared, and exists once a move names it. One that was saved with over 60 characters stays until its move is corrected, and the correction has to shorten it.
 - Two moves can't share a name. If two that are saved already do, both stay, and one has to be renamed when it's next corrected. No other move can take the name while either has it.
 - A name or a hold can't have control characters, or be made only of spaces and invisible characters. A blank one that's already saved stays until its move is corrected.
 - In a hold that's already saved, U+2800 counts as a space too, so it connects to the same hold typed today. Saved names are shown as they were.
+- After a rollback, an older build can save a hold that today's would have tidied, such as one with an invisible character. It doesn't connect to the tidy hold until its move is corrected.
+- A hold that an older build saved with a Greek iota subscript (U+0345), an invisible character and a combining mark in a row may be spelt differently from the same text typed today, and is then another hold.
+- An account's name and role can't be corrected. It has to be deleted and added again, which loses its marks.
 - Correcting a move keeps its marks. Deleting a move or an account deletes its marks.
 - A teacher's write to the moves or the accounts is done once for each `idempotency-key` header, for a day. Marks and new tokens ignore that header, so each is done whenever it's sent, and removing a mark twice gets 404 the second time.
 - A request that began before its token ended may still be carried out, for a few seconds.
 - Attendance and drills aren't saved. The same moves, marks and query always give the same drills.
 - Any account can attend and mark moves, even a teacher's. An attendee, or an included or excluded move, that doesn't exist gets 400, and one that's named twice counts once. A move that's both included and excluded gets 400, and so does a second `max_phrases`, even if it's the same.
-- A student who names another attendee gets 403 whether or not that account exists, so they can't tell which accounts do. An empty `attendee=` isn't the same as none, and gets 400.
+- A student who names another attendee gets 403, even for a partner at home, since a practice shows its attendees' marks. That's so whether or not the account exists, so they can't tell which accounts do. An empty `attendee=` isn't the same as none, and gets 400.
 - A planning query's names are checked before its values, and the error names the first that the route doesn't take. A name is matched after its percent escapes are decoded, and an empty one, as in `&=3`, gets 400 too.
 - Any teacher can add, delete or replace the token of any account, apart from the admin's, and sees each token that they hand out. So rule 6 holds of whoever has my token, and a teacher who replaced it could change my marks, though I'd notice that mine had ended.
-- Deleting a teacher doesn't end the tokens that they handed out, since that would lock their students out. A teacher who kept a copy of one, even another teacher's, can use it until it's replaced.
+- Deleting a teacher doesn't end the tokens that they handed out, since that would lock their students out. A teacher who kept a copy of one, even another teacher's, can use it until it's replaced. Nothing records who handed out a token.
 - `/healthz` doesn't check the database.

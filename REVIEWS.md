@@ -1,5 +1,7 @@
 # Reviews
 
+The owner has settled all twelve of the questions below, and NOTES.md has today's rules.
+
 ## 2027-01-09, at 5dd6b0a: no bug found
 
 ### What was tried
