@@ -1162,6 +1162,38 @@ test "students who ask at once, while one of them marks a move, each get their o
   })
 }
 
+// ## Freeing a stuck move
+
+// The name of the move that's suggested for Ann, and its counts before and after.
+fn suggestion_for_ann(choices: Str = "") -> Text {
+  next = admin().get("/next-move?attendee=2{choices}")
+  counts = ["no_way_back", "left_out", "dead_ends"].map(count => {
+    "{count} {next.int_at("suggestion.{count}.before")} to {next.int_at("suggestion.{count}.after")}"
+  })
+
+  "{next.text_at("suggestion.move.name")}: {counts.join(", ")}"
+}
+
+test "freeing a stuck move comes before joining two loops" {
+  with_server(() => {
+    _ = set_up_school([
+      ("Right turn", "open", "open", 8, "s"),
+      ("Left turn", "open", "open", 8, "s"),
+      ("Suzie Q", "apart", "apart", 8, "s"),
+      ("Side step", "apart", "apart", 8, "s"),
+      ("Setenta", "open", "hammerlock", 8, "s"),
+      ("Let go", "open", "apart", 8, "k"),
+      ("Pick up", "apart", "open", 8, "-"),
+      ("Unwind", "hammerlock", "open", 8, "-"),
+    ])
+
+    expect admin().get("/next-move?attendee=2").text_at("suggestion.move.name") == "Unwind"
+    expect suggestion_for_ann() == "Unwind: no_way_back 1 to 0, left_out 3 to 2, dead_ends 2 to 1"
+    expect suggestion_for_ann("&exclude=8")
+      == "Pick up: no_way_back 1 to 1, left_out 3 to 1, dead_ends 2 to 1"
+  })
+}
+
 // ## The server against a plain school
 
 // What the server should have saved. A mark's key is its account's id and then its move's.
