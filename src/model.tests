@@ -45,13 +45,25 @@ pub fn dead_ends_of(moves: [Move]) -> Set<Position> {
   found
 }
 
+pub fn stuck_moves(requested: [Move], familiar: [Move]) -> List<Move> {
+  requested.filter(move => not can_reach(requested + familiar, move.end, move.start))
+}
+
 // What the class would have if it learned a move.
-pub data Prospect { move: Move, left_out: Int, is_near: Bool, dead_ends: Int, can_be_looped: Bool }
+pub data Prospect {
+  move: Move,
+  stuck: Int,
+  left_out: Int,
+  is_near: Bool,
+  dead_ends: Int,
+  can_be_looped: Bool,
+}
 
 fn prospect_of(lesson: Lesson, move: Move) -> Prospect {
   known = lesson.requested + lesson.familiar
   Prospect {
     move,
+    stuck: stuck_moves(lesson.requested, lesson.familiar + [move]).size,
     left_out: (lesson.requested + lesson.excluded).size
       - best_loop(lesson.requested, lesson.familiar + [move]).size,
     is_near: known.flat_map(other => [other.start, other.end]).has(move.start),
@@ -67,6 +79,7 @@ fn with_least(options: [Prospect], score: fn(Prospect) -> Int) -> List<Prospect>
 
 pub fn next_move(lesson: Lesson, learner_count: fn(Move) -> Int) -> Prospect? {
   var options = lesson.unfamiliar.map(move => prospect_of(lesson, move))
+  options = with_least(options, option => option.stuck)
   options = with_least(options, option => option.left_out)
   options = with_least(options, option => if option.is_near { 0 } else { 1 })
   options = with_least(options, option => option.dead_ends)

@@ -29,6 +29,11 @@ pub spec fn share_loop(moves: [Move], a: Move, b: Move) -> Bool {
   leads_to(moves, a.end, b.start) and leads_to(moves, b.end, a.start)
 }
 
+// How many of the requested moves have no way back, for a class that can dance these moves.
+pub spec fn stuck_count(moves: [Move], requested: [Move]) -> Int {
+  requested.count(move => not leads_to(moves, move.end, move.start))
+}
+
 pub spec fn length(run: [Move]) -> Int {
   claim result >= 0
 

@@ -57,6 +57,25 @@ pub fn large_lesson(seed: Int) -> Lesson {
   lesson
 }
 
+// Returns a lesson with as many moves still to learn as not. Some of its requested moves are usually
+// stuck, and others are in loops of their own.
+pub fn sparse_lesson(seed: Int) -> Lesson {
+  var rng = random.new(u64(seed)), lesson = lesson_of([])
+  position_count = 3 + rng.below(8)
+  for id in 1..=6 + rng.below(19) {
+    start = rng.below(position_count)
+    end = if rng.below(3) == 0 { start } else { rng.below(position_count) }
+    added = move(id, numbered(start), numbered(end))
+    match rng.below(6) {
+      0 | 1 => lesson.requested.push(added)
+      2 => lesson.familiar.push(added)
+      else => lesson.unfamiliar.push(added)
+    }
+  }
+
+  lesson
+}
+
 fn numbered(position: Int) -> Text { "hold {position / 2}/{Foot.all[position % 2].name}" }
 
 // Returns a class's lesson from a syllabus of 36 moves, most of which last whole phrases and start

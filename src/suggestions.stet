@@ -6,7 +6,7 @@ import ./dead_ends
 import ./drills
 import ./floor { Floor }
 import ./lessons { Lesson }
-import ./runs { leads_to }
+import ./runs { leads_to, stuck_count }
 
 // A count as it is now, and as it would be once the move is taught.
 pub data Change is Json { before: Int, after: Int }
@@ -66,6 +66,14 @@ pub fn suggest(lesson: Lesson, new_to: pure fn(Move) -> List<Int>) -> Suggestion
 
   claim (result is none) == lesson.unfamiliar.is_empty()
   claim if result is some(best) { lesson.unfamiliar.has(best.move) }
+
+  // No other move would leave fewer of the requested moves stuck.
+  claim if result is some(best) {
+    every move in lesson.unfamiliar {
+      stuck_count(known + [best.move], lesson.requested)
+        <= stuck_count(known + [move], lesson.requested)
+    }
+  }
 
   // No other move would leave fewer of the requested moves out.
   claim if result is some(best) {

@@ -1,6 +1,7 @@
 import ./drills
 import ./model
-import ./samples { large_lesson, lesson_of, move, random_lesson }
+import ./practices
+import ./samples { large_lesson, lesson_of, move, random_lesson, sparse_lesson }
 
 fn suggested(requested: [Move], familiar: [Move], unfamiliar: [Move]) -> Int? {
   suggest(lesson_of(requested, familiar, unfamiliar), _ => [1]).map(best => best.move.id.value)
@@ -60,6 +61,20 @@ test "teaching the suggestion does what it says, and no other move would do more
   )
 }
 
+// The limit is high enough that a move is only missing if it has no way back.
+fn missing_from_practice(lesson: Lesson, taught: [Move]) -> Int {
+  practice = practices.plan(lesson_of(lesson.requested, lesson.familiar + taught), 64, _ => 1)
+  expect practice.left_out.all(entry => entry.reason is :no_way_back)
+  practice.left_out.size
+}
+
+test "no other move would bring more into the practice than the suggestion does" {
+  lesson = sparse_lesson(each(0..300))
+  best = suggest(lesson, _ => []) else return
+  missing = missing_from_practice(lesson, [best.move])
+  expect lesson.unfamiliar.all(other => missing_from_practice(lesson, [other]) >= missing)
+}
+
 fn learners(option: Move) -> List<Int> { List.filled_by(1 + option.id.value % 3, i => i) }
 
 fn expect_plain_suggestion(lesson: Lesson) {
@@ -94,4 +109,8 @@ test "the counts of left-out moves have the excluded ones" {
 
 test "a large class gets the plain version's suggestion" {
   expect_plain_suggestion(large_lesson(each(0..40)))
+}
+
+test "a class with much to learn gets the plain version's suggestion" {
+  expect_plain_suggestion(sparse_lesson(each(0..1000)))
 }
