@@ -19,6 +19,7 @@ None.
 13. An excluded move is never danced or suggested.
 14. A student who names no attendee gets exactly the practice that a teacher would get for that student with the same choices.
 15. Asking for a practice saves nothing and changes no mark.
+16. No other move that could be suggested would leave fewer moves stuck. Among those that leave as few, none would leave fewer out of `/drill`.
 
 ## Other rules
 - There's one school. All of its teachers share its moves and students, and a class is whoever attends.
@@ -37,7 +38,8 @@ None.
 - A practice aims for the fewest drills, and then the fewest phrases in all. The owner has settled that the fewest phrases win over avoiding a repeat, since that's more practice in less time. Each drill has a requested move that no other has, and no two that pass through the same hold and foot would together fit the limit.
 - If the loop that `/drill` gives has steps and fits the limit, it's one of the practice's drills, step for step.
 - The next drill of a practice is always the one with the most attendees' shaky marks on moves that no earlier drill has. A tie goes to the one with the earliest recorded requested move that's in no other drill, earlier or later.
-- The suggestion is the move that would leave the fewest requested moves out. Ties go, in turn, to one that starts where one of the class's moves starts or ends, that leaves the fewest dead ends, that can be looped, that the fewest attendees have to learn, and that was recorded first. It's null if every move is requested, familiar or excluded.
+- A requested move is *stuck* if it's left out as `no_way_back`, so an excluded one never is.
+- The suggestion is picked by rule 16. Ties go, in turn, to one that starts where one of the class's moves starts or ends, that leaves the fewest dead ends, that can be looped, that the fewest attendees have to learn, and that was recorded first. It's null if every move is requested, familiar or excluded.
 - The suggestion may bring nothing in and make a new dead end, since starting where the class has been comes before leaving the fewest dead ends.
 - A hold isn't declared, and exists once a move names it. One that was saved with over 60 characters stays until its move is corrected, and the correction has to shorten it.
 - Two moves can't share a name. If two that are saved already do, both stay, and one has to be renamed when it's next corrected. No other move can take the name while either has it.

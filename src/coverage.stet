@@ -8,7 +8,7 @@ import json { Json }
 import ./dance { Move, max_moves }
 import ./floor { Floor }
 import ./lessons { Lesson }
-import ./runs { Run, is_loop, leads_to, needs_phrases, share_loop }
+import ./runs { Run, is_loop, leads_to, needs_phrases, share_loop, stuck_count }
 
 pub type Reason =
   | no_way_back    // Nothing that the class can dance leads from the move's end back to its start.
@@ -54,6 +54,9 @@ pub fn Coverage.of(lesson: Lesson) -> Coverage {
       and entry.reason is :no_way_back | :separate_loop
   }
 
+  claim result.left_out.count(entry => entry.reason is :no_way_back)
+    == stuck_count(moves, lesson.requested)
+
   // The connected moves can all be in one loop, and none of the others can join them.
   claim every a in result.connected {
     every b in result.connected { share_loop(moves, a, b) }
@@ -78,6 +81,8 @@ pub fn Coverage.of(lesson: Lesson) -> Coverage {
   var connected = List<Move>(), left_out = List<LeftOut>()
   for index, move in lesson.requested {
     invariant connected.size + left_out.size == index
+    invariant left_out.count(entry => entry.reason is :no_way_back)
+      == stuck_count(moves, lesson.requested[..index])
     invariant every a in connected {
       any i in 0..index {
         lesson.requested[i] == a and chosen is not none and groups[i] == chosen

@@ -1187,7 +1187,6 @@ test "freeing a stuck move comes before joining two loops" {
       ("Unwind", "hammerlock", "open", 8, "-"),
     ])
 
-    expect admin().get("/next-move?attendee=2").text_at("suggestion.move.name") == "Unwind"
     expect suggestion_for_ann() == "Unwind: no_way_back 1 to 0, left_out 3 to 2, dead_ends 2 to 1"
     expect suggestion_for_ann("&exclude=8")
       == "Pick up: no_way_back 1 to 1, left_out 3 to 1, dead_ends 2 to 1"

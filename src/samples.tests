@@ -57,8 +57,8 @@ pub fn large_lesson(seed: Int) -> Lesson {
   lesson
 }
 
-// Returns a lesson with as many moves still to learn as not. Some of its requested moves are usually
-// stuck, and others are in loops of their own.
+// Returns a lesson with as many moves still to learn as not. Some of its requested moves are
+// usually stuck, and others are in loops of their own.
 pub fn sparse_lesson(seed: Int) -> Lesson {
   var rng = random.new(u64(seed)), lesson = lesson_of([])
   position_count = 3 + rng.below(8)

@@ -14,6 +14,7 @@ pub data Change is Json { before: Int, after: Int }
 pub data Suggestion is Json {
   move: Move,
   new_to: List<Int>,
+  no_way_back: Change,
   left_out: Change,
   dead_ends: Change,
   starts_from_known_position: Bool,
@@ -21,8 +22,9 @@ pub data Suggestion is Json {
 }
 
 // Less is better, and each part only settles the ties of those before it.
-fn Suggestion.rank(self) -> (Int, Bool, Int, Bool, Int) {
+fn Suggestion.rank(self) -> (Int, Int, Bool, Int, Bool, Int) {
   (
+    @no_way_back.after,
     @left_out.after,
     not @starts_from_known_position,
     @dead_ends.after,
@@ -31,14 +33,26 @@ fn Suggestion.rank(self) -> (Int, Bool, Int, Bool, Int) {
   )
 }
 
-// How many of the requested moves the drill would leave out, once the class had learned this one.
-fn left_out_after(lesson: Lesson, move: Move) -> Int {
+// How many of the requested moves have no way back, and how many the drill leaves out for any
+// reason.
+data Missing { stuck: Int, left_out: Int }
+
+fn Missing.of(coverage: Coverage, excluded: [Move]) -> Missing {
+  Missing {
+    stuck: coverage.left_out.count(entry => entry.reason is :no_way_back),
+    left_out: coverage.left_out.size + excluded.size,
+  }
+}
+
+// What would be missing once the class had learned this move.
+fn missing_after(lesson: Lesson, move: Move) -> Missing {
   require lesson.requested.size + lesson.familiar.size < max_moves
   proved require every other in lesson.requested + lesson.familiar + [move] {
     not lesson.excluded.has(other)
   }
 
-  claim result
+  claim result.stuck == stuck_count(lesson.requested + lesson.familiar + [move], lesson.requested)
+  claim result.left_out
     == drills.plan(Lesson {
       requested: lesson.requested,
       familiar: lesson.familiar + [move],
@@ -55,7 +69,7 @@ fn left_out_after(lesson: Lesson, move: Move) -> Int {
     excluded: [],
   }
 
-  Coverage.of(taught).left_out.size + lesson.excluded.size
+  Missing.of(Coverage.of(taught), lesson.excluded)
 }
 
 // `new_to` gives the attendees who haven't learned a move. A tie goes to the earliest move.
@@ -75,10 +89,20 @@ pub fn suggest(lesson: Lesson, new_to: pure fn(Move) -> List<Int>) -> Suggestion
     }
   }
 
-  // No other move would leave fewer of the requested moves out.
+  // Of those that would leave as few stuck, none would leave fewer out of the drill.
   claim if result is some(best) {
-    best.left_out.after == left_out_after(lesson, best.move)
-      and every move in lesson.unfamiliar { best.left_out.after <= left_out_after(lesson, move) }
+    best.left_out.after == missing_after(lesson, best.move).left_out
+      and every move in lesson.unfamiliar {
+        if stuck_count(known + [move], lesson.requested) == best.no_way_back.after {
+          best.left_out.after <= missing_after(lesson, move).left_out
+        }
+      }
+  }
+
+  // Its counts of stuck moves are true.
+  claim if result is some(best) {
+    best.no_way_back.before == stuck_count(known, lesson.requested)
+      and best.no_way_back.after == stuck_count(known + [best.move], lesson.requested)
   }
 
   // What it says of the move's start and end is true.
@@ -89,15 +113,17 @@ pub fn suggest(lesson: Lesson, new_to: pure fn(Move) -> List<Int>) -> Suggestion
   }
 
   danceable = lesson.danceable()
-  left_out = Coverage.of(lesson).left_out.size + lesson.excluded.size
+  before = Missing.of(Coverage.of(lesson), lesson.excluded)
   dead_end_count = dead_ends.find(danceable).size
 
   options = lesson.unfamiliar.map(move => {
     moves = (copy danceable) + [move]
+    after = missing_after(lesson, move)
     Suggestion {
       move,
       new_to: new_to(move),
-      left_out: Change { before: left_out, after: left_out_after(lesson, move) },
+      no_way_back: Change { before: before.stuck, after: after.stuck },
+      left_out: Change { before: before.left_out, after: after.left_out },
       dead_ends: Change { before: dead_end_count, after: dead_ends.find(moves).size },
       starts_from_known_position: danceable.any(
         other => move.start == other.start or move.start == other.end

@@ -47,18 +47,19 @@ test "a tie goes to the move that fewest have to learn, and then to the earliest
   expect best is some(found) and found.move.id.value == 2 and found.new_to == [8]
 }
 
-fn left_out_after_teaching(lesson: Lesson, taught: Move) -> Int {
-  drills.plan(lesson_of(lesson.requested, lesson.familiar + [taught])).left_out.size
+// How many moves the drill leaves out as stuck, and how many in all.
+fn left_out_after_teaching(lesson: Lesson, taught: [Move]) -> (Int, Int) {
+  left_out = drills.plan(lesson_of(lesson.requested, lesson.familiar + taught)).left_out
+  (left_out.count(entry => entry.reason is :no_way_back), left_out.size)
 }
 
 test "teaching the suggestion does what it says, and no other move would do more" {
   lesson = random_lesson(each(0..500))
   best = suggest(lesson, _ => []) else return
-  expect best.left_out.before == drills.plan(lesson).left_out.size
-  expect best.left_out.after == left_out_after_teaching(lesson, best.move)
-  expect lesson.unfamiliar.all(
-    other => left_out_after_teaching(lesson, other) >= best.left_out.after
-  )
+  after = (best.no_way_back.after, best.left_out.after)
+  expect (best.no_way_back.before, best.left_out.before) == left_out_after_teaching(lesson, [])
+  expect after == left_out_after_teaching(lesson, [best.move])
+  expect lesson.unfamiliar.all(other => left_out_after_teaching(lesson, [other]) >= after)
 }
 
 // The limit is high enough that a move is only missing if it has no way back.
@@ -84,6 +85,10 @@ fn expect_plain_suggestion(lesson: Lesson) {
   expect suggest(lesson, learners) == plain.map(best => Suggestion {
     move: best.move,
     new_to: learners(best.move),
+    no_way_back: Change {
+      before: model.stuck_moves(lesson.requested, lesson.familiar).size,
+      after: best.stuck,
+    },
     left_out: Change {
       before: (lesson.requested + lesson.excluded).size - in_drill.size,
       after: best.left_out,
