@@ -1193,6 +1193,42 @@ test "freeing a stuck move comes before joining two loops" {
   })
 }
 
+test "the first step of a way out comes before an unrelated move" {
+  with_server(() => {
+    ann = set_up_school([
+      ("Setenta", "open", "hammerlock", 8, "s"),
+      ("Right turn", "open", "open", 8, "-"),
+      ("Unwrap", "cuddle", "open", 8, "-"),
+      ("Half unwind", "hammerlock", "cuddle", 8, "-"),
+    ])[0]
+
+    unchanged = "no_way_back 1 to 1, left_out 1 to 1, dead_ends 1 to 1"
+    expect suggestion_for_ann() == "Half unwind: {unchanged}"
+    expect suggestion_for_ann("&exclude=3") == "Right turn: {unchanged}"
+
+    _ = ann.mark(4, "known")
+    expect suggestion_for_ann() == "Unwrap: no_way_back 1 to 0, left_out 1 to 0, dead_ends 1 to 0"
+  })
+}
+
+test "the way out with the fewest moves to learn is taught first" {
+  with_server(() => {
+    ann = set_up_school([
+      ("Setenta", "open", "hammerlock", 8, "s"),
+      ("Detour", "hammerlock", "shadow", 8, "-"),
+      ("Titanic", "shadow", "cuddle", 8, "-"),
+      ("Half unwind", "hammerlock", "cuddle", 8, "-"),
+      ("Unwrap", "cuddle", "open", 8, "-"),
+    ])[0]
+
+    expect suggestion_for_ann().starts_with("Half unwind:")
+    expect suggestion_for_ann("&exclude=4").starts_with("Detour:")
+
+    _ = ann.mark(3, "known")
+    expect suggestion_for_ann().starts_with("Detour:")
+  })
+}
+
 // ## The server against a plain school
 
 // What the server should have saved. A mark's key is its account's id and then its move's.
