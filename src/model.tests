@@ -49,11 +49,33 @@ pub fn stuck_moves(requested: [Move], familiar: [Move]) -> List<Move> {
   requested.filter(move => not can_reach(requested + familiar, move.end, move.start))
 }
 
+// The fewest unfamiliar moves in any run from one position to the other. It spreads out by one such
+// move at a time.
+pub fn fewest_to_learn(lesson: Lesson, from: Position, to: Position) -> Int? {
+  known = lesson.requested + lesson.familiar
+  var reached = reached_from(known, from)
+  for count in 0..=lesson.unfamiliar.size {
+    if reached.has(to) { return count }
+    for move in lesson.unfamiliar.filter(move => reached.has(move.start)) {
+      for position in reached_from(known, move.end) { reached.push_unique(position) }
+    }
+  }
+
+  none
+}
+
+// A move is on an easiest way back just when learning it leaves less to learn.
+fn is_on_easiest_way(lesson: Lesson, move: Move, stuck: Move) -> Bool {
+  taught = Lesson { ..lesson, familiar: lesson.familiar + [move] }
+  fewest_to_learn(taught, stuck.end, stuck.start) != fewest_to_learn(lesson, stuck.end, stuck.start)
+}
+
 // What the class would have if it learned a move.
 pub data Prospect {
   move: Move,
   stuck: Int,
   left_out: Int,
+  helped: Int,
   is_near: Bool,
   dead_ends: Int,
   can_be_looped: Bool,
@@ -66,6 +88,8 @@ fn prospect_of(lesson: Lesson, move: Move) -> Prospect {
     stuck: stuck_moves(lesson.requested, lesson.familiar + [move]).size,
     left_out: (lesson.requested + lesson.excluded).size
       - best_loop(lesson.requested, lesson.familiar + [move]).size,
+    helped: stuck_moves(lesson.requested, lesson.familiar)
+      .count(stuck => is_on_easiest_way(lesson, move, stuck)),
     is_near: known.flat_map(other => [other.start, other.end]).has(move.start),
     dead_ends: dead_ends_of(known + [move]).size,
     can_be_looped: can_reach(known, move.end, move.start),
@@ -81,6 +105,7 @@ pub fn next_move(lesson: Lesson, learner_count: fn(Move) -> Int) -> Prospect? {
   var options = lesson.unfamiliar.map(move => prospect_of(lesson, move))
   options = with_least(options, option => option.stuck)
   options = with_least(options, option => option.left_out)
+  options = with_least(options, option => -option.helped)
   options = with_least(options, option => if option.is_near { 0 } else { 1 })
   options = with_least(options, option => option.dead_ends)
   options = with_least(options, option => if option.can_be_looped { 0 } else { 1 })

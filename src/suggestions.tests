@@ -76,6 +76,37 @@ test "no other move would bring more into the practice than the suggestion does"
   expect lesson.unfamiliar.all(other => missing_from_practice(lesson, [other]) >= missing)
 }
 
+// The one requested move is stuck, so nothing else can have a better claim to be taught.
+test "a class that follows the suggestions frees its stuck move in the fewest lessons" {
+  drawn = sparse_lesson(each(0..1000))
+  stuck = model.stuck_moves(drawn.requested, drawn.familiar).first() else return
+  var lesson = lesson_of([stuck], drawn.familiar, drawn.unfamiliar)
+  for _ in 0..(model.fewest_to_learn(lesson, stuck.end, stuck.start) else return) {
+    best = suggest(lesson, learners) else panic("there's a way back to learn")
+    lesson.unfamiliar.retain(other => other != best.move)
+    lesson.familiar.push(best.move)
+  }
+
+  expect drills.plan(lesson).left_out.is_empty()
+}
+
+test "a move that's on the way back for two stuck moves beats one that is for one" {
+  requested = [move(1, "a", "b"), move(2, "a", "c"), move(3, "a", "d")]
+  unfamiliar = [
+    move(4, "b", "x"),
+    move(5, "x", "a"),
+    move(6, "c", "y"),
+    move(7, "d", "y"),
+    move(8, "y", "a"),
+  ]
+
+  expect suggested(requested, [], unfamiliar) == 8
+}
+
+test "a known start still comes first, even if it brings nothing in and makes a dead end" {
+  expect suggested([move(1, "a", "a")], [], [move(2, "b", "b"), move(3, "a", "c")]) == 3
+}
+
 fn learners(option: Move) -> List<Int> { List.filled_by(1 + option.id.value % 3, i => i) }
 
 fn expect_plain_suggestion(lesson: Lesson) {
