@@ -38,8 +38,8 @@ None.
 - A practice aims for the fewest drills, and then the fewest phrases in all. The owner has settled that the fewest phrases win over avoiding a repeat, since that's more practice in less time. Each drill has a requested move that no other has, and no two that pass through the same hold and foot would together fit the limit.
 - If the loop that `/drill` gives has steps and fits the limit, it's one of the practice's drills, step for step.
 - The next drill of a practice is always the one with the most attendees' shaky marks on moves that no earlier drill has. A tie goes to the one with the earliest recorded requested move that's in no other drill, earlier or later.
-- A requested move is *stuck* if it's left out as `no_way_back`, so an excluded one never is.
-- The suggestion is picked by rule 16. Ties go, in turn, to one that starts where one of the class's moves starts or ends, that leaves the fewest dead ends, that can be looped, that the fewest attendees have to learn, and that was recorded first. It's null if every move is requested, familiar or excluded.
+- A requested move is *stuck* if it's left out as `no_way_back`, so an excluded one never is. Its *way back* is a run from its end to its start with no excluded move, and the *easiest* have the fewest moves that are neither requested nor familiar.
+- The suggestion is picked by rule 16. Ties go, in turn, to the one that's on an easiest way back for the most moves that are stuck now, that starts where one of the class's moves starts or ends, that leaves the fewest dead ends, that can be looped, that the fewest attendees have to learn, and that was recorded first. It's null if every move is requested, familiar or excluded.
 - The suggestion may bring nothing in and make a new dead end, since starting where the class has been comes before leaving the fewest dead ends.
 - A hold isn't declared, and exists once a move names it. One that was saved with over 60 characters stays until its move is corrected, and the correction has to shorten it.
 - Two moves can't share a name. If two that are saved already do, both stay, and one has to be renamed when it's next corrected. No other move can take the name while either has it.

@@ -64,10 +64,14 @@ pub fn fewest_to_learn(lesson: Lesson, from: Position, to: Position) -> Int? {
   none
 }
 
-// A move is on an easiest way back just when learning it leaves less to learn.
-fn is_on_easiest_way(lesson: Lesson, move: Move, stuck: Move) -> Bool {
+// For how many stuck moves this one is on an easiest way back. It's on one just when learning it
+// leaves less to learn.
+pub fn help_count(lesson: Lesson, move: Move) -> Int {
   taught = Lesson { ..lesson, familiar: lesson.familiar + [move] }
-  fewest_to_learn(taught, stuck.end, stuck.start) != fewest_to_learn(lesson, stuck.end, stuck.start)
+  stuck_moves(lesson.requested, lesson.familiar).count(stuck => {
+    fewest_to_learn(taught, stuck.end, stuck.start)
+      != fewest_to_learn(lesson, stuck.end, stuck.start)
+  })
 }
 
 // What the class would have if it learned a move.
@@ -88,8 +92,7 @@ fn prospect_of(lesson: Lesson, move: Move) -> Prospect {
     stuck: stuck_moves(lesson.requested, lesson.familiar + [move]).size,
     left_out: (lesson.requested + lesson.excluded).size
       - best_loop(lesson.requested, lesson.familiar + [move]).size,
-    helped: stuck_moves(lesson.requested, lesson.familiar)
-      .count(stuck => is_on_easiest_way(lesson, move, stuck)),
+    helped: help_count(lesson, move),
     is_near: known.flat_map(other => [other.start, other.end]).has(move.start),
     dead_ends: dead_ends_of(known + [move]).size,
     can_be_looped: can_reach(known, move.end, move.start),

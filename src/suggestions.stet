@@ -7,6 +7,7 @@ import ./drills
 import ./floor { Floor }
 import ./lessons { Lesson }
 import ./runs { leads_to, stuck_count }
+import ./ways_back
 
 // A count as it is now, and as it would be once the move is taught.
 pub data Change is Json { before: Int, after: Int }
@@ -21,11 +22,13 @@ pub data Suggestion is Json {
   can_be_looped: Bool,
 }
 
-// Less is better, and each part only settles the ties of those before it.
-fn Suggestion.rank(self) -> (Int, Int, Bool, Int, Bool, Int) {
+// Less is better, and each part only settles the ties of those before it. `help_count` is the
+// number of stuck moves that have this move on an easiest way back.
+fn Suggestion.rank(self, help_count: Int) -> (Int, Int, Int, Bool, Int, Bool, Int) {
   (
     @no_way_back.after,
     @left_out.after,
+    -help_count,
     not @starts_from_known_position,
     @dead_ends.after,
     not @can_be_looped,
@@ -132,5 +135,6 @@ pub fn suggest(lesson: Lesson, new_to: pure fn(Move) -> List<Int>) -> Suggestion
     }
   })
 
-  options.min_by(option => option.rank())
+  help_counts = ways_back.help_counts(lesson)
+  options.min_by(option => option.rank(help_counts.get(option.move.id) else 0))
 }

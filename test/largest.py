@@ -131,6 +131,7 @@ def shapes():
     chain = [(i, i + 1, 8, "shaky") for i in range(340)]
     yield "a one-way chain", chain + unlearned, 340
     yield "a chain of separate loops", chain[:170] + [(i, i, 8, "shaky") for i in range(170)] + unlearned, 339
+    yield "a long way back to learn", [(half, 0, 8, "shaky")] * half + [(i, i + 1, 8, None) for i in range(half)], half
     yield "nothing learned", [at_random(100, None) for _ in range(MAX_MOVES)], 0
 
 
