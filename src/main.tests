@@ -1229,6 +1229,40 @@ test "the way out with the fewest moves to learn is taught first" {
   })
 }
 
+// ## Turns on count 1
+
+// Each step of Ann's drill, with its phrase and count. Her practice has to be just that drill.
+fn anns_timed_steps() -> List<Text> {
+  (drill, practice) = (admin().get("/drill?attendee=2"), admin().get("/practice?attendee=2"))
+  expect practice.int_at("drills.size") == 1
+  expect practice.json_at("drills.0.steps") == drill.json_at("steps")
+  expect drill.int_at("phrases") == 2 and practice.int_at("drills.0.phrases") == 2
+  json.decode<drills.Drill>(drill.body).steps
+    .map(step => "{step.move.name} {step.phrase}.{step.count}")
+}
+
+test "a turn waits for count 1" {
+  with_server(() => {
+    _ = set_up_school([
+      ("Tap", "open", "open", 4, "s"),
+      ("Kick", "open", "open", 4, "s"),
+      ("Right turn", "open", "open", 8, "s"),
+    ])
+    expect anns_timed_steps() == ["Tap 1.1", "Kick 1.5", "Right turn 2.1"]
+  })
+}
+
+test "a turn stays on count 5 if the drill is never in its hold on count 1" {
+  with_server(() => {
+    _ = set_up_school([
+      ("Half break", "closed", "open", 4, "s"),
+      ("Right turn", "open", "open", 8, "s"),
+      ("Half close", "open", "closed", 4, "s"),
+    ])
+    expect anns_timed_steps() == ["Half break 1.1", "Right turn 1.5", "Half close 2.5"]
+  })
+}
+
 // ## The server against a plain school
 
 // What the server should have saved. A mark's key is its account's id and then its move's.
