@@ -4,7 +4,7 @@ import ./coverage { Coverage, LeftOut, is_true }
 import ./dance { Move, max_moves, phrase_beats }
 import ./joins { Joiner, beats_of, is_walk }
 import ./lessons { Lesson }
-import ./runs { Run, is_loop, share_loop }
+import ./runs { Run, is_loop, is_turn, share_loop }
 
 pub type Purpose = practice | link
 
@@ -29,6 +29,17 @@ pub spec fn are_timed(steps: [Step]) -> Bool {
   }
 }
 
+// Whether each turn begins on count 1, if any step begins there on count 1.
+pub spec fn has_turns_on_one(steps: [Step]) -> Bool {
+  every turn in steps {
+    every other in steps {
+      if is_turn(turn.move) and other.move.start == turn.move.start and other.count == 1 {
+        turn.count == 1
+      }
+    }
+  }
+}
+
 pub fn plan(lesson: Lesson) -> Drill {
   require lesson.requested.size + lesson.familiar.size <= max_moves
   spec moves = lesson.requested + lesson.familiar
@@ -49,6 +60,9 @@ pub fn plan(lesson: Lesson) -> Drill {
 
   // Each step's phrase and count are right.
   claim are_timed(result.steps)
+
+  // No turn is danced across two phrases for no reason.
+  claim has_turns_on_one(result.steps)
 
   // A requested move is either danced or listed, and never both.
   claim every move in lesson.requested + lesson.excluded {

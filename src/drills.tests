@@ -1,6 +1,6 @@
 import ./dance { Position }
 import ./model
-import ./samples { ids, large_lesson, lesson_of, move, random_lesson }
+import ./samples { ids, large_lesson, lesson_of, move, random_lesson, syllabus_lesson }
 
 fn Drill.moves(self) -> List<Move> { @steps.map(step => step.move) }
 
@@ -50,6 +50,13 @@ test "requested moves are ordered so that they lead into each other" {
   requested = [move(1, "a", "b"), move(2, "c", "a"), move(3, "b", "b"), move(4, "b", "c")]
   expect ids(plan(lesson_of(requested, [move(5, "b", "a"), move(6, "a", "c")])).moves())
     == [1, 3, 4, 2]
+}
+
+test "no drill has a turn off count 1 that could be on it" {
+  seed = each(0..1000)
+  for lesson in [random_lesson(seed), syllabus_lesson(seed)] {
+    expect model.stray_turns(plan(lesson).moves()).is_empty()
+  }
 }
 
 // How many times a loop repeats a requested move, and then its beats. Less is better.

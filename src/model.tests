@@ -189,3 +189,15 @@ pub fn least_practice(lesson: Lesson, max_phrases: Int) -> (Int, Int) {
 
   best.get(wanted) else panic("each of them is in a loop")
 }
+
+// The moves of a drill that last whole phrases and end where they start, and that begin off count 1
+// though some step begins there on it.
+pub fn stray_turns(danced: [Move]) -> List<Move> {
+  var on_one = List<Position>(), off_one = List<Move>(), beats = 0
+  for move in danced {
+    if beats % 8 == 0 { on_one.push(move.start) } else { off_one.push(move) }
+    beats += move.beats
+  }
+
+  off_one.filter(move => move.beats % 8 == 0 and move.end == move.start and on_one.has(move.start))
+}

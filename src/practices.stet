@@ -4,7 +4,7 @@ part proofs/practices
 import json { Json }
 import ./coverage { Coverage, LeftOut, is_true }
 import ./dance { Move, max_moves, phrase_beats }
-import ./drills { Step, are_timed, is_allowed }
+import ./drills { Step, are_timed, has_turns_on_one, is_allowed }
 import ./joins { Joiner, beats_of }
 import ./lessons { Lesson }
 import ./loops { Loop, all_fit, any_has, fits }
@@ -50,6 +50,7 @@ pub fn plan(lesson: Lesson, max_phrases: MaxPhrases, mark_count: pure fn(Move) -
   proved require every move in lesson.excluded { not moves.has(move) }
 
   claim every drill in result.drills { is_sound(lesson, drill, max_phrases) }
+  claim every drill in result.drills { has_turns_on_one(drill.steps) }
 
   // A requested move is either danced or listed, and never both.
   claim every move in lesson.requested + lesson.excluded {

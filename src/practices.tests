@@ -32,6 +32,7 @@ test "a move is repeated if a familiar run wouldn't fit" {
 fn expect_loop(lesson: Lesson, drill: ShortDrill, max_phrases: Int) {
   moves = drill.moves()
   expect moves.first() == lesson.requested.first_where(wanted => moves.has(wanted))
+  expect model.stray_turns(moves).is_empty()
 
   var beats = 0
   for i, step in drill.steps {

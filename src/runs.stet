@@ -15,6 +15,10 @@ pub spec fn is_loop(moves: [Move], run: [Move]) -> Bool {
   run.is_empty() or is_run(moves, run, run[0].start, run[0].start)
 }
 
+// Whether the move leaves the couple just as it found them, in the same position and on the same
+// count.
+pub spec fn is_turn(move: Move) -> Bool { move.start == move.end and move.beats % 8 == 0 }
+
 // A list of moves, of any length.
 pub spec data Run { moves: List<Move> }
 
