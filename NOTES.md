@@ -20,6 +20,8 @@ None.
 14. A student who names no attendee gets exactly the practice that a teacher would get for that student with the same choices.
 15. Asking for a practice saves nothing and changes no mark.
 16. No other move that could be suggested would leave fewer moves stuck. Among those that leave as few, none would leave fewer out of `/drill`.
+17. In any drill, a move that lasts whole phrases, and ends in the hold and on the foot where it starts, begins on count 1 if any step of that drill begins there on count 1.
+18. Only the order of steps changes for rule 17, and the first stays first. Where every move lasts whole phrases, nothing changes for it.
 
 ## Other rules
 - There's one school. All of its teachers share its moves and students, and a class is whoever attends.
@@ -32,7 +34,7 @@ None.
 - A pair of holds that only lead to each other isn't a dead end, since each can be left. A requested move that leads into such a pair is still listed as left out.
 - If the requested moves don't all fit in one loop, `/drill` gives the loop that has the most of them, and the rest are listed.
 - A requested move may come twice, where familiar moves can't make a join or fill the last phrase. On `/drill`, a long familiar run is preferred to a repeat. In a practice's other drills, a requested move may also come again, or be in several drills, to fit the limit or to save a phrase.
-- A move needn't begin on count 1. Only the whole drill has to be a whole number of phrases.
+- A move that's moved for rule 17 goes to the last place in its drill where it would begin on count 1.
 - When two loops have equally many requested moves, the one with the earliest recorded move is the drill. A drill begins with its earliest recorded requested move.
 - If nothing is requested, or nothing requested can be looped, the drill has no steps and lasts 0 beats.
 - A practice aims for the fewest drills, and then the fewest phrases in all. The owner has settled that the fewest phrases win over avoiding a repeat, since that's more practice in less time. Each drill has a requested move that no other has, and no two that pass through the same hold and foot would together fit the limit.

@@ -1,10 +1,11 @@
-// Builds tonight's drill. The claims on `plan` are rules 1 to 4 and 13 of NOTES.md.
+// Builds tonight's drill. The claims on `plan` are rules 1 to 4, 13 and 17 of NOTES.md.
 import json { Json }
 import ./coverage { Coverage, LeftOut, is_true }
 import ./dance { Move, max_moves, phrase_beats }
 import ./joins { Joiner, beats_of, is_walk }
 import ./lessons { Lesson }
 import ./runs { Run, is_loop, is_turn, share_loop }
+import ./turns { is_aligned }
 
 pub type Purpose = practice | link
 
@@ -140,6 +141,7 @@ pub fn walk_through(lesson: Lesson, connected: [Move]) -> List<Int> {
       and moves[result[0]] == connected[0]
   }
 
+  claim is_aligned(moves, result)
   claim every move in connected {
     any index in result { moves[index] == move }
   }
@@ -147,11 +149,16 @@ pub fn walk_through(lesson: Lesson, connected: [Move]) -> List<Int> {
   claim never panics
   claim terminates
 
+  if connected.is_empty() { return [] }
+
   indexes = connected.map(move => lesson.requested.find(move) else panic("it was requested"))
   prove every i, index in indexes { 0 <= index < moves.size and moves[index] == connected[i] }
 
   joiner = Joiner(lesson)
-  joiner.join(joiner.arrange(indexes))
+  walk = turns.aligned(joiner, joiner.join(joiner.arrange(indexes)))
+  prove every index in indexes { walk.has(index) }
+  prove every i, move in connected { walk.has(indexes[i]) and moves[indexes[i]] == move }
+  walk
 }
 
 // A move that can't share a loop with the first of a loop's moves can't with any of them.
@@ -174,6 +181,7 @@ pub fn steps_of(lesson: Lesson, walk: [Int]) -> List<Step> {
   claim result.size == walk.size, every i, step in result { step.move == all[walk[i]] }
   claim result.sum(step => step.move.beats) == beats_of(all, walk), are_timed(result)
   claim every step in result { is_allowed(lesson, step) }
+  claim if is_aligned(all, walk) { has_turns_on_one(result) }
 
   moves = lesson.danceable()
   var steps = List<Step>(), beats = 0
@@ -183,6 +191,7 @@ pub fn steps_of(lesson: Lesson, walk: [Int]) -> List<Step> {
       and beats == beats_of(all, walk[..done])
       and beats <= done * dance.max_beats
     invariant are_timed(steps)
+    invariant every i, step in steps { step.count == beats_of(all, walk[..i]) % 8 + 1 }
 
     steps.push(Step {
       phrase: beats / phrase_beats + 1,

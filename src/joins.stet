@@ -21,7 +21,7 @@ pub const repeat_cost = max_moves * phrase_beats * max_beats
 // cheapest run of each length modulo eight. It has an edge for each move and each offset.
 pub type Joiner {
   pub readonly aim: Aim,
-  beats: List<Int>,
+  pub readonly beats: List<Int>,
   pub readonly floor: Floor,
   network: Network,
 }

@@ -1,4 +1,5 @@
-// Plans the practice as several short drills. The claims on `plan` are rules 11 to 13 of NOTES.md.
+// Plans the practice as several short drills. The claims on `plan` are rules 11 to 13 and 17 of
+// NOTES.md.
 part proofs/practices
 
 import json { Json }
@@ -9,6 +10,7 @@ import ./joins { Joiner, beats_of }
 import ./lessons { Lesson }
 import ./loops { Loop, all_fit, any_has, fits }
 import ./runs { Run, is_drill_of, length }
+import ./turns
 
 pub type MaxPhrases = Int where 1 <= it <= 64
 
@@ -84,7 +86,7 @@ pub fn plan(lesson: Lesson, max_phrases: MaxPhrases, mark_count: pure fn(Move) -
   spec untidied = walks
   tidied = loops.merged(joiner, loops.without_spares(walks, lesson.requested.size), limit)
   ordered = loops.most_needed_first(tidied, lesson.requested.map(move => mark_count(move)))
-  planned = drills_of(lesson, ordered, max_phrases)
+  planned = drills_of(lesson, joiner, ordered, max_phrases)
 
   prove every index, move in lesson.requested {
     if any_has(untidied, index) { any_has(ordered, index) and is_drilled(planned, move) }
@@ -182,27 +184,34 @@ fn completed(
   (walks, left_out)
 }
 
-fn drills_of(lesson: Lesson, walks: [Loop], max_phrases: MaxPhrases) -> List<ShortDrill> {
+fn drills_of(
+  lesson: Lesson,
+  joiner: Joiner,
+  walks: [Loop],
+  max_phrases: MaxPhrases,
+) -> List<ShortDrill> {
   spec moves = lesson.requested + lesson.familiar
-  proved require all_fit(moves, walks, 8 * max_phrases)
+  proved require identical(joiner.floor.moves, moves), all_fit(moves, walks, 8 * max_phrases)
   claim every drill in result { is_sound(lesson, drill, max_phrases) }
+  claim every drill in result { has_turns_on_one(drill.steps) }
   claim every index, move in moves {
     if any_has(walks, index) { is_drilled(result, move) }
   }
 
-  walks.map(walk => drill_of(lesson, walk))
+  walks.map(walk => drill_of(lesson, joiner, walk))
 }
 
-// The drill begins with the loop's earliest recorded requested move.
-fn drill_of(lesson: Lesson, walk: [Int]) -> ShortDrill {
+// The drill begins with the loop's earliest recorded requested move. That settles which steps are
+// on count 1, so the turns are placed after it.
+fn drill_of(lesson: Lesson, joiner: Joiner, walk: [Int]) -> ShortDrill {
   spec moves = lesson.requested + lesson.familiar
-  proved require joins.is_whole_loop(moves, walk)
-  claim is_sound(lesson, result, beats_of(moves, walk) / 8)
+  proved require identical(joiner.floor.moves, moves), joins.is_whole_loop(moves, walk)
+  claim is_sound(lesson, result, beats_of(moves, walk) / 8), has_turns_on_one(result.steps)
   claim every index in walk { result.steps.any(step => step.move == moves[index]) }
 
   first = walk.find_min_by(move => move) else panic("a loop has a move")
   proof loops.rotation_is_loop(moves, walk, first)
-  steps = drills.steps_of(lesson, loops.rotated(walk, first))
+  steps = drills.steps_of(lesson, turns.aligned(joiner, loops.rotated(walk, first)))
   beats = steps.sum(step => Int(step.move.beats))
   ShortDrill { beats, phrases: beats / phrase_beats, steps }
 }

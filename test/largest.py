@@ -75,6 +75,11 @@ def check_loop(drill, moves):
         assert moves[danced[i]["id"] - 1][3] == {"practice": "shaky", "link": "known"}[step["purpose"]]
         beats += danced[i]["beats"]
     assert beats == drill["beats"] == 8 * drill["phrases"]
+
+    on_one = {step["move"]["start"]["hold"] for step in drill["steps"] if step["count"] == 1}
+    for step, move in zip(drill["steps"], danced):
+        is_turn = move["start"] == move["end"] and move["beats"] % 8 == 0
+        assert step["count"] == 1 or not is_turn or move["start"]["hold"] not in on_one
     return {move["id"] for move in danced}
 
 
@@ -124,6 +129,8 @@ def shapes():
     yield "one ring of odd beats", [(i, (i + 1) % MAX_MOVES, 255 + min(i, 1), "shaky") for i in range(MAX_MOVES)], 0
     yield "a long way back each time", ring + [(0, 1, 3, "shaky")] * half, 0
     yield "a shaky move at each hold", ring + [(i, i, 4, "shaky") for i in range(half)], 0
+    yield "turns among long laps", ring + [(0, 1, 3, "shaky")] * (half // 2) + [(0, 0, 8, "shaky")] * (half // 2), 0
+    yield "turns among taps", [(0, 0, 1 if i < 8 else 8, "shaky") for i in range(MAX_MOVES)], 0
     yield "nothing joins", [(2 * i, 2 * i + 1, 8, "shaky" if i % 2 else None) for i in range(MAX_MOVES)], half
 
     # The suggestion looks for loops once for each unlearned move, and these take the most searches.
