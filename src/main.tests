@@ -1263,6 +1263,26 @@ test "a turn stays on count 5 if the drill is never in its hold on count 1" {
   })
 }
 
+// ## The fewest phrases
+
+test "a practice repeats a move to be shorter than the loop of /drill, and else keeps that loop" {
+  with_server(() => {
+    ann = set_up_school([
+      ("Tap", "open", "open", 4, "s"),
+      ("Long combo", "open", "open", 60, "k"),
+    ])[0]
+
+    (drill, practice) = (admin().get("/drill?attendee=2"), ann.client.get("/practice"))
+    expect drill_names(practice) == ["Tap, Tap"] and phrases_of(practice) == [1]
+    expect step_names(drill) == ["Tap", "Long combo"] and drill.int_at("phrases") == 8
+
+    _ = ann.mark(add_move("Kick", "open", "open", 4), "known")
+    (new_drill, new_practice) = (admin().get("/drill?attendee=2"), ann.client.get("/practice"))
+    expect drill_names(new_practice) == ["Tap, Kick"] and phrases_of(new_practice) == [1]
+    expect step_names(new_drill) == ["Tap", "Kick"] and new_drill.int_at("phrases") == 1
+  })
+}
+
 // ## The server against a plain school
 
 // What the server should have saved. A mark's key is its account's id and then its move's.
