@@ -24,9 +24,9 @@ test "a move that's too long says how many phrases it needs" {
     == "Even the shortest loop that holds it has more phrases than the limit."
 }
 
-test "a move is repeated if a familiar run wouldn't fit" {
+test "a move is repeated if that saves a phrase, whether or not a familiar run would fit" {
   lesson = lesson_of([move(1, "a", "a", 4)], [move(2, "a", "a", 20)])
-  expect planned(lesson, 3).ids() == [[1, 2]] and planned(lesson, 2).ids() == [[1, 1]]
+  expect planned(lesson, 3).ids() == [[1, 1]] and planned(lesson, 2).ids() == [[1, 1]]
 }
 
 fn expect_loop(lesson: Lesson, drill: ShortDrill, max_phrases: Int) {
@@ -97,8 +97,17 @@ fn expect_practice(lesson: Lesson, max_phrases: MaxPhrases) {
   }
 
   whole = drills.plan(lesson)
-  if 0 < whole.phrases <= max_phrases {
-    expect practice.drills.any(drill => drill.steps == whole.steps)
+  if 0 < whole.phrases <= max_phrases { expect_no_worse(lesson, practice, whole) }
+}
+
+// One drill has all of the loop's requested moves, and is that loop or a shorter one.
+fn expect_no_worse(lesson: Lesson, practice: Practice, whole: drills.Drill) {
+  wanted = lesson.requested.filter(one => whole.steps.any(step => step.move == one))
+  drill = practice.drills.first_where(other => wanted.all(one => other.moves().has(one)))
+    else panic("no drill has all of the loop's requested moves")
+  expect drill.steps == whole.steps or drill.phrases < whole.phrases
+  if wanted is [only] {
+    expect drill.phrases == model.fewest_phrases(lesson.requested + lesson.familiar, only)
   }
 }
 
@@ -128,26 +137,19 @@ test "moves whose own loops don't meet still share a drill" {
   expect planned(lesson_of(requested, familiar), 4).ids()[1..] == [[4, 5, 7, 6]]
 }
 
-// The loop of /drill has to be used if it fits, even where a shorter one exists, so those classes
-// aren't compared. Returns how many were.
-fn expect_least_practices(lessons: [Lesson], max_phrases: MaxPhrases) -> Int {
-  compared = lessons.filter(lesson => drills.plan(lesson).phrases > max_phrases)
-  for lesson in compared {
-    found = planned(lesson, max_phrases).drills
-    expect (found.size, found.sum(drill => drill.phrases))
-      == model.least_practice(lesson, max_phrases)
-  }
-
-  compared.size
+fn expect_least_practice(lesson: Lesson, max_phrases: MaxPhrases) {
+  found = planned(lesson, max_phrases).drills
+  expect (found.size, found.sum(drill => drill.phrases))
+    == model.least_practice(lesson, max_phrases)
 }
 
 test "a small class gets the fewest drills, and then the fewest phrases" {
-  lessons = List.filled_by(1000, seed => random_lesson(seed))
-  expect expect_least_practices(lessons, each(2, 4, 8)) >= 50
+  max_phrases = each(2, 4, 8, 64)
+  for seed in 0..1000 { expect_least_practice(random_lesson(seed), max_phrases) }
 }
 
 test "so does a class with 12 requested moves from a syllabus of 36" {
   set_time_limit(120s)
-  lessons = List.filled_by(100, seed => syllabus_lesson(seed))
-  expect expect_least_practices(lessons, each(4, 8, 12)) >= 90
+  max_phrases = each(4, 8, 12, 32)
+  for seed in 0..100 { expect_least_practice(syllabus_lesson(seed), max_phrases) }
 }
