@@ -33,12 +33,12 @@ None.
 - A dead end has to be entered from another hold. So being stuck on the wrong foot isn't reported in a hold that none of the class's moves leads into, such as the one where they begin.
 - A pair of holds that only lead to each other isn't a dead end, since each can be left. A requested move that leads into such a pair is still listed as left out.
 - If the requested moves don't all fit in one loop, `/drill` gives the loop that has the most of them, and the rest are listed.
-- A requested move may come twice, where familiar moves can't make a join or fill the last phrase. On `/drill`, a long familiar run is preferred to a repeat. In a practice's other drills, a requested move may also come again, or be in several drills, to fit the limit or to save a phrase.
+- A requested move may come twice, where familiar moves can't make a join or fill the last phrase. On `/drill`, a long familiar run is preferred to a repeat. In a practice, a requested move may also come again, or be in several drills, to fit the limit or to save a phrase.
 - A move that's moved for rule 17 goes to the last place in its drill where it would begin on count 1.
 - When two loops have equally many requested moves, the one with the earliest recorded move is the drill. A drill begins with its earliest recorded requested move.
 - If nothing is requested, or nothing requested can be looped, the drill has no steps and lasts 0 beats.
 - A practice aims for the fewest drills, and then the fewest phrases in all. The owner has settled that the fewest phrases win over avoiding a repeat, since that's more practice in less time. Each drill has a requested move that no other has, and no two that pass through the same hold and foot would together fit the limit.
-- If the loop that `/drill` gives has steps and fits the limit, it's one of the practice's drills, step for step.
+- If the loop that `/drill` gives has steps and fits the limit, one of the practice's drills has all of its requested moves. That drill is the loop, step for step, or else has fewer phrases. With just one requested move, it has the fewest phrases of any loop that holds it, and with more it aims for that.
 - The next drill of a practice is always the one with the most attendees' shaky marks on moves that no earlier drill has. A tie goes to the one with the earliest recorded requested move that's in no other drill, earlier or later.
 - A requested move is *stuck* if it's left out as `no_way_back`, so an excluded one never is. Its *way back* is a run from its end to its start with no excluded move, and the *easiest* have the fewest moves that are neither requested nor familiar.
 - The suggestion is picked by rule 16. Ties go, in turn, to the one that's on an easiest way back for the most moves that are stuck now, that starts where one of the class's moves starts or ends, that leaves the fewest dead ends, that can be looped, that the fewest attendees have to learn, and that was recorded first. It's null if every move is requested, familiar or excluded.

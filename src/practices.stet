@@ -109,30 +109,31 @@ pub fn plan(lesson: Lesson, max_phrases: MaxPhrases, mark_count: pure fn(Move) -
   Practice { drills: planned, left_out: coverage.with_excluded(lesson, left_out) }
 }
 
-// Returns the loop of /drill if it fits, and a few loops for the other requested moves.
+// Returns a few loops for the requested moves. If the loop of /drill fits, its moves stay together.
 fn proposed(lesson: Lesson, joiner: Joiner, limit: Int) -> List<Loop> {
   spec moves = lesson.requested + lesson.familiar
   proved require identical(joiner.floor.moves, moves), joiner.aim is :fewest_beats
   claim all_fit(moves, result, limit)
 
   whole = drills.walk_through(lesson, Coverage.of(lesson).connected)
-  keeps_whole = not whole.is_empty() and joiner.length(whole) <= limit
-  var walks: List<Loop> = if keeps_whole { [whole] } else { [] }
-
   usual = Joiner(lesson)
   groups = joiner.floor.loop_groups(lesson.requested.size)
   indexes = List.filled_by(groups.size, index => index)
+  var walks = List<Loop>()
   for first, group in groups {
     invariant all_fit(moves, walks, limit)
 
-    // A group is packed once, at its earliest move, unless the loop of /drill has it.
-    if group != first or (keeps_whole and whole.has(first)) { continue }
+    // A group is packed once, at its earliest move.
+    if group != first { continue }
     members = indexes.filter(index => groups[index] == group)
     proof group_can_join(moves, groups, first, members)
+    if whole.has(first) and joiner.length(whole) <= limit {
+      walks.push(shortened(joiner, usual, whole, members))
+      continue
+    }
+
     for order in joiner.pack(members, limit) {
-      // A requested move is only repeated if that saves a phrase.
-      (shortest, plain) = (joiner.join(order), usual.join(order))
-      walk = if joiner.length(shortest) < joiner.length(plain) { shortest } else { plain }
+      walk = loop_through(joiner, usual, order)
 
       // The search isn't proved, so its loops are checked. A bad one would only mean more drills.
       if not walk.is_empty() and joiner.length(walk) <= limit { walks.push(walk) }
@@ -140,6 +141,46 @@ fn proposed(lesson: Lesson, joiner: Joiner, limit: Int) -> List<Loop> {
   }
 
   walks
+}
+
+// Returns the loop of /drill, unless one with fewer phrases is found that has all of its `members`.
+fn shortened(joiner: Joiner, usual: Joiner, whole: [Int], members: [Int]) -> Loop {
+  spec moves = joiner.floor.moves
+  proved require joiner.aim is :fewest_beats, identical(usual.floor.moves, moves)
+  proved require joins.is_whole_loop(moves, whole), joins.can_join(moves, members)
+  claim fits(moves, result, beats_of(moves, whole))
+  claim result == whole
+    or (beats_of(moves, result) < beats_of(moves, whole)
+      and every move in members { result.has(move) })
+
+  // No loop can be shorter than the moves themselves.
+  beats = joiner.length(whole)
+  var best = copy whole
+  if beats - joiner.length(members) < phrase_beats { return best }
+
+  // The packing search finds the better order for a few moves, and the tour for hundreds.
+  for order in joiner.pack(members, beats) + [joiner.arrange(members)] {
+    invariant fits(moves, best, beats)
+    invariant best == whole
+      or (beats_of(moves, best) < beats and every move in members { best.has(move) })
+
+    walk = loop_through(joiner, usual, order)
+    is_complete = not walk.is_empty() and members.all(move => walk.has(move))
+    if is_complete and joiner.length(walk) < joiner.length(best) { best = walk }
+  }
+
+  best
+}
+
+// Returns the shortest loop that has these moves in this order. A requested move is only repeated
+// if that saves a phrase.
+fn loop_through(joiner: Joiner, usual: Joiner, order: [Int]) -> Loop {
+  spec moves = joiner.floor.moves
+  proved require identical(usual.floor.moves, moves), joins.can_join(moves, order)
+  claim result.is_empty() or joins.is_whole_loop(moves, result)
+
+  (shortest, plain) = (joiner.join(order), usual.join(order))
+  if joiner.length(shortest) < joiner.length(plain) { shortest } else { plain }
 }
 
 // Each requested move that's in none of these loops gets its shortest, or else is left out.

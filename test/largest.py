@@ -183,6 +183,15 @@ def plan_the_longest_practice(query):
     assert [len(drill["steps"]) for drill in drills] == [8 * 63] * (MAX_MOVES - 63)
 
 
+def shorten_the_fullest_loop(query):
+    """The loop of /drill fits the limit with nearly every move in it, and takes a long familiar move
+    where a repeat would save phrases."""
+    moves = [(0, 0, 1, "shaky")] * (MAX_MOVES - 5) + [(0, 0, 17, "known")]
+    load(moves)
+    assert call("GET", f"/drill?{query}")["phrases"] == 64
+    assert [drill["phrases"] for drill in practice_of("the fullest loop", query, moves, 64)] == [62]
+
+
 def exclude_every_move(query):
     load([(0, 0, 8, "shaky")] * MAX_MOVES)
     plan = query + "".join(f"&exclude={id}" for id in range(1, MAX_MOVES + 1))
@@ -231,6 +240,7 @@ def main(query):
             if path == "/drill":
                 check_drill(reply, moves, left_out_count)
 
+    shorten_the_fullest_loop(query)
     plan_the_longest_practice(query)
 
 
