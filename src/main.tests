@@ -100,6 +100,53 @@ test "a zero-width space makes neither a new hold nor a name" {
   })
 }
 
+fn post_account(name: Str) -> Reply {
+  admin().post("/accounts", json.object().text("name", name).text("role", "student").finish())
+}
+
+test "a pasted direction mark makes neither a new hold nor a new name" {
+  with_server(() => {
+    expect admin().post("/moves", move_json("Wrap", "open", "cuddle\u{200f}")).status() == 201
+    ann = add_person("ann")
+    _ = (ann.mark(1, "shaky"), ann.mark(add_move("Unwrap", "cuddle", "open"), "known"))
+    expect_wrap_loops(through: "cuddle")
+
+    expect admin().post("/moves", move_json("\u{200e}Copa", "open", "open")).status() == 201
+    again = admin().post("/moves", move_json("Copa", "open", "open"))
+    expect again.status() == 409 and again.text_at("code") == "name_taken"
+    expect post_account("Bob\u{61c}").status() == 201
+  })
+}
+
+// Sends the text as each name and hold of each route, and returns the errors. Move 1 has to exist.
+fn refusals_of(typed: Str) -> List<Text> {
+  var replies: List<(Text, Reply)> = [("name", post_account(typed))]
+  for (field, body) in [
+    ("name", move_json(typed, "open", "open")),
+    ("start.hold", move_json("Copa", typed, "open")),
+    ("end.hold", move_json("Copa", "open", typed)),
+  ] {
+    replies.push((field, admin().post("/moves", body)))
+    replies.push((field, admin().put("/moves/1", body)))
+  }
+
+  replies.map(((field, reply)) => {
+    expect reply.status() == 400 and reply.text_at("field") == field
+    reply.text_at("error")
+  })
+}
+
+test "a direction mark alone is blank, and a control character is named in its refusal" {
+  with_server(() => {
+    _ = add_move("Basic", "open", "open")
+    saved = (admin().get("/moves").body, admin().get("/accounts").body)
+    expect refusals_of("\u{200e}").all(why => why.contains("blank") and not why.contains("U+"))
+    expect refusals_of("Co\u{202e}pa").all(why => why.contains("U+202E"))
+    expect refusals_of("Co\tpa").all(why => why.contains("U+0009"))
+    expect (admin().get("/moves").body, admin().get("/accounts").body) == saved
+  })
+}
+
 test "the moves that were saved with no-break spaces are tidied at startup" {
   old_moves: Sql = """
     insert into move (name, name_key, start_hold, start_foot, end_hold, end_foot, beats) values
