@@ -147,6 +147,23 @@ test "a direction mark alone is blank, and a control character is named in its r
   })
 }
 
+test "each refused character is named if it's the first, even in a name that's blank or too long" {
+  set_time_limit(120s)
+  with_server(() => {
+    _ = add_move("Basic", "open", "open")
+    for code in 0..=0x10ffff {
+      c = Char.of(u32(code)) else continue
+      if not c.is_unsafe_to_print() or code is 0x61c | 0x200e | 0x200f { continue }
+
+      forms = ["{c}", "\u{200e}Co{c}pa\u{202d}\n", "a".repeat(61) + "{c}"]
+      for why in refusals_of(forms[code % forms.size]) {
+        expect why.words().filter(word => word.starts_with("U+"))
+          == ["U+{code.hex(4).upper_ascii()}"]
+      }
+    }
+  })
+}
+
 test "the moves that were saved with no-break spaces are tidied at startup" {
   old_moves: Sql = """
     insert into move (name, name_key, start_hold, start_foot, end_hold, end_foot, beats) values

@@ -11,9 +11,18 @@ fn chars_with(property: Str) -> List<Char> {
 // Unicode calls the blank braille cell a symbol, but it looks like any other space.
 fn spaces() -> List<Char> { chars_with("White_Space") + "\u{2800}".char_list() }
 
-// A name that's refused does no harm.
+// The control characters, the line and paragraph separators, those that embed, override or isolate
+// a direction, and those that Stet keeps for bytes that aren't UTF-8.
+fn is_refused(c: Char) -> Bool {
+  Int(c) is 0..=0x1f | 0x7f..=0x9f | 0x2028..=0x202e | 0x2066..=0x2069 | 0x10fe80..=0x10feff
+}
+
 fn expect_same_name(typed: Str, seen: Str) {
-  expect Name.of(typed) is none or key(typed) == key(seen)
+  if typed.char_list().any(c => is_refused(c)) {
+    expect Name.of(typed) is none and Hold.of(typed) is none
+  } else {
+    expect Name.of(typed) is not none and Hold.of(typed) is not none and key(typed) == key(seen)
+  }
 }
 
 test "no invisible character, wherever it's put, makes another name" {
@@ -72,6 +81,11 @@ fn every_char() -> List<Char> {
   var found = List<Char>()
   for code in 0..=0x10ffff { found.push(Char.of(u32(code)) else continue) }
   found
+}
+
+test "just the listed characters are refused" {
+  set_time_limit(120s)
+  for c in every_char() { expect (Name.of("Co{c}pa") is none) == is_refused(c) }
 }
 
 test "no listed apostrophe, quotation mark or dash, wherever it's put, makes another name" {
