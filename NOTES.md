@@ -45,7 +45,7 @@ None.
 - The suggestion may bring nothing in and make a new dead end, since starting where the class has been comes before leaving the fewest dead ends.
 - A hold isn't declared, and exists once a move names it. One that was saved with over 60 characters stays until its move is corrected, and the correction has to shorten it.
 - Two moves can't share a name. If two that are saved already do, both stay, and one has to be renamed when it's next corrected. No other move can take the name while either has it.
-- A name or a hold can't have control characters, or be made only of spaces and invisible characters. A blank one that's already saved stays until its move is corrected.
+- A name or a hold can't have control characters, or be made only of spaces and invisible characters. A control character is reported before a name's other flaws. A blank one that's already saved stays until its move is corrected.
 - In a hold that's already saved, U+2800 counts as a space too, so it connects to the same hold typed today. Saved names are shown as they were.
 - After a rollback, an older build can save a hold that today's would have tidied, such as one with an invisible character. It doesn't connect to the tidy hold until its move is corrected.
 - A hold that an older build saved with a Greek iota subscript (U+0345), an invisible character and a combining mark in a row may be spelt differently from the same text typed today, and is then another hold.

@@ -9,7 +9,7 @@ import server/owned
 import server/row
 import server/verbs { Verbs }
 import ./access { AccountId, Role, Teacher }
-import ./names { Name }
+import ./names
 
 pub fn add_routes(edit router: http.Router<Text>) {
   router.change("POST /accounts", add_account)
@@ -20,12 +20,13 @@ pub fn add_routes(edit router: http.Router<Text>) {
   router.change("POST /accounts/:id/token", replace_token, key: :ignored)
 }
 
-data NewAccount is Json { name: Name, role: Role }
+data NewAccount is Json { name: Text, role: Role }
 data Account is Json, Row { id: AccountId, name: Text, role: Role }
 
 fn add_account(teacher: Teacher, edit tx: Tx, new: NewAccount) -> Created<Account> {
+  name = names.checked_name("name", new.name)
   Created(row.required(tx.execute_one<Account>("""
-    insert into {access.accounts(teacher)} (name, role) values ({names.tidy(new.name)}, {new.role})
+    insert into {access.accounts(teacher)} (name, role) values ({names.tidy(name)}, {new.role})
     returning *
     """)))
 }

@@ -52,10 +52,22 @@ fn show_move(_: SignedIn<Text>, id: MoveId) -> Move {
   error.found(db.find<MoveRow>(access.moves(), id)).move()
 }
 
-data NewPosition is Json { hold: Hold, foot: Foot }
-data NewMove is Json { name: Name, start: NewPosition, end: NewPosition, beats: Beats }
+data SentMove is Json { name: Text, start: Position, end: Position, beats: Beats }
 
-fn add_move(teacher: Teacher, edit tx: Tx, new: NewMove) -> Created<Move> {
+data NewPosition { hold: Hold, foot: Foot }
+data NewMove { name: Name, start: NewPosition, end: NewPosition, beats: Beats }
+
+fn SentMove.checked(self) -> NewMove {
+  NewMove {
+    name: names.checked_name("name", @name),
+    start: NewPosition { hold: names.checked_hold("start.hold", @start.hold), foot: @start.foot },
+    end: NewPosition { hold: names.checked_hold("end.hold", @end.hold), foot: @end.foot },
+    beats: @beats,
+  }
+}
+
+fn add_move(teacher: Teacher, edit tx: Tx, sent: SentMove) -> Created<Move> {
+  new = sent.checked()
   if row.required(tx.one<Int>("select count(*) from {access.moves()}")) >= max_moves {
     fail error.conflict("A school can have {max_moves} moves at most.", code: "too_many_moves")
   }
@@ -75,7 +87,8 @@ fn add_move(teacher: Teacher, edit tx: Tx, new: NewMove) -> Created<Move> {
   Created(added.move())
 }
 
-fn correct_move(teacher: Teacher, edit tx: Tx, id: MoveId, new: NewMove) -> Move {
+fn correct_move(teacher: Teacher, edit tx: Tx, id: MoveId, sent: SentMove) -> Move {
+  new = sent.checked()
   _ = error.found(tx.find<MoveRow>(access.moves(), id))
   name_key = names.key(new.name)
   if is_taken(edit tx, name_key, except: id) { fail name_taken() }

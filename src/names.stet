@@ -1,19 +1,56 @@
 // The names that people type, for moves, holds and themselves.
+import error { Sentence }
 import unicode
 
 const max_chars = 60
 
-pub type Name = Text
-  where it.char_count() <= max_chars, "must have at most 60 characters",
-    is_legible(it), "must not be blank or have control characters"
+pub type Name = Text where flaw_in(it) is none
 
 // A hold is shown as its key, which can be longer, and has to fit when it's sent back like that.
-pub type Hold = Name
-  where key(it).char_count() <= max_chars,
-    "must have at most 60 characters as it's shown, where ß is ss"
+pub type Hold = Name where key(it).char_count() <= max_chars
 
-fn is_legible(name: Str) -> Bool {
-  not key(name).is_empty() and not name.char_list().any(c => c.is_unsafe_to_print())
+// A request's names come in as plain text and go through here, since the message of a `where`
+// couldn't say which character it refused.
+pub fn checked_name(field: Str, typed: Str) -> Name {
+  if flaw_in(typed) is some(why) { fail error.with_field(error.bad_request(why), field) }
+  typed
+}
+
+pub fn checked_hold(field: Str, typed: Str) -> Hold {
+  error.check_field(
+    field,
+    Hold.of(checked_name(field, typed)),
+    "must have at most 60 characters as it's shown, where ß is ss",
+  )
+}
+
+// A refused character comes first, since it's the flaw that can't be seen.
+fn flaw_in(name: Str) -> Sentence? {
+  if name.char_list().first_where(c => is_control(c)) is some(c) {
+    return "must not have control characters, and has {code_point(c)}"
+  }
+
+  if name.char_count() > max_chars { return "must have at most {max_chars} characters" }
+  if key(name).is_empty() { return "must not be blank or have control characters" }
+  none
+}
+
+// The direction marks come along with pasted text, and are invisible characters like any other.
+fn is_control(c: Char) -> Bool {
+  c.is_unsafe_to_print() and c is not '\u{200e}' | '\u{200f}' | '\u{61c}'
+}
+
+// A Sentence can be made of literals but not of other text, so this can't use `Int.hex`.
+fn code_point(c: Char) -> Sentence {
+  digits: [Literal; 16] = [
+    "0", "1", "2", "3", "4", "5", "6", "7", "8", "9", "A", "B", "C", "D", "E", "F",
+  ]
+  var written: Sentence = "U+"
+  for digit in Int(c).hex(4).bytes {
+    written = "{written}{digits[digit.to_digit(16) else panic("it's a hex digit")]}"
+  }
+
+  written
 }
 
 // Drops the spaces at either end, and leaves one plain space between words. The blank braille cell
