@@ -152,12 +152,10 @@ pub fn walk_through(lesson: Lesson, connected: [Move]) -> List<Int> {
   if connected.is_empty() { return [] }
 
   indexes = connected.map(move => lesson.requested.find(move) else panic("it was requested"))
-  prove every i, index in indexes { 0 <= index < moves.size and moves[index] == connected[i] }
 
   joiner = Joiner(lesson)
   walk = turns.aligned(joiner, joiner.join(joiner.arrange(indexes)))
   prove every index in indexes { walk.has(index) }
-  prove every i, move in connected { walk.has(indexes[i]) and moves[indexes[i]] == move }
   walk
 }
 

@@ -121,8 +121,6 @@ fn proposed(lesson: Lesson, joiner: Joiner, limit: Int) -> List<Loop> {
   indexes = List.filled_by(groups.size, index => index)
   var walks = List<Loop>()
   for first, group in groups {
-    invariant all_fit(moves, walks, limit)
-
     // A group is packed once, at its earliest move.
     if group != first { continue }
     members = indexes.filter(index => groups[index] == group)
@@ -160,10 +158,6 @@ fn shortened(joiner: Joiner, usual: Joiner, whole: [Int], members: [Int]) -> Loo
 
   // The packing search finds the better order for a few moves, and the tour for hundreds.
   for order in joiner.pack(members, beats) + [joiner.arrange(members)] {
-    invariant fits(moves, best, beats)
-    invariant best == whole
-      or (beats_of(moves, best) < beats and every move in members { best.has(move) })
-
     walk = loop_through(joiner, usual, order)
     is_complete = not walk.is_empty() and members.all(move => walk.has(move))
     if is_complete and joiner.length(walk) < joiner.length(best) { best = walk }

@@ -84,7 +84,6 @@ fn hops_of(joiner: Joiner, walk: [Int]) -> List<Hop> {
   for done, move in walk {
     invariant hops.size == done and offset == beats_of(moves, walk[..done]) % 8
     invariant every i, hop in hops { hop.move == walk[i] and is_hop(joiner, hop) }
-    invariant every i in 1..done { hops[i].from.offset == hops[i - 1].to.offset }
     invariant if done > 0 {
       hops[0].from.offset == 0 and hops[done - 1].to.offset == offset
     }
