@@ -1,4 +1,4 @@
-// Builds tonight's drill. The claims on `plan` are rules 1 to 4, 13 and 17 of NOTES.md.
+// Builds tonight's drill. The claims on `plan` are rules 1 to 4 of NOTES.md.
 import json { Json }
 import ./coverage { Coverage, LeftOut, is_true }
 import ./dance { Move, max_moves, phrase_beats }

@@ -1,5 +1,4 @@
-// Plans the practice as several short drills. The claims on `plan` are rules 11 to 13 and 17 of
-// NOTES.md.
+// Plans the practice as several short drills. The claims on `plan` are rules 1 to 4 of NOTES.md.
 part proofs/practices
 
 import json { Json }
