@@ -1,7 +1,6 @@
 // These tests run the real server beside an empty database, on a simulated network and clock.
 import error
 import json
-import keys { FakeKeys }
 import random
 import sql
 import tasks
@@ -18,66 +17,20 @@ import ./model
 import ./names
 import ./practices
 import ./samples
+import ./scenes/school { Person, add_move, add_person, admin, body_of, move_json, post_account }
 import ./suggestions
 
-with scenarios
+with main
 
-const admin_token: Str = "the admin's token for tests"
+pub fn with_server(scene: fn()) { test_db.run(main, database.Migrations.steps, scene) }
 
-// The test database accepts any client, so its password is empty.
-with Keys, KeyChecks =
-  FakeKeys.with_keys([("DATABASE_URL", "".bytes), ("ADMIN_TOKEN", admin_token.bytes)])
-
-fn with_server(scene: fn()) { test_db.run(main, database.Migrations.steps, scene) }
-
-fn with_token(name: Str, token: Str) -> TestClient {
-  as_user(name).with_header("authorization", "Bearer {token}")
-}
-
-fn admin() -> TestClient { with_token("admin", admin_token) }
-
-data Person { id: Int, client: TestClient }
-
-fn add_person(name: Str, role: Str = "student") -> Person {
-  body = json.object().text("name", name).text("role", role).finish()
-  id = admin().post("/accounts", body).int_at("id")
-  Person { id, client: with_token(name, admin().post("/accounts/{id}/token", "").text_at("token")) }
-}
-
-// A position is written "open", which is on the left foot, or "open/right".
-fn position_json(position: Str) -> json.Writer {
-  (hold, foot) = position.cut('/')
-  json.object().text("hold", hold).text("foot", foot else "left")
-}
-
-fn move_json(name: Str, start: Str, end: Str, beats: Int = 8) -> Text {
-  json.object()
-    .text("name", name)
-    .object("start", position_json(start))
-    .object("end", position_json(end))
-    .int("beats", beats)
-    .finish()
-}
-
-fn add_move(name: Str, start: Str, end: Str, beats: Int = 8) -> Int {
-  admin().post("/moves", move_json(name, start, end, beats)).int_at("id")
-}
-
-fn Person.mark(self, move_id: Int, level: Str) -> Reply {
-  @client.put("/moves/{move_id}/mark", json.object().text("level", level).finish())
+// Starts the server on a database that has these rows, and has had only the first few migrations if
+// `step_count` is given. The server runs the rest.
+pub fn with_saved_rows(rows: Sql, step_count: Int = database.Migrations.steps.size, scene: fn()) {
+  test_db.run(main, database.Migrations.steps[..step_count], inserts: [rows], scene)
 }
 
 // ## Moves
-
-test "a move is recorded with one spelling of each hold" {
-  with_server(() => {
-    added = admin().post("/moves", move_json(" Dile  que no", "Open ", "CLOSED/right", 12))
-    expect added.status() == 201 and added.text_at("name") == "Dile que no"
-    expect added.json_at("start") == `{"hold":"open","foot":"left"}`
-    expect added.json_at("end") == `{"hold":"closed","foot":"right"}`
-    expect added.int_at("beats") == 12
-  })
-}
 
 test "a no-break space makes neither a new hold nor a new name" {
   with_server(() => {
@@ -98,10 +51,6 @@ test "a zero-width space makes neither a new hold nor a name" {
     expect admin().post("/moves", move_json("Enchufla\u{200b}", "open", "open")).status() == 409
     expect admin().post("/moves", move_json("\u{200b}", "open", "open")).status() == 400
   })
-}
-
-fn post_account(name: Str) -> Reply {
-  admin().post("/accounts", json.object().text("name", name).text("role", "student").finish())
 }
 
 test "a pasted direction mark makes neither a new hold nor a new name" {
@@ -410,97 +359,6 @@ test "the moves that were saved with blank braille cells are tidied at startup" 
       ["dos", "open", "open"],
       ["\u{2800}", "\u{2800}", "open"],
     ]
-  })
-}
-
-test "a move that makes no sense is refused" {
-  with_server(() => {
-    for body in [
-      move_json(" ", "open", "open"),
-      move_json("Basic", "", "open"),
-      move_json("Basic", "open", "open/both"),
-      move_json("Basic", "open", "open", 0),
-      move_json("Basic", "open", "open", 257),
-      move_json("Ba\u{0}sic", "open", "open"),
-    ] {
-      expect admin().post("/moves", body).status() == 400
-    }
-
-    expect anonymous().post("/moves", move_json("Basic", "open", "open")).status() == 401
-  })
-}
-
-test "when a name is recorded twice at once, only one move gets it" {
-  with_server(() => {
-    spellings = ["Setenta", "SETENTA"]
-    statuses = tasks.map_index(2, i => {
-      admin().post("/moves", move_json(spellings[i], "open", "open")).status()
-    })
-
-    expect statuses.sorted() == [201, 409]
-  })
-}
-
-test "a move can be listed, corrected and deleted" {
-  with_server(() => {
-    (basic, setenta) = (add_move("Basic", "closed", "closed"), add_move("Setenta", "open", "open"))
-    corrected = admin().put("/moves/{setenta}", move_json("setenta", "Two hands", "wrap/right", 16))
-    expect corrected.body == admin().get("/moves/{setenta}").body
-    expect corrected.text_at("name") == "setenta" and corrected.int_at("beats") == 16
-    expect corrected.json_at("start") == `{"hold":"two hands","foot":"left"}`
-    expect corrected.json_at("end") == `{"hold":"wrap","foot":"right"}`
-    expect admin().put("/moves/{setenta}", move_json("basic", "open", "open")).text_at("code")
-      == "name_taken"
-    expect admin().get("/moves").text_at("items.0.name") == "Basic"
-
-    expect admin().delete("/moves/{basic}").status() == 204
-    expect admin().get("/moves").int_at("items.size") == 1
-    expect admin().get("/moves/{basic}").status() == 404
-    expect admin().put("/moves/{basic}", move_json("Basic", "open", "open")).status() == 404
-    expect admin().delete("/moves/{basic}").status() == 404
-  })
-}
-
-test "a correction is tidied, and takes its new name and frees its old one" {
-  with_server(() => {
-    id = add_move("Basic", "open", "open")
-    corrected = admin().put("/moves/{id}", move_json(" Dile  que no", "Two  Hands", " WRAP"))
-    expect corrected.text_at("name") == "Dile que no"
-    expect corrected.text_at("start.hold") == "two hands"
-      and corrected.text_at("end.hold") == "wrap"
-    expect admin().post("/moves", move_json("dile que no", "open", "open")).status() == 409
-    expect admin().post("/moves", move_json("Basic", "open", "open")).status() == 201
-  })
-}
-
-test "a correction saves each foot, whatever it was before" {
-  with_server(() => {
-    id = add_move("Basic", "open", "wrap")
-    for (start, end) in [
-      ("right", "left"),
-      ("right", "right"),
-      ("left", "right"),
-      ("left", "left"),
-    ] {
-      _ = admin().put("/moves/{id}", move_json("Basic", "open/{start}", "wrap/{end}"))
-      saved = admin().get("/moves/{id}")
-      expect saved.text_at("start.foot") == start and saved.text_at("end.foot") == end
-    }
-  })
-}
-
-test "when there's room for one more move, only one of three at once gets it" {
-  all_but_one: Sql = """
-    insert into move (name, name_key, start_hold, start_foot, end_hold, end_foot, beats)
-    select n, n, 'open', 'left', 'open', 'left', 8 from generate_series(1, 499) n
-    """
-  test_db.run(main, database.Migrations.steps, inserts: [all_but_one], () => {
-    statuses = tasks.map_index(3, i => {
-      admin().post("/moves", move_json("Turn {i}", "open", "open")).status()
-    })
-
-    expect statuses.sorted() == [201, 409, 409]
-    expect admin().get("/moves").int_at("items.size") == 500
   })
 }
 
@@ -1356,11 +1214,6 @@ data School { people: List<Person>, moves: List<Move> = [], levels: Map<(Int, In
 fn random_move(edit rng: random.Rng, id: Int) -> Move {
   positions = ["open", "open/right", "wrap", "wrap/right"]
   samples.move(id, positions[rng.below(4)], positions[rng.below(4)], 1 + rng.below(16))
-}
-
-fn body_of(move: Move) -> Text {
-  (start, end) = (move.start, move.end)
-  move_json(move.name, "{start.hold}/{start.foot.name}", "{end.hold}/{end.foot.name}", move.beats)
 }
 
 fn School.record_move(edit self, edit rng: random.Rng, id: Int) {
