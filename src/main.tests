@@ -17,6 +17,7 @@ import ./model
 import ./names
 import ./practices
 import ./samples
+import ./scenes/plans { expect_wrap_loops, step_names }
 import ./scenes/school { Person, add_move, add_person, admin, body_of, move_json, post_account }
 import ./suggestions
 
@@ -31,87 +32,6 @@ pub fn with_saved_rows(rows: Sql, step_count: Int = database.Migrations.steps.si
 }
 
 // ## Moves
-
-test "a no-break space makes neither a new hold nor a new name" {
-  with_server(() => {
-    added =
-      admin().post("/moves", move_json("Dile que no", "cross\u{a0}hand", "cross \u{3000}hand"))
-    expect added.text_at("start.hold") == "cross hand" and added.text_at("end.hold") == "cross hand"
-    expect admin().post("/moves", move_json("Dile\u{a0}que no", "open", "open")).status() == 409
-  })
-}
-
-test "a zero-width space makes neither a new hold nor a name" {
-  with_server(() => {
-    ann = add_person("ann")
-    _ = ann.mark(add_move("Enchufla", "open", "closed"), "shaky")
-    _ = ann.mark(add_move("Dile que no", "closed\u{200b}", "open"), "known")
-    expect step_names(admin().get("/drill?attendee={ann.id}")) == ["Enchufla", "Dile que no"]
-
-    expect admin().post("/moves", move_json("Enchufla\u{200b}", "open", "open")).status() == 409
-    expect admin().post("/moves", move_json("\u{200b}", "open", "open")).status() == 400
-  })
-}
-
-test "a pasted direction mark makes neither a new hold nor a new name" {
-  with_server(() => {
-    expect admin().post("/moves", move_json("Wrap", "open", "cuddle\u{200f}")).status() == 201
-    ann = add_person("ann")
-    _ = (ann.mark(1, "shaky"), ann.mark(add_move("Unwrap", "cuddle", "open"), "known"))
-    expect_wrap_loops(through: "cuddle")
-
-    expect admin().post("/moves", move_json("\u{200e}Copa", "open", "open")).status() == 201
-    again = admin().post("/moves", move_json("Copa", "open", "open"))
-    expect again.status() == 409 and again.text_at("code") == "name_taken"
-    expect post_account("Bob\u{61c}").status() == 201
-  })
-}
-
-// Sends the text as each name and hold of each route, and returns the errors. Move 1 has to exist.
-fn refusals_of(typed: Str) -> List<Text> {
-  var replies: List<(Text, Reply)> = [("name", post_account(typed))]
-  for (field, body) in [
-    ("name", move_json(typed, "open", "open")),
-    ("start.hold", move_json("Copa", typed, "open")),
-    ("end.hold", move_json("Copa", "open", typed)),
-  ] {
-    replies.push((field, admin().post("/moves", body)))
-    replies.push((field, admin().put("/moves/1", body)))
-  }
-
-  replies.map(((field, reply)) => {
-    expect reply.status() == 400 and reply.text_at("field") == field
-    reply.text_at("error")
-  })
-}
-
-test "a direction mark alone is blank, and a control character is named in its refusal" {
-  with_server(() => {
-    _ = add_move("Basic", "open", "open")
-    saved = (admin().get("/moves").body, admin().get("/accounts").body)
-    expect refusals_of("\u{200e}").all(why => why.contains("blank") and not why.contains("U+"))
-    expect refusals_of("Co\u{202e}pa").all(why => why.contains("U+202E"))
-    expect refusals_of("Co\tpa").all(why => why.contains("U+0009"))
-    expect (admin().get("/moves").body, admin().get("/accounts").body) == saved
-  })
-}
-
-test "each refused character is named if it's the first, even in a name that's blank or too long" {
-  set_time_limit(120s)
-  with_server(() => {
-    _ = add_move("Basic", "open", "open")
-    for code in 0..=0x10ffff {
-      c = Char.of(u32(code)) else continue
-      if not c.is_unsafe_to_print() or code is 0x61c | 0x200e | 0x200f { continue }
-
-      forms = ["{c}", "\u{200e}Co{c}pa\u{202d}\n", "a".repeat(61) + "{c}"]
-      for why in refusals_of(forms[code % forms.size]) {
-        expect why.words().filter(word => word.starts_with("U+"))
-          == ["U+{code.hex(4).upper_ascii()}"]
-      }
-    }
-  })
-}
 
 test "the moves that were saved with no-break spaces are tidied at startup" {
   old_moves: Sql = """
@@ -146,51 +66,6 @@ test "the moves that were saved with invisible characters are tidied at startup"
       ["dos", "open", "open"],
       ["\u{200b}", "\u{3164}", "open"],
     ]
-  })
-}
-
-// Ann, who is account 2, finds Wrap shaky and knows Unwrap.
-fn set_up_wrap(wrap_ends_in: Str, unwrap_starts_in: Str) {
-  ann = add_person("ann")
-  _ = ann.mark(add_move("Wrap", "open", wrap_ends_in), "shaky")
-  _ = ann.mark(add_move("Unwrap", unwrap_starts_in, "open"), "known")
-}
-
-fn expect_wrap_loops(through: Str) {
-  drill = admin().get("/drill?attendee=2")
-  expect step_names(drill) == ["Wrap", "Unwrap"] and drill.int_at("left_out.size") == 0
-  expect drill.text_at("steps.0.purpose") == "practice"
-  expect drill.text_at("steps.1.purpose") == "link"
-  expect drill.int_at("beats") == 16 and drill.int_at("phrases") == 2
-  expect admin().get("/moves/1").text_at("end.hold") == through
-  expect admin().get("/dead-ends?attendee=2").int_at("items.size") == 0
-}
-
-test "a phone's apostrophe or dash doesn't break a loop" {
-  (on_phone, on_laptop, shown) =
-    each(("lady\u{2019}s wrap", "Lady's Wrap", "lady's wrap"), ("R\u{2013}R", "r-r", "r-r"))
-  with_server(() => {
-    set_up_wrap(on_phone, on_laptop)
-    expect_wrap_loops(through: shown)
-  })
-}
-
-test "a hyphen isn't a space, and an accent counts" {
-  (one, other) = each(("cross-hand", "cross hand"), ("ca\u{ed}da", "caida"))
-  with_server(() => {
-    set_up_wrap(one, other)
-    drill = admin().get("/drill?attendee=2")
-    expect drill.int_at("steps.size") == 0 and drill.text_at("left_out.0.move.name") == "Wrap"
-    expect drill.text_at("left_out.0.reason") == "no_way_back"
-  })
-}
-
-test "a move's name keeps its apostrophe, and is taken whichever is typed" {
-  with_server(() => {
-    added = admin().post("/moves", move_json("Lady\u{2019}s turn", "open", "open"))
-    expect added.status() == 201 and added.text_at("name") == "Lady\u{2019}s turn"
-    again = admin().post("/moves", move_json("lady\u{b4}s turn", "open", "open"))
-    expect again.status() == 409 and again.text_at("code") == "name_taken"
   })
 }
 
@@ -292,24 +167,6 @@ test "a name that saved moves share is taken for as long as any of them has it" 
   })
 }
 
-test "a hold is refused if it would be shown with over 60 characters, and else can be sent back" {
-  (too_long, longest) = ("a".repeat(59) + "\u{df}", "a".repeat(58) + "\u{df}")
-  with_server(() => {
-    expect admin().post("/moves", move_json("Wrap", too_long, "open")).status() == 400
-    expect admin().post("/moves", move_json("Wrap", "open", too_long)).status() == 400
-    expect admin().get("/moves").int_at("items.size") == 0
-
-    added = admin().post("/moves", move_json("Wrap", longest, "open"))
-    expect added.status() == 201 and added.text_at("start.hold") == "a".repeat(58) + "ss"
-    expect admin().put("/moves/1", move_json("Wrap", too_long, "open")).status() == 400
-    corrected = admin().put("/moves/1", body_of(json.decode<Move>(added.body)))
-    expect corrected.status() == 200 and corrected.body == added.body
-
-    // A name is shown as it was typed, so only that has to fit.
-    expect admin().post("/moves", move_json(too_long, "open", "open")).status() == 201
-  })
-}
-
 test "a saved hold of over 60 characters stays until its move is corrected" {
   hold = "a".repeat(59) + "ss"
   old_move: Sql = """
@@ -321,24 +178,6 @@ test "a saved hold of over 60 characters stays until its move is corrected" {
     expect admin().put("/moves/1", move_json("Wrap", hold, hold)).status() == 400
     expect admin().get("/moves/1").text_at("start.hold") == hold
     expect admin().put("/moves/1", move_json("Wrap", "wrap", "wrap")).status() == 200
-  })
-}
-
-test "the blank braille cell is a space, so it's no name or hold by itself" {
-  with_server(() => {
-    for body in [
-      move_json("\u{2800}", "open", "open"),
-      move_json("Wrap", "\u{2800}", "open"),
-      move_json("Wrap", "open", "\u{2800}"),
-    ] {
-      expect admin().post("/moves", body).status() == 400
-    }
-
-    account = json.object().text("name", "\u{2800}").text("role", "student").finish()
-    expect admin().post("/accounts", account).status() == 400
-
-    added = admin().post("/moves", move_json("Dile\u{2800}que no", "two\u{2800}hand", "open"))
-    expect added.text_at("name") == "Dile que no" and added.text_at("start.hold") == "two hand"
   })
 }
 
@@ -518,10 +357,6 @@ const planning_routes: List<Text> = ["/drill", "/dead-ends", "/next-move", "/pra
 // A student may call /practice, so there it's her query that's refused, and not her role.
 fn student_refusal(path: Str) -> Int {
   if path == "/practice" { 400 } else { 403 }
-}
-
-fn step_names(drill: Reply) -> List<Text> {
-  List.filled_by(drill.int_at("steps.size"), i => drill.text_at("steps.{i}.move.name"))
 }
 
 test "the drill loops through the shaky moves, and lists the one that has no way back" {

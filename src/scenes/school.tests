@@ -45,17 +45,74 @@ pub fn move_json(name: Str, start: Str, end: Str, beats: Int = 8) -> Text {
 }
 
 // The body that sends a move back as it's shown.
-pub fn body_of(move: Move) -> Text {
-  (start, end) = (move.start, move.end)
-  move_json(move.name, "{start.hold}/{start.foot.name}", "{end.hold}/{end.foot.name}", move.beats)
+pub fn body_of(shown: Move) -> Text {
+  (start, end) = (shown.start, shown.end)
+  move_json(shown.name, "{start.hold}/{start.foot.name}", "{end.hold}/{end.foot.name}", shown.beats)
 }
 
 pub fn add_move(name: Str, start: Str, end: Str, beats: Int = 8) -> Int {
-  admin().post("/moves", move_json(name, start, end, beats)).int_at("id")
+  added = admin().post("/moves", move_json(name, start, end, beats))
+  expect added.status() == 201
+  added.int_at("id")
 }
 
 // Asks the server for the id of the move that has just this name.
 pub fn id_of(name: Str) -> Int {
   moves = json.decode<List<Move>>(admin().get("/moves").json_at("items"))
-  (moves.first_where(move => move.name == name) else panic("no move has that name")).id.value
+  (moves.first_where(saved => saved.name == name) else panic("no move has that name")).id.value
+}
+
+// ## Setting up a school
+
+// Every school has these students. The admin is account 1.
+pub table Student | id: Int {
+  ann             | 2
+  bo              | 3
+  cy              | 4
+}
+
+// The queries that name them as the attendees.
+pub const only_ann: Text = "attendee={Student.ann.id}"
+pub const ann_and_bo: Text = "{only_ann}&attendee={Student.bo.id}"
+pub const all_three: Text = "{ann_and_bo}&attendee={Student.cy.id}"
+
+// A move, with the students who mark it.
+pub data Entry {
+  name: Text,
+  start: Text,
+  end: Text,
+  beats: Int,
+  known: List<Student>,
+  shaky: List<Student>,
+}
+
+pub fn move(
+  name: Str,
+  start: Str,
+  end: Str,
+  beats: Int = 8,
+  known: [Student] = [],
+  shaky: [Student] = [],
+) -> Entry {
+  Entry { name, start, end, beats, known, shaky }
+}
+
+pub data School { ann: Person, bo: Person, cy: Person }
+
+// Adds the students, and records these moves in order, with their marks.
+pub fn set_up_school(syllabus: [Entry]) -> School {
+  people = Student.all.map(student => add_person(student.name))
+  expect people.map(person => person.id) == Student.all.map(student => student.id)
+  for entry in syllabus {
+    id = add_move(entry.name, entry.start, entry.end, entry.beats)
+    for student in entry.known {
+      expect people[Int(student)].mark(id, "known").status() == 200
+    }
+
+    for student in entry.shaky {
+      expect people[Int(student)].mark(id, "shaky").status() == 200
+    }
+  }
+
+  School { ann: people[0], bo: people[1], cy: people[2] }
 }
