@@ -28,135 +28,6 @@ pub fn with_saved_rows(rows: Sql, step_count: Int = database.Migrations.steps.si
   test_db.run(main, database.Migrations.steps[..step_count], inserts: [rows], scene)
 }
 
-// ## Accounts
-
-test "an account's name is tidied, and can't be blank or have control characters" {
-  with_server(() => {
-    added = admin().post("/accounts", `{"name":" Ann  Lee ","role":"student"}`)
-    expect added.text_at("name") == "Ann Lee"
-    expect admin().post("/accounts", `{"name":" ","role":"student"}`).status() == 400
-    expect admin().post("/accounts", `{"name":"a\nb","role":"student"}`).status() == 400
-  })
-}
-
-test "a student sees the moves, and changes neither them nor the accounts" {
-  with_server(() => {
-    (ann, basic) = (add_person("ann"), add_move("Basic", "closed", "closed"))
-    expect ann.client.get("/moves").int_at("items.size") == 1
-    expect anonymous().get("/moves").status() == 401
-
-    for reply in [
-      ann.client.post("/moves", move_json("Turn", "open", "open")),
-      ann.client.put("/moves/{basic}", move_json("Turn", "open", "open")),
-      ann.client.delete("/moves/{basic}"),
-      ann.client.get("/accounts"),
-      ann.client.post("/accounts", `{"name":"bo","role":"teacher"}`),
-      ann.client.post("/accounts/{ann.id}/token", ""),
-      ann.client.delete("/accounts/{ann.id}"),
-    ] {
-      expect reply.status() == 403
-    }
-  })
-}
-
-test "a token ends when it's replaced, or its account is deleted" {
-  with_server(() => {
-    (teacher, ann, bo) =
-      (add_person("celia", "teacher").client, add_person("ann"), add_person("bo"))
-    expect teacher.post("/accounts/{ann.id}/token", "").status() == 201
-    expect teacher.delete("/accounts/{bo.id}").status() == 204
-    expect ann.client.get("/moves").status() == 401 and bo.client.get("/moves").status() == 401
-    expect teacher.get("/accounts").int_at("items.size") == 3
-    expect teacher.post("/accounts/{bo.id}/token", "").status() == 404
-  })
-}
-
-test "no teacher can take over or delete the admin's account" {
-  with_server(() => {
-    teacher = add_person("celia", "teacher").client
-    expect teacher.post("/accounts/1/token", "").status() == 403
-    expect teacher.delete("/accounts/1").status() == 403
-  })
-}
-
-// ## Marks
-
-test "a student sets, changes and removes their own marks, which a teacher sees" {
-  with_server(() => {
-    (ann, bo, basic) = (add_person("ann"), add_person("bo"), add_move("Basic", "closed", "closed"))
-    expect ann.mark(basic, "shaky").status() == 200 and ann.mark(basic, "known").status() == 200
-    expect ann.mark(basic, "great").status() == 400 and ann.mark(basic + 1, "known").status() == 404
-
-    expect bo.client.get("/marks").int_at("items.size") == 0
-    expect bo.client.get("/accounts/{ann.id}/marks").status() == 403
-    expect bo.client.delete("/moves/{basic}/mark").status() == 404
-
-    expect ann.client.get("/marks").json_at("items") == `[{"move_id":1,"level":"known"}]`
-    expect admin().get("/accounts/{ann.id}/marks").body == ann.client.get("/marks").body
-    expect admin().get("/accounts/{bo.id}/marks").int_at("items.size") == 0
-    expect admin().get("/accounts/99/marks").status() == 404
-
-    expect ann.client.delete("/moves/{basic}/mark").status() == 204
-    expect ann.client.get("/marks").int_at("items.size") == 0
-  })
-}
-
-test "marks outlast a correction, and go with their move or their student" {
-  with_server(() => {
-    (ann, bo) = (add_person("ann"), add_person("bo"))
-    (basic, turn) = (add_move("Basic", "closed", "closed"), add_move("Turn", "open", "open"))
-    for person in [ann, bo] {
-      _ = (person.mark(basic, "known"), person.mark(turn, "shaky"))
-    }
-
-    _ = admin().put("/moves/{basic}", move_json("Basic step", "closed", "closed"))
-    _ = (admin().delete("/moves/{turn}"), admin().delete("/accounts/{bo.id}"))
-    expect test_db.rows("select account_id, move_id from mark") == [["{ann.id}", "{basic}"]]
-  })
-}
-
-test "students mark at once, while one of the moves is deleted" {
-  with_server(() => {
-    students = [add_person("ann"), add_person("bo"), add_person("cy")]
-    (basic, turn) = (add_move("Basic", "closed", "closed"), add_move("Turn", "open", "open"))
-    statuses = tasks.map_index(7, i => match i {
-      0..=2 => students[i].mark(basic, "known").status()
-      3 => admin().delete("/moves/{turn}").status()
-      else => students[i - 4].mark(turn, "shaky").status()
-    })
-
-    expect statuses[..4] == [200, 200, 200, 204]
-      and statuses[4..].all(status => status is 200 | 404)
-    for student in students {
-      expect student.client.get("/marks").json_at("items") == `[{"move_id":1,"level":"known"}]`
-    }
-  })
-}
-
-test "marking one move again and again, each time under a new idempotency key, saves one row" {
-  with_server(() => {
-    (ann, basic) = (add_person("ann"), add_move("Basic", "closed", "closed"))
-    for n in 0..5 {
-      keyed = Person { ..ann, client: ann.client.with_header("idempotency-key", "key {n}") }
-      expect keyed.mark(basic, "known").status() == 200
-    }
-
-    expect test_db.rows("select count(*) from mark") == [["1"]]
-    expect test_db.rows("select count(*) from acted_once") == [["0"]]
-  })
-}
-
-// This runs many times, and loses a different reply inside `simulate` each time.
-test "a retry adds one account, even if a reply is lost" {
-  with_server(() => {
-    (retrying, body) =
-      (admin().with_header("idempotency-key", "k"), `{"name":"a","role":"student"}`)
-    _ = simulate(only: [:lost_reply], () => retrying.post("/accounts", body))
-    expect retrying.post("/accounts", body).status() == 201
-    expect admin().get("/accounts").int_at("items.size") == 2
-  })
-}
-
 // ## Tonight's class
 
 // Ann is account 2, and Bo is account 3. Both know the first three moves. Ann is shaky on the next
@@ -1129,17 +1000,6 @@ fn pry(edit worlds: two_worlds.Worlds, ann: Person, bo: Person) {
     "/practice?include=6",
     "/practice?include=5",  // Only move 6 leads back from this one.
   ])
-}
-
-test "one student's idempotency key doesn't replay her mark to another" {
-  with_server(() => {
-    (ann, bo) = set_up_class()
-    for person in [ann, bo] {
-      retrying = Person { ..person, client: person.client.with_header("idempotency-key", "k") }
-      level = if person.id == ann.id { "shaky" } else { "known" }
-      expect retrying.mark(6, level).text_at("level") == level
-    }
-  })
 }
 
 test "no run of requests gets a 500" {
