@@ -14,7 +14,7 @@ import ./drills
 import ./model
 import ./practices
 import ./samples
-import ./scenes/plans { expect_wrap_loops, step_names }
+import ./scenes/plans { reasons, step_names }
 import ./scenes/school { Person, add_move, add_person, admin, body_of, move_json, post_account }
 import ./suggestions
 
@@ -55,101 +55,6 @@ const planning_routes: List<Text> = ["/drill", "/dead-ends", "/next-move", "/pra
 // A student may call /practice, so there it's her query that's refused, and not her role.
 fn student_refusal(path: Str) -> Int {
   if path == "/practice" { 400 } else { 403 }
-}
-
-test "the drill loops through the shaky moves, and lists the one that has no way back" {
-  with_server(() => {
-    _ = set_up_class()
-    drill = admin().get("/drill?{both}")
-    expect step_names(drill) == ["Enchufla", "Dile que no", "Pause"]
-    expect drill.int_at("beats") == 24 and drill.int_at("phrases") == 3
-    expect drill.int_at("steps.1.phrase") == 2 and drill.int_at("steps.1.count") == 5
-    expect drill.text_at("steps.0.purpose") == "practice"
-    expect drill.text_at("steps.1.purpose") == "link"
-
-    expect drill.int_at("left_out.size") == 1 and drill.text_at("left_out.0.move.name") == "Setenta"
-    expect drill.text_at("left_out.0.reason") == "no_way_back"
-    expect drill.json_at("requested")
-      == `[{"move_id":4,"shaky_for":[2],"new_to":[]},{"move_id":5,"shaky_for":[2],"new_to":[3]}]`
-  })
-}
-
-test "the drill follows who attends and what they've learned, even after a restart" {
-  with_server(() => {
-    (ann, bo) = set_up_class()
-    expect admin().get("/drill?attendee={bo.id}").body
-      == `{"beats":0,"phrases":0,"steps":[],"left_out":[],"requested":[]}`
-
-    _ = ann.mark(6, "known")
-    expect not step_names(admin().get("/drill?{both}")).has("Setenta")
-    expect step_names(admin().get("/drill?{both}&include=6")).has("Setenta")
-
-    _ = bo.mark(6, "known")
-    kill()
-    start([])
-    expect step_names(admin().get("/drill?{both}"))
-      == ["Enchufla", "Dile que no", "Pause", "Setenta", "Unwind"]
-  })
-}
-
-test "a drill that's planned while a move is deleted has all of it or none" {
-  with_server(() => {
-    _ = set_up_class()
-    before = admin().get("/drill?{both}").body
-    replies = tasks.map_index(4, i => {
-      if i == 1 { admin().delete("/moves/4") } else { admin().get("/drill?{both}") }
-    })
-
-    after = admin().get("/drill?{both}").body
-    expect before != after
-      and [0, 2, 3].all(i => replies[i].body == before or replies[i].body == after)
-  })
-}
-
-test "the dead ends depend on who attends, and on what's included" {
-  with_server(() => {
-    _ = set_up_class()
-    found = admin().get("/dead-ends?{both}")
-    expect found.int_at("items.size") == 1 and found.int_at("items.0.entered_by.size") == 1
-    expect found.json_at("items.0.position") == `{"hold":"hammerlock","foot":"left"}`
-    expect found.text_at("items.0.entered_by.0.name") == "Setenta"
-
-    expect admin().get("/dead-ends?attendee=3").int_at("items.size") == 0
-    expect admin().get("/dead-ends?{both}&include=6").int_at("items.size") == 0
-  })
-}
-
-test "a dead end is entered by a change of feet, but not by a move that stays in it" {
-  with_server(() => {
-    ann = add_person("ann")
-    for id in [
-      add_move("Wrap", "open", "wrap"),
-      add_move("Rock", "wrap", "wrap"),
-      add_move("Tap", "wrap/right", "wrap"),
-    ] {
-      _ = ann.mark(id, "known")
-    }
-
-    found = admin().get("/dead-ends?attendee={ann.id}")
-    expect found.int_at("items.size") == 1 and found.int_at("items.0.entered_by.size") == 2
-    expect found.text_at("items.0.entered_by.0.name") == "Wrap"
-    expect found.text_at("items.0.entered_by.1.name") == "Tap"
-  })
-}
-
-test "the next move is the one that brings a shaky move into the drill" {
-  with_server(() => {
-    (ann, bo) = set_up_class()
-    _ = ann.mark(6, "known")
-    next = admin().get("/next-move?{both}")
-    expect next.text_at("suggestion.move.name") == "Unwind"
-    expect next.json_at("suggestion.new_to") == "[{bo.id}]"
-    expect next.json_at("suggestion.left_out") == `{"before":1,"after":0}`
-    expect next.json_at("suggestion.dead_ends") == `{"before":1,"after":0}`
-
-    _ = bo.mark(6, "known")
-    expect admin().get("/next-move?{both}").body == `{"suggestion":null}`
-  })
 }
 
 test "a class has to be of real attendees and moves, and a student plans only her practice" {
@@ -285,52 +190,6 @@ fn set_up_eight_moves() -> List<Person> {
 }
 
 const all_three: Str = "attendee=2&attendee=3&attendee=4"
-
-fn reasons(plan: Reply) -> List<Text> {
-  List.filled_by(plan.int_at("left_out.size"), i => {
-    expect not plan.text_at("left_out.{i}.explanation").is_blank()
-    "{plan.text_at("left_out.{i}.move.name")}: {plan.text_at("left_out.{i}.reason")}"
-  })
-}
-
-test "an excluded move that's shaky is still requested, and is counted as left out" {
-  with_server(() => {
-    _ = set_up_eight_moves()
-    drill = admin().get("/drill?{all_three}&exclude=4")
-    expect step_names(drill) == ["Right turn", "Back to closed", "Basic", "Open break"]
-    expect reasons(drill) == ["Copa: excluded", "Suzie Q: separate_loop", "Setenta: no_way_back"]
-    expect drill.json_at("requested") == admin().get("/drill?{all_three}").json_at("requested")
-    expect admin().get("/drill?{all_three}&exclude=4&exclude=4").body == drill.body
-
-    next = admin().get("/next-move?{all_three}&exclude=4")
-    expect next.text_at("suggestion.move.name") == "Unwind"
-    expect next.json_at("suggestion.left_out") == `{"before":3,"after":2}`
-  })
-}
-
-test "reasons and dead ends go by the moves that aren't excluded" {
-  with_server(() => {
-    _ = set_up_eight_moves()
-    expect reasons(admin().get("/drill?{all_three}&exclude=2&exclude=6"))
-      == ["Suzie Q: separate_loop", "Setenta: excluded", "Basic: separate_loop"]
-
-    found = admin().get("/dead-ends?{all_three}&exclude=2&exclude=6")
-    expect found.int_at("items.size") == 1 and found.int_at("items.0.entered_by.size") == 1
-    expect found.json_at("items.0.position") == `{"hold":"open","foot":"left"}`
-    expect found.text_at("items.0.entered_by.0.name") == "Open break"
-
-    usual = admin().get("/dead-ends?{all_three}")
-    expect usual.int_at("items.size") == 1
-      and usual.text_at("items.0.position.hold") == "hammerlock"
-  })
-}
-
-test "an excluded move is never suggested" {
-  with_server(() => {
-    _ = set_up_eight_moves()
-    expect admin().get("/next-move?{all_three}&exclude=8").body == `{"suggestion":null}`
-  })
-}
 
 test "an excluded move has to exist, and can't be included too" {
   with_server(() => {
@@ -614,107 +473,6 @@ test "students who ask at once, while one of them marks a move, each get their o
     for i, reply in replies[..6] {
       expect reply.body == before[i % 3] or (i % 3 == 0 and reply.body == anns_after)
     }
-  })
-}
-
-// ## Freeing a stuck move
-
-// The name of the move that's suggested for Ann, and its counts before and after.
-fn suggestion_for_ann(choices: Str = "") -> Text {
-  next = admin().get("/next-move?attendee=2{choices}")
-  counts = ["no_way_back", "left_out", "dead_ends"].map(count => {
-    "{count} {next.int_at("suggestion.{count}.before")} to {next.int_at("suggestion.{count}.after")}"
-  })
-
-  "{next.text_at("suggestion.move.name")}: {counts.join(", ")}"
-}
-
-test "freeing a stuck move comes before joining two loops" {
-  with_server(() => {
-    _ = set_up_school([
-      ("Right turn", "open", "open", 8, "s"),
-      ("Left turn", "open", "open", 8, "s"),
-      ("Suzie Q", "apart", "apart", 8, "s"),
-      ("Side step", "apart", "apart", 8, "s"),
-      ("Setenta", "open", "hammerlock", 8, "s"),
-      ("Let go", "open", "apart", 8, "k"),
-      ("Pick up", "apart", "open", 8, "-"),
-      ("Unwind", "hammerlock", "open", 8, "-"),
-    ])
-
-    expect suggestion_for_ann() == "Unwind: no_way_back 1 to 0, left_out 3 to 2, dead_ends 2 to 1"
-    expect suggestion_for_ann("&exclude=8")
-      == "Pick up: no_way_back 1 to 1, left_out 3 to 1, dead_ends 2 to 1"
-  })
-}
-
-test "the first step of a way out comes before an unrelated move" {
-  with_server(() => {
-    ann = set_up_school([
-      ("Setenta", "open", "hammerlock", 8, "s"),
-      ("Right turn", "open", "open", 8, "-"),
-      ("Unwrap", "cuddle", "open", 8, "-"),
-      ("Half unwind", "hammerlock", "cuddle", 8, "-"),
-    ])[0]
-
-    unchanged = "no_way_back 1 to 1, left_out 1 to 1, dead_ends 1 to 1"
-    expect suggestion_for_ann() == "Half unwind: {unchanged}"
-    expect suggestion_for_ann("&exclude=3") == "Right turn: {unchanged}"
-
-    _ = ann.mark(4, "known")
-    expect suggestion_for_ann() == "Unwrap: no_way_back 1 to 0, left_out 1 to 0, dead_ends 1 to 0"
-  })
-}
-
-test "the way out with the fewest moves to learn is taught first" {
-  with_server(() => {
-    ann = set_up_school([
-      ("Setenta", "open", "hammerlock", 8, "s"),
-      ("Detour", "hammerlock", "shadow", 8, "-"),
-      ("Titanic", "shadow", "cuddle", 8, "-"),
-      ("Half unwind", "hammerlock", "cuddle", 8, "-"),
-      ("Unwrap", "cuddle", "open", 8, "-"),
-    ])[0]
-
-    expect suggestion_for_ann().starts_with("Half unwind:")
-    expect suggestion_for_ann("&exclude=4").starts_with("Detour:")
-
-    _ = ann.mark(3, "known")
-    expect suggestion_for_ann().starts_with("Detour:")
-  })
-}
-
-// ## Turns on count 1
-
-// Each step of Ann's drill, with its phrase and count. Her practice has to be just that drill.
-fn anns_timed_steps() -> List<Text> {
-  (drill, practice) = (admin().get("/drill?attendee=2"), admin().get("/practice?attendee=2"))
-  expect practice.int_at("drills.size") == 1
-  expect practice.json_at("drills.0.steps") == drill.json_at("steps")
-  expect drill.int_at("phrases") == 2 and practice.int_at("drills.0.phrases") == 2
-  json.decode<drills.Drill>(drill.body).steps
-    .map(step => "{step.move.name} {step.phrase}.{step.count}")
-}
-
-test "a turn waits for count 1" {
-  with_server(() => {
-    _ = set_up_school([
-      ("Tap", "open", "open", 4, "s"),
-      ("Kick", "open", "open", 4, "s"),
-      ("Right turn", "open", "open", 8, "s"),
-    ])
-    expect anns_timed_steps() == ["Tap 1.1", "Kick 1.5", "Right turn 2.1"]
-  })
-}
-
-test "a turn stays on count 5 if the drill is never in its hold on count 1" {
-  with_server(() => {
-    _ = set_up_school([
-      ("Half break", "closed", "open", 4, "s"),
-      ("Right turn", "open", "open", 8, "s"),
-      ("Half close", "open", "closed", 4, "s"),
-    ])
-    expect anns_timed_steps() == ["Half break 1.1", "Right turn 1.5", "Half close 2.5"]
   })
 }
 

@@ -1,10 +1,22 @@
-// Reads the replies of the planning routes, for the other scenes.
+// Writes the planning routes' queries and reads their replies, for the other scenes.
 import server/scenarios { Reply }
 import ./school { admin, id_of, only_ann }
+
+pub fn include(name: Str) -> Text { "include={id_of(name)}" }
+
+pub fn exclude(name: Str) -> Text { "exclude={id_of(name)}" }
 
 // The names of the moves in a reply from /drill.
 pub fn step_names(drill: Reply) -> List<Text> {
   List.filled_by(drill.int_at("steps.size"), i => drill.text_at("steps.{i}.move.name"))
+}
+
+// Each move that a plan leaves out, with its reason.
+pub fn reasons(plan: Reply) -> List<Text> {
+  List.filled_by(plan.int_at("left_out.size"), i => {
+    expect not plan.text_at("left_out.{i}.explanation").is_blank()
+    "{plan.text_at("left_out.{i}.move.name")}: {plan.text_at("left_out.{i}.reason")}"
+  })
 }
 
 // Ann finds Wrap shaky and knows Unwrap, and the two have to meet in the hold that's shown so.
