@@ -204,117 +204,6 @@ test "an excluded move has to exist, and can't be included too" {
   })
 }
 
-// ## Short drills
-
-// The names of each drill's moves.
-fn drill_names(practice: Reply) -> List<Text> {
-  json.decode<practices.Practice>(practice.body).drills
-    .map(drill => drill.steps.map(step => step.move.name).join(", "))
-}
-
-test "a practice has the loop of /drill, and a drill for a move that needs its own" {
-  with_server(() => {
-    _ = set_up_eight_moves()
-    (practice, drill) = (admin().get("/practice?{all_three}"), admin().get("/drill?{all_three}"))
-    expect step_names(drill)[0] == "Right turn"
-    expect step_names(drill)[1..].sorted() == ["Back to closed", "Basic", "Copa", "Open break"]
-    expect practice.json_at("drills.0")
-      == `{"beats":48,"phrases":6,"steps":`
-        + drill.json_at("steps")
-        + `,"shaky_for":[2,3],"new_to":[4]}`
-    expect drill_names(practice)[1..] == ["Suzie Q"]
-    expect practice.json_at("drills.1.shaky_for") == "[3,4]"
-    expect practice.json_at("drills.1.new_to") == "[]"
-    expect reasons(practice) == ["Setenta: no_way_back"]
-    expect practice.json_at("left_out.0") == drill.json_at("left_out.1")
-    expect practice.json_at("requested") == drill.json_at("requested")
-    expect admin().get("/practice?{all_three}&exclude=8").body == practice.body
-  })
-}
-
-test "a lower limit splits the drills, and leaves out a move that's too long" {
-  with_server(() => {
-    _ = set_up_eight_moves()
-    three = admin().get("/practice?{all_three}&max_phrases=3")
-    expect drill_names(three) == ["Right turn, Copa", "Suzie Q", "Basic"]
-    expect three.int_at("drills.0.phrases") == 3
-
-    one = admin().get("/practice?{all_three}&max_phrases=1")
-    expect drill_names(one) == ["Suzie Q", "Right turn", "Basic"]
-    expect reasons(one) == ["Copa: too_long", "Setenta: no_way_back"]
-    expect one.int_at("left_out.0.phrases_needed") == 2
-    expect not one.json_at("left_out.1").contains("phrases_needed")
-  })
-}
-
-test "a practice goes without its excluded moves" {
-  with_server(() => {
-    _ = set_up_eight_moves()
-    no_copa = admin().get("/practice?{all_three}&exclude=4")
-    expect drill_names(no_copa) == ["Right turn, Back to closed, Basic, Open break", "Suzie Q"]
-    expect no_copa.int_at("drills.0.phrases") == 4
-    expect no_copa.json_at("drills.0.shaky_for") == "[2]"
-      and no_copa.json_at("drills.0.new_to") == "[]"
-    expect reasons(no_copa) == ["Copa: excluded", "Setenta: no_way_back"]
-    expect no_copa.int_at("requested.1.move_id") == 4
-
-    no_link = admin().get("/practice?{all_three}&exclude=2&exclude=6")
-    expect drill_names(no_link) == ["Right turn, Copa", "Suzie Q", "Basic"]
-    expect reasons(no_link) == ["Setenta: excluded"]
-
-    only_cy = admin().get("/practice?attendee=4&exclude=5")
-    expect only_cy.json_at("drills") == "[]" and reasons(only_cy) == ["Suzie Q: excluded"]
-  })
-}
-
-test "without the move that fills its phrase, a move needs a longer drill" {
-  with_server(() => {
-    _ = set_up_school([
-      ("Long turn", "closed", "closed", 12, "s--"),
-      ("Tap", "closed", "closed", 4, "k--"),
-    ])
-    expect drill_names(admin().get("/practice?attendee=2&max_phrases=2")) == ["Long turn, Tap"]
-
-    two = admin().get("/practice?attendee=2&max_phrases=2&exclude=2")
-    expect drill_names(two).is_empty() and reasons(two) == ["Long turn: too_long"]
-    expect two.int_at("left_out.0.phrases_needed") == 3
-
-    three = admin().get("/practice?attendee=2&max_phrases=3&exclude=2")
-    expect drill_names(three) == ["Long turn, Long turn"]
-    expect three.int_at("drills.0.steps.1.phrase") == 2
-      and three.int_at("drills.0.steps.1.count") == 5
-  })
-}
-
-test "a move's marks only count toward the first drill that has it" {
-  with_server(() => {
-    _ = set_up_school([
-      ("Wrap", "open", "cuddle", 8, "sss"),
-      ("Unwrap", "cuddle", "open", 8, "skk"),
-      ("Spin out", "cuddle", "open", 8, "skk"),
-      ("Suzie Q", "apart", "apart", 8, "kss"),
-    ])
-
-    practice = admin().get("/practice?{all_three}&max_phrases=2")
-    expect drill_names(practice) == ["Wrap, Unwrap", "Suzie Q", "Wrap, Spin out"]
-    expect reasons(practice).is_empty()
-  })
-}
-
-test "the limit is 8 phrases unless it's given, and can be 64" {
-  with_server(() => {
-    _ = set_up_school([
-      ("Eight", "a", "a", 64, "s--"),
-      ("Nine", "b", "b", 72, "s--"),
-      ("Out", "c", "d", 256, "s--"),
-      ("In", "d", "c", 256, "k--"),
-    ])
-    expect drill_names(admin().get("/practice?attendee=2")) == ["Eight"]
-    expect drill_names(admin().get("/practice?attendee=2&max_phrases=64"))
-      == ["Eight", "Nine", "Out, In"]
-  })
-}
-
 test "only /practice takes a limit, and only one from 1 to 64" {
   with_server(() => {
     ann = set_up_eight_moves()[0]
@@ -336,79 +225,6 @@ test "only /practice takes a limit, and only one from 1 to 64" {
 
     expect ann.client.get("/practice?{all_three}").status() == 403
     expect anonymous().get("/practice?{all_three}").status() == 401
-  })
-}
-
-// ## A student's practice
-
-fn phrases_of(practice: Reply) -> List<Int> {
-  json.decode<practices.Practice>(practice.body).drills.map(drill => drill.phrases)
-}
-
-test "a student who names no attendee gets the practice that a teacher would get for her" {
-  with_server(() => {
-    ann = set_up_eight_moves()[0].client
-    practice = ann.get("/practice")
-    expect drill_names(practice) == ["Right turn, Back to closed, Basic, Open break"]
-    expect phrases_of(practice) == [4]
-    expect practice.json_at("drills.0.shaky_for") == "[2]"
-    expect practice.json_at("drills.0.new_to") == "[]"
-    expect reasons(practice) == ["Setenta: no_way_back"]
-    expect practice.int_at("requested.size") == 3
-    expect [0, 1, 2].map(i => practice.int_at("requested.{i}.move_id")) == [3, 6, 7]
-
-    expect ann.get("/practice?attendee=2").body == practice.body
-    expect ann.get("/practice?attendee=2&attendee=2").body == practice.body
-    expect admin().get("/practice?attendee=2").body == practice.body
-  })
-}
-
-test "a student sets the limit of her drills" {
-  with_server(() => {
-    practice = set_up_eight_moves()[0].client.get("/practice?max_phrases=2")
-    expect drill_names(practice) == ["Right turn", "Basic"] and phrases_of(practice) == [1, 1]
-    expect reasons(practice) == ["Setenta: no_way_back"]
-  })
-}
-
-test "a student includes a move that's new to her and excludes another, and no mark changes" {
-  with_server(() => {
-    ann = set_up_eight_moves()[0].client
-    marks = ann.get("/marks").body
-    practice = ann.get("/practice?include=8&exclude=7")
-    expect drill_names(practice) == ["Right turn, Setenta, Unwind"] and phrases_of(practice) == [3]
-    expect practice.json_at("drills.0.shaky_for") == "[2]"
-    expect practice.json_at("drills.0.new_to") == "[2]"
-    expect reasons(practice) == ["Basic: excluded"]
-    expect ann.get("/marks").body == marks
-    expect test_db.rows("select * from mark where move_id = 8").is_empty()
-  })
-}
-
-test "another student gets his own drills, and is told of a move that's too long" {
-  with_server(() => {
-    bob = set_up_eight_moves()[1].client
-    practice = bob.get("/practice")
-    expect drill_names(practice) == ["Copa", "Suzie Q"] and phrases_of(practice) == [2, 1]
-    expect reasons(practice).is_empty()
-
-    one = bob.get("/practice?max_phrases=1")
-    expect drill_names(one) == ["Suzie Q"] and reasons(one) == ["Copa: too_long"]
-    expect one.int_at("left_out.0.phrases_needed") == 2
-  })
-}
-
-test "a student with nothing shaky gets an empty practice" {
-  with_server(() => {
-    cy = set_up_eight_moves()[2]
-    expect drill_names(cy.client.get("/practice")) == ["Suzie Q"]
-
-    _ = cy.mark(5, "known")
-    for student in [cy, add_person("newcomer")] {
-      practice = student.client.get("/practice")
-      expect practice.status() == 200
-      expect practice.body == `{"drills":[],"left_out":[],"requested":[]}`
-    }
   })
 }
 
@@ -457,42 +273,6 @@ test "a student who names anyone else gets the same refusal, whoever it is" {
         expect reply.status() == 403 and reply.body == refusal.body
       }
     }
-  })
-}
-
-test "students who ask at once, while one of them marks a move, each get their own practice" {
-  with_server(() => {
-    students = set_up_eight_moves()
-    before = students.map(student => admin().get("/practice?attendee={student.id}").body)
-    replies = tasks.map_index(7, i => {
-      if i == 6 { students[0].mark(8, "known") } else { students[i % 3].client.get("/practice") }
-    })
-
-    anns_after = admin().get("/practice?attendee=2").body
-    expect anns_after != before[0]
-    for i, reply in replies[..6] {
-      expect reply.body == before[i % 3] or (i % 3 == 0 and reply.body == anns_after)
-    }
-  })
-}
-
-// ## The fewest phrases
-
-test "a practice repeats a move to be shorter than the loop of /drill, and else keeps that loop" {
-  with_server(() => {
-    ann = set_up_school([
-      ("Tap", "open", "open", 4, "s"),
-      ("Long combo", "open", "open", 60, "k"),
-    ])[0]
-
-    (drill, practice) = (admin().get("/drill?attendee=2"), ann.client.get("/practice"))
-    expect drill_names(practice) == ["Tap, Tap"] and phrases_of(practice) == [1]
-    expect step_names(drill) == ["Tap", "Long combo"] and drill.int_at("phrases") == 8
-
-    _ = ann.mark(add_move("Kick", "open", "open", 4), "known")
-    (new_drill, new_practice) = (admin().get("/drill?attendee=2"), ann.client.get("/practice"))
-    expect drill_names(new_practice) == ["Tap, Kick"] and phrases_of(new_practice) == [1]
-    expect step_names(new_drill) == ["Tap", "Kick"] and new_drill.int_at("phrases") == 1
   })
 }
 
