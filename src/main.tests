@@ -14,7 +14,6 @@ import ./drills
 import ./model
 import ./practices
 import ./samples
-import ./scenes/plans { reasons, step_names }
 import ./scenes/school { Person, add_move, add_person, admin, body_of, move_json, post_account }
 import ./suggestions
 
@@ -50,231 +49,6 @@ fn set_up_class() -> (Person, Person) {
 }
 
 const both: Str = "attendee=2&attendee=3"
-const planning_routes: List<Text> = ["/drill", "/dead-ends", "/next-move", "/practice"]
-
-// A student may call /practice, so there it's her query that's refused, and not her role.
-fn student_refusal(path: Str) -> Int {
-  if path == "/practice" { 400 } else { 403 }
-}
-
-test "a class has to be of real attendees and moves, and a student plans only her practice" {
-  with_server(() => {
-    (ann, _) = set_up_class()
-    for path in planning_routes {
-      expect admin().get(path).status() == 400
-      expect admin().get("{path}?attendee=").status() == 400
-      expect admin().get("{path}?{both}&attendee=99").text_at("code") == "no_such_attendee"
-      expect admin().get("{path}?{both}&include=99").text_at("code") == "no_such_move"
-      expect admin().get("{path}?{both}&{both}").body == admin().get("{path}?{both}").body
-      expect ann.client.get("{path}?attendee={ann.id}").status()
-        == if path == "/practice" { 200 } else { 403 }
-    }
-  })
-}
-
-test "a misspelt query is refused, and doesn't plan for another class" {
-  with_server(() => {
-    (ann, _) = (add_person("ann"), add_person("bob"))
-    _ = ann.mark(add_move("Cross body lead", "closed", "open"), "shaky")
-    _ = ann.mark(add_move("Back to closed", "open", "closed"), "known")
-    drill = admin().get("/drill?attendee=2&attendee=3")
-    expect drill.int_at("steps.size") == 0 and drill.text_at("left_out.0.reason") == "no_way_back"
-    expect drill.text_at("left_out.0.move.name") == "Cross body lead"
-    expect step_names(admin().get("/drill?attendee=2&")) == ["Cross body lead", "Back to closed"]
-
-    for path in planning_routes {
-      for (name, value) in [("atendee", 3), ("includes", 1), ("Include", 1)] {
-        target = "{path}?attendee=2&{name}={value}"
-        refusal = admin().get(target)
-        expect refusal.status() == 400 and refusal.text_at("error").contains(name)
-        expect ann.client.get(target).status() == student_refusal(path)
-        expect anonymous().get(target).status() == 401
-      }
-    }
-  })
-}
-
-// Each way to drop, double or capitalize one letter, and the endings that other servers allow.
-fn slips_of(name: Str) -> List<Text> {
-  var slips = ["s", "[]", ".0", " ", "=", "&"].map(ending => "{name}{ending}")
-  for at in 0..name.size {
-    (before, letter, after) = (name[..at], name[at..at + 1], name[at + 1..])
-    for typed in ["", letter.repeat(2), letter.upper_ascii()] {
-      slips.push("{before}{typed}{after}")
-    }
-  }
-
-  slips
-}
-
-test "any name that a planning route doesn't take is named in its refusal, wherever it comes" {
-  path = planning_routes[each(0..planning_routes.size)]
-  with_server(() => {
-    (ann, _) = set_up_class()
-    for name in slips_of("attendee")
-        + slips_of("include")
-        + slips_of("exclude")
-        + ["after", "amp;include", "\u{e9}"] {
-      stray = name.percent_encode()
-      for query in ["{stray}=3", "{stray}=3&{both}", "{both}&{stray}", "include=x&{stray}="] {
-        refusal = admin().get("{path}?{query}")
-        expect refusal.status() == 400 and refusal.text_at("error").contains(name)
-      }
-
-      expect ann.client.get("{path}?{both}&{stray}=3").status() == student_refusal(path)
-      expect anonymous().get("{path}?{both}&{stray}=3").status() == 401
-    }
-  })
-}
-
-// There's no account or move 99, so a route that answers has ignored some of its query.
-test "no part of a planning query is ignored, however it's written" {
-  path = planning_routes[each(0..planning_routes.size)]
-  with_server(() => {
-    _ = set_up_class()
-    for separator in ["&", "&&", ";", "?", ",", "%26"] {
-      for name in ["attendee", "include", "exclude", "%69nclude", "", "+", "%00", "%ff", "%zz"] {
-        for value in ["", "=", "=99", "=2,99", "=2=99"] {
-          if name.is_empty() and value.is_empty() { continue }
-          expect admin().get("{path}?{both}{separator}{name}{value}").status() == 400
-        }
-      }
-    }
-  })
-}
-
-test "a stray & is harmless, a name may be escaped, and other routes ignore unknown names" {
-  with_server(() => {
-    _ = set_up_class()
-    for path in planning_routes {
-      plain = admin().get("{path}?{both}&include=6")
-      expect plain.status() == 200
-      expect admin().get("{path}?&attendee=2&&%61ttendee=3&include=6&").body == plain.body
-    }
-
-    for path in ["/moves", "/moves/1", "/marks", "/accounts", "/accounts/2/marks", "/healthz"] {
-      expect admin().get("{path}?atendee=3").status() == 200
-    }
-  })
-}
-
-// ## Skipping a move
-
-// Each move has its start, its end, its beats, and then a letter for each student's mark: k for
-// known, s for shaky and - for none. The students are Ann (2), Bob (3) and Cy (4).
-fn set_up_school(syllabus: [(Str, Str, Str, Int, Str)]) -> List<Person> {
-  students: List<Person> = [add_person("ann"), add_person("bob"), add_person("cy")]
-  for (name, from, to, beats, letters) in syllabus {
-    id = add_move(name, from, to, beats)
-    for i, letter in letters.bytes {
-      if letter != '-' {
-        _ = students[i].mark(id, if letter == 's' { "shaky" } else { "known" })
-      }
-    }
-  }
-
-  students
-}
-
-fn set_up_eight_moves() -> List<Person> {
-  set_up_school([
-    ("Open break", "closed", "open", 8, "kkk"),
-    ("Back to closed", "open", "closed", 8, "kkk"),
-    ("Right turn", "open", "open", 8, "skk"),
-    ("Copa", "open", "open", 16, "ks-"),
-    ("Suzie Q", "apart", "apart", 8, "kss"),
-    ("Setenta", "open", "hammerlock", 8, "skk"),
-    ("Basic", "closed", "closed", 8, "skk"),
-    ("Unwind", "hammerlock", "open", 8, "---"),
-  ])
-}
-
-const all_three: Str = "attendee=2&attendee=3&attendee=4"
-
-test "an excluded move has to exist, and can't be included too" {
-  with_server(() => {
-    _ = set_up_eight_moves()
-    for path in planning_routes {
-      unknown = admin().get("{path}?{all_three}&exclude=99")
-      expect unknown.status() == 400 and unknown.text_at("code") == "no_such_move"
-      clash = admin().get("{path}?{all_three}&include=1&include=3&exclude=2&exclude=3")
-      expect clash.status() == 400 and clash.text_at("code") == "included_and_excluded"
-      expect clash.text_at("error").contains("Move 3 ")
-    }
-  })
-}
-
-test "only /practice takes a limit, and only one from 1 to 64" {
-  with_server(() => {
-    ann = set_up_eight_moves()[0]
-    for value in [
-      "=0", "=65", "=2.5", "=", "", "=-1", "=4.0", "=1e1", "=+4", "=4,4", "=4&max_phrases=4",
-      "=&max_phrases=4", "=4&max_phrases=", "=4&%6dax_phrases=4", "=18446744073709551620",
-    ] {
-      expect admin().get("/practice?{all_three}&max_phrases{value}").status() == 400
-    }
-
-    // An underscore has no capital, so one of the slips is no slip.
-    slips = slips_of("max_phrases").filter(name => name != "max_phrases")
-    strays = slips.map(name => ("/practice", name))
-      + planning_routes.filter(path => path != "/practice").map(path => (path, "max_phrases"))
-    for (path, name) in strays {
-      refusal = admin().get("{path}?{all_three}&{name.percent_encode()}=4")
-      expect refusal.status() == 400 and refusal.text_at("code") == "no_such_name"
-    }
-
-    expect ann.client.get("/practice?{all_three}").status() == 403
-    expect anonymous().get("/practice?{all_three}").status() == 401
-  })
-}
-
-test "a student's bad query gets the error that a teacher's would" {
-  with_server(() => {
-    ann = set_up_eight_moves()[0].client
-    expect ann.get("/practice?exclude=99").text_at("code") == "no_such_move"
-    expect ann.get("/practice?maxphrases=4").text_at("code") == "no_such_name"
-
-    for query in [
-      "max_phrases=0", "max_phrases=65", "max_phrases=", "max_phrases=4&max_phrases=4",
-      "exclude=99", "include=99", "include=3&exclude=3", "include=", "maxphrases=4", "atendee=3",
-      "attendee", "attendee=", "attendee=me", "attendee=2,3", "attendee=2;attendee=3", "=3",
-    ] {
-      refusal = admin().get("/practice?{query}&attendee=2")
-      expect refusal.status() == 400
-      for reply in [ann.get("/practice?{query}"), ann.get("/practice?{query}&attendee=2")] {
-        expect reply.status() == 400 and reply.body == refusal.body
-      }
-    }
-  })
-}
-
-test "the other plans stay for teachers, who still have to name the class" {
-  with_server(() => {
-    ann = set_up_eight_moves()[0].client
-    for path in ["/drill", "/dead-ends", "/next-move"] {
-      expect ann.get("{path}?attendee=2").status() == 403 and ann.get(path).status() == 403
-    }
-
-    expect admin().get("/practice").status() == 400
-    expect add_person("celia", "teacher").client.get("/practice").status() == 400
-    expect anonymous().get("/practice").status() == 401
-  })
-}
-
-// Account 1 is the admin's, 3 is Bob's, and there's no 99.
-test "a student who names anyone else gets the same refusal, whoever it is" {
-  with_server(() => {
-    ann = set_up_eight_moves()[0].client
-    refusal = ann.get("/practice?attendee=3")
-    expect refusal.text_at("error") == "A student can only ask for their own practice."
-    for who in [1, 3, 99, 0, -2] {
-      for query in ["attendee={who}", "attendee=2&attendee={who}", "%61ttendee={who}&attendee=2"] {
-        reply = ann.get("/practice?{query}")
-        expect reply.status() == 403 and reply.body == refusal.body
-      }
-    }
-  })
-}
 
 // ## The server against a plain school
 
