@@ -1,8 +1,10 @@
 // Accounts, their tokens, and what a student may not change.
+import json
+import sql
 import server/scenarios { Reply, anonymous }
 import ../access { admin_id }
-import ../main { with_server }
-import ./school { School, add_person, admin, id_of, move, move_json, set_up_school }
+import ../main { with_saved_rows, with_server }
+import ./school { School, add_person, admin, id_of, move, move_json, set_up_school, with_token }
 
 with main
 
@@ -16,6 +18,19 @@ test "an account's name is tidied, and can't be blank or have control characters
     expect added.text_at("name") == "Ann Lee"
     expect admin().post("/accounts", `{"name":" ","role":"student"}`).status() == 400
     expect admin().post("/accounts", `{"name":"a\nb","role":"student"}`).status() == 400
+  })
+}
+
+test "the accounts are listed 200 at a time, in the order that they were added" {
+  students = List.filled_by(249, i => "Student {249 - i}")
+  rows: Sql = "insert into account (name, role) select unnest({students}::text[]), 'student'"
+  with_saved_rows(rows, () => {
+    first = admin().get("/accounts")
+    expect account_names(first) == ["admin"] + students[..199]
+
+    second = admin().get("/accounts?after={first.text_at("next").percent_encode()}")
+    expect account_names(second) == students[199..]
+    expect json.parse(second.body).at("next").opt_text() is none
   })
 }
 
@@ -49,6 +64,16 @@ test "a token ends when it's replaced, or its account is deleted" {
     expect ann.client.get("/moves").status() == 401 and bo.client.get("/moves").status() == 401
     expect account_names(teacher.get("/accounts")) == ["admin", "ann", "cy", "celia"]
     expect teacher.post("/accounts/{bo.id}/token", "").status() == 404
+  })
+}
+
+test "a token outlasts the teacher who handed it out" {
+  with_server(() => {
+    (ann, celia) = (set_up_school([]).ann, add_person("celia", "teacher"))
+    handed_out = celia.client.post("/accounts/{ann.id}/token", "").text_at("token")
+    expect admin().delete("/accounts/{celia.id}").status() == 204
+    expect celia.client.get("/marks").status() == 401 and ann.client.get("/marks").status() == 401
+    expect with_token("ann", handed_out).get("/marks").status() == 200
   })
 }
 

@@ -3,7 +3,7 @@ import sql
 import tasks
 import server/scenarios { anonymous }
 import ../main { with_saved_rows, with_server }
-import ./school { add_move, admin, move_json }
+import ./school { add_move, admin, id_of, move_json }
 
 with main
 
@@ -31,6 +31,27 @@ test "a move that makes no sense is refused" {
     }
 
     expect anonymous().post("/moves", move_json("Basic", "open", "open")).status() == 401
+  })
+}
+
+test "a move with several faults is refused for its beats, its name, its start and then its end" {
+  with_server(() => {
+    missing = add_move("Basic", "open", "open") + 1
+    for (body, field) in [
+      (move_json("", "", "", 0), "beats"),
+      (move_json("", "", ""), "name"),
+      (move_json("Basic", "", ""), "start.hold"),
+      (move_json("Basic", "open", ""), "end.hold"),
+    ] {
+      for reply in [admin().post("/moves", body), admin().put("/moves/{missing}", body)] {
+        expect reply.status() == 400 and reply.text_at("field") == field
+      }
+    }
+
+    namesake = move_json("Basic", "open", "open")
+    added = admin().post("/moves", namesake)
+    expect added.status() == 409 and added.text_at("code") == "name_taken"
+    expect admin().put("/moves/{missing}", namesake).status() == 404
   })
 }
 
@@ -93,11 +114,27 @@ test "a correction saves each foot, whatever it was before" {
   })
 }
 
+// One move fewer than a school can have, each named by its number.
+const all_but_one: Sql = """
+  insert into move (name, name_key, start_hold, start_foot, end_hold, end_foot, beats)
+  select n, n, 'open', 'left', 'open', 'left', 8 from generate_series(1, 499) n
+  """
+
+test "a full school refuses any new move, but can still correct or delete one" {
+  with_saved_rows(all_but_one, () => {
+    basic = add_move("Basic", "open", "open")
+    for name in ["Copa", "Basic"] {
+      refusal = admin().post("/moves", move_json(name, "open", "open"))
+      expect refusal.status() == 409 and refusal.text_at("code") == "too_many_moves"
+    }
+
+    expect admin().put("/moves/{basic}", move_json("Basic", "open", "open", 16)).status() == 200
+    expect admin().delete("/moves/{id_of("7")}").status() == 204
+    expect admin().post("/moves", move_json("Copa", "open", "open")).status() == 201
+  })
+}
+
 test "when there's room for one more move, only one of three at once gets it" {
-  all_but_one: Sql = """
-    insert into move (name, name_key, start_hold, start_foot, end_hold, end_foot, beats)
-    select n, n, 'open', 'left', 'open', 'left', 8 from generate_series(1, 499) n
-    """
   with_saved_rows(all_but_one, () => {
     statuses = tasks.map_index(3, i => {
       admin().post("/moves", move_json("Turn {i}", "open", "open")).status()

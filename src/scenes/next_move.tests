@@ -1,6 +1,6 @@
 // GET /next-move.
 import ../main { with_server }
-import ./plans { exclude }
+import ./plans { exclude, reasons }
 import ./school { School, admin, all_three, ann_and_bo, id_of, move, only_ann, set_up_school }
 import ./syllabi { eight_moves, six_moves }
 
@@ -101,5 +101,23 @@ test "the way out with the fewest moves to learn is taught first" {
 
     _ = ann.mark(id_of("Titanic"), "known")
     expect suggestion_for_ann().starts_with("Detour:")
+  })
+}
+
+test "a move that the suggestion frees may still be too long for a practice" {
+  with_server(() => {
+    ann = set_up_school([
+      move("Setenta", "open", "hammerlock", shaky: [:ann]),
+      move("Long way out", "hammerlock", "open", 64),
+    ]).ann
+
+    expect suggestion_for_ann()
+      == "Long way out: no_way_back 1 to 0, left_out 1 to 0, dead_ends 1 to 0"
+
+    _ = ann.mark(id_of("Long way out"), "known")
+    expect admin().get("/drill?{only_ann}").int_at("phrases") == 9
+    practice = ann.client.get("/practice")
+    expect reasons(practice) == ["Setenta: too_long"]
+    expect practice.int_at("left_out.0.phrases_needed") == 9
   })
 }

@@ -173,6 +173,33 @@ test "only /practice takes a limit, and only one from 1 to 64" {
   })
 }
 
+// ## Several faults
+
+test "a query with several faults is refused for the same one, however they're ordered" {
+  is_reversed = each(false, true)
+  with_server(() => {
+    ann = set_up_school([move("Basic", "closed", "closed")]).ann
+    faults: List<Text> = [
+      "Include=1",
+      "attendee=99",
+      "exclude=99",
+      "{include("Basic")}&{exclude("Basic")}",
+      "max_phrases=0",
+    ]
+
+    refusals = List.filled_by(faults.size, mended => {
+      left = if is_reversed { faults[mended..].reversed() } else { faults[mended..] }
+      admin().get("/practice?{only_ann}&{left.join("&")}")
+    })
+
+    expect refusals.all(refusal => refusal.status() == 400)
+    expect refusals[..4].map(refusal => refusal.text_at("code"))
+      == ["no_such_name", "no_such_attendee", "no_such_move", "included_and_excluded"]
+    expect refusals[4].text_at("field") == "max_phrases"
+    expect ann.client.get("/practice?attendee=99&exclude=99&max_phrases=0").status() == 403
+  })
+}
+
 // ## A student's query
 
 test "a student's bad query gets the error that a teacher's would" {
