@@ -26,7 +26,7 @@ data Account is Json, Row { id: AccountId, name: Text, role: Role }
 fn add_account(teacher: Teacher, edit tx: Tx, new: NewAccount) -> Created<Account> {
   name = names.checked_name("name", new.name)
   Created(row.required(tx.execute_one<Account>("""
-    insert into {access.accounts(teacher)} (name, role) values ({names.tidy(name)}, {new.role})
+    insert into {access.accounts(teacher)} (name, role) values ({name.shown}, {new.role})
     returning *
     """)))
 }

@@ -8,7 +8,7 @@ import server/row
 import server/verbs { Verbs }
 import ./access { Teacher }
 import ./dance { Beats, Foot, Move, MoveId, Position, max_moves }
-import ./names { Hold, Name }
+import ./names { Name }
 
 pub fn add_routes(edit router: http.Router<Text>) {
   router.change("POST /moves", add_move)
@@ -52,59 +52,62 @@ fn show_move(_: SignedIn<Text>, id: MoveId) -> Move {
   error.found(db.find<MoveRow>(access.moves(), id)).move()
 }
 
+// A move as it was typed.
 data SentMove is Json { name: Text, start: Position, end: Position, beats: Beats }
 
-data NewPosition { hold: Hold, foot: Foot }
-data NewMove { name: Name, start: NewPosition, end: NewPosition, beats: Beats }
+// A move that's been checked and tidied, and so is ready to save.
+data NewMove { name: Name, start: Position, end: Position, beats: Beats }
 
 fn SentMove.checked(self) -> NewMove {
   NewMove {
     name: names.checked_name("name", @name),
-    start: NewPosition { hold: names.checked_hold("start.hold", @start.hold), foot: @start.foot },
-    end: NewPosition { hold: names.checked_hold("end.hold", @end.hold), foot: @end.foot },
+    start: Position { hold: names.checked_hold("start.hold", @start.hold), foot: @start.foot },
+    end: Position { hold: names.checked_hold("end.hold", @end.hold), foot: @end.foot },
     beats: @beats,
   }
 }
 
 fn add_move(teacher: Teacher, edit tx: Tx, sent: SentMove) -> Created<Move> {
-  new = sent.checked()
+  NewMove { name, start, end, beats } = sent.checked()
   if row.required(tx.one<Int>("select count(*) from {access.moves()}")) >= max_moves {
     fail error.conflict("A school can have {max_moves} moves at most.", code: "too_many_moves")
   }
 
-  name_key = names.key(new.name)
-  if is_taken(edit tx, name_key, except: none) { fail name_taken() }
-
+  refuse_taken(edit tx, name, except: none)
   added = tx.execute_one<MoveRow>("""
     insert into {access.editable_moves(teacher)}
       (name, name_key, start_hold, start_foot, end_hold, end_foot, beats)
-    values ({names.tidy(new.name)}, {name_key}, {names.key(new.start.hold)},
-      {new.start.foot}, {names.key(new.end.hold)}, {new.end.foot}, {new.beats})
-    on conflict (name_key) do nothing returning *
+    values ({name.shown}, {name.key}, {start.hold}, {start.foot}, {end.hold}, {end.foot}, {beats})
+    returning *
     """)
-    else fail name_taken()
 
-  Created(added.move())
+  Created(row.required(added).move())
 }
 
 fn correct_move(teacher: Teacher, edit tx: Tx, id: MoveId, sent: SentMove) -> Move {
-  new = sent.checked()
+  NewMove { name, start, end, beats } = sent.checked()
   _ = error.found(tx.find<MoveRow>(access.moves(), id))
-  name_key = names.key(new.name)
-  if is_taken(edit tx, name_key, except: id) { fail name_taken() }
-
-  row.required(tx.execute_one<MoveRow>("""
+  refuse_taken(edit tx, name, except: id)
+  corrected = tx.execute_one<MoveRow>("""
     update {access.editable_moves(teacher)}
-    set name = {names.tidy(new.name)}, name_key = {name_key}, beats = {new.beats},
-      start_hold = {names.key(new.start.hold)}, start_foot = {new.start.foot},
-      end_hold = {names.key(new.end.hold)}, end_foot = {new.end.foot}
+    set name = {name.shown}, name_key = {name.key}, beats = {beats},
+      start_hold = {start.hold}, start_foot = {start.foot},
+      end_hold = {end.hold}, end_foot = {end.foot}
     where id = {id} returning *
-    """))
-    .move()
+    """)
+
+  row.required(corrected).move()
 }
 
 fn delete_move(teacher: Teacher, edit tx: Tx, id: MoveId) {
   tx.must_change("delete from {access.editable_moves(teacher)} where id = {id}")
+}
+
+// Transactions are serializable, so if two race for a name, one is run again and is refused here.
+fn refuse_taken(edit tx: Tx, name: Name, except: MoveId?) {
+  if is_taken(edit tx, name.key, except) {
+    fail error.conflict("Another move has that name.", code: "name_taken")
+  }
 }
 
 // Moves that were saved under an older rule can share a name. One of them has its key, and may keep
@@ -113,8 +116,4 @@ fn is_taken(edit tx: Tx, name_key: Str, except: MoveId?) -> Bool {
   holder = tx.one<MoveId>("select id from {access.moves()} where name_key = {name_key}")
   if holder is not none { return holder != except }
   all(edit tx).any(move => move.id != except and names.key(move.name) == name_key)
-}
-
-fn name_taken() -> error.Error {
-  error.conflict("Another move has that name.", code: "name_taken")
 }

@@ -4,22 +4,24 @@ import unicode
 
 const max_chars = 60
 
-pub type Name = Text where flaw_in(it) is none
-
-// A hold is shown as its key, which can be longer, and has to fit when it's sent back like that.
-pub type Hold = Name where key(it).char_count() <= max_chars
+// A name that has been checked, in the form that's shown and in the form that's compared.
+pub type Name { pub readonly shown: Text, pub readonly key: Text }
 
 // A request's names come in as plain text and go through here, since the message of a `where`
 // couldn't say which character it refused.
 pub fn checked_name(field: Str, typed: Str) -> Name {
   if flaw_in(typed) is some(why) { fail error.with_field(error.bad_request(why), field) }
-  typed
+  Name { shown: tidy(typed), key: key(typed) }
 }
 
-pub fn checked_hold(field: Str, typed: Str) -> Hold {
+// A hold is saved and shown as its key. That can be longer than what was typed, and has to fit when
+// it's sent back.
+type Hold = Text where it.char_count() <= max_chars
+
+pub fn checked_hold(field: Str, typed: Str) -> Text {
   error.check_field(
     field,
-    Hold.of(checked_name(field, typed)),
+    Hold.of(checked_name(field, typed).key),
     "must have at most 60 characters as it's shown, where ß is ss",
   )
 }
@@ -55,7 +57,7 @@ fn code_point(c: Char) -> Sentence {
 
 // Drops the spaces at either end, and leaves one plain space between words. The blank braille cell
 // looks like a space, though Unicode doesn't count it as one.
-pub fn tidy(name: Str) -> Text { unicode.words(name.replace("\u{2800}", " ")).join(" ") }
+fn tidy(name: Str) -> Text { unicode.words(name.replace("\u{2800}", " ")).join(" ") }
 
 // Two names with the same key mean the same thing. Invisible characters, such as a zero-width space
 // or a soft hyphen, come along with pasted text, so they don't count.
@@ -84,5 +86,5 @@ fn plain_punctuation(c: Char) -> Char {
 expect tidy("  Dile  que No ") == "Dile que No"
 expect key("Cross  Hand ") == key("cross hand")
 expect key("Vac\u{ed}lala") == key("VACI\u{301}LALA")
-expect Name.of(" \u{a0}") is none and Name.of("a\nb") is none and Name.of("é".repeat(61)) is none
-expect Name.of("é".repeat(60)) is not none
+expect [" \u{a0}", "a\nb", "é".repeat(61)].all(typed => flaw_in(typed) is not none)
+expect flaw_in("é".repeat(60)) is none

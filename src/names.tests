@@ -1,3 +1,11 @@
+fn name_of(typed: Str) -> Name? {
+  checked_name("name", typed) catch _ { return none }
+}
+
+fn hold_of(typed: Str) -> Text? {
+  checked_hold("hold", typed) catch _ { return none }
+}
+
 fn chars_with(property: Str) -> List<Char> {
   ranges = unicode.property_ranges(property) else panic("Unicode has that property")
   var found = List<Char>()
@@ -19,9 +27,9 @@ fn is_refused(c: Char) -> Bool {
 
 fn expect_same_name(typed: Str, seen: Str) {
   if typed.char_list().any(c => is_refused(c)) {
-    expect Name.of(typed) is none and Hold.of(typed) is none
+    expect name_of(typed) is none and hold_of(typed) is none
   } else {
-    expect Name.of(typed) is not none and Hold.of(typed) is not none and key(typed) == key(seen)
+    expect name_of(typed)?.key == key(seen) and hold_of(typed) == key(seen)
   }
 }
 
@@ -45,9 +53,9 @@ test "no kind of space makes another name" {
 
 test "a name with nothing to see is refused" {
   for c in chars_with("Default_Ignorable_Code_Point") + spaces() {
-    expect Name.of("{c}") is none and Name.of("{c} {c}") is none
+    expect name_of("{c}") is none and name_of("{c} {c}") is none
     for space in spaces() {
-      expect Name.of("{c}{space}") is none and Hold.of("{space}{c}") is none
+      expect name_of("{c}{space}") is none and hold_of("{space}{c}") is none
     }
   }
 }
@@ -55,13 +63,13 @@ test "a name with nothing to see is refused" {
 test "every kind of space that can be typed is shown as one plain space" {
   for space in spaces().filter(c => not c.is_unsafe_to_print()) {
     typed = "{space}Two{space} {space}Hand{space}"
-    expect Hold.of(typed) is not none and tidy(typed) == "Two Hand" and key(typed) == "two hand"
+    expect name_of(typed)?.shown == "Two Hand" and hold_of(typed) == "two hand"
   }
 }
 
 test "a name may have the invisible characters that its script needs" {
   for name in ["\u{645}\u{6cc}\u{200c}\u{631}\u{648}\u{645}", "\u{1f46f}\u{200d}\u{2640}\u{fe0f}"] {
-    expect Name.of(name) is not none and tidy(name) == name
+    expect name_of(name)?.shown == name
   }
 }
 
@@ -85,7 +93,7 @@ fn every_char() -> List<Char> {
 
 test "just the listed characters are refused" {
   set_time_limit(120s)
-  for c in every_char() { expect (Name.of("Co{c}pa") is none) == is_refused(c) }
+  for c in every_char() { expect (name_of("Co{c}pa") is none) == is_refused(c) }
 }
 
 test "no listed apostrophe, quotation mark or dash, wherever it's put, makes another name" {
@@ -93,7 +101,7 @@ test "no listed apostrophe, quotation mark or dash, wherever it's put, makes ano
     for other in others.chars {
       for form in ["_", "_s", "r_r", "ladies_", "a _ b", "__a_"] {
         typed = form.replace("_", "{other}")
-        expect Name.of(typed) is not none and tidy(typed) == typed
+        expect name_of(typed)?.shown == typed
         expect key(typed) == form.replace("_", plain)
       }
     }
@@ -119,9 +127,8 @@ test "every visible character counts as itself, apart from its case and the list
 }
 
 fn expect_can_be_sent_back(typed: Str) {
-  if Hold.of(typed) is none { return }
-  shown = key(typed)
-  expect Hold.of(shown) is not none and key(shown) == shown
+  shown = hold_of(typed) else return
+  expect hold_of(shown) == shown
 }
 
 test "a hold with any character can be sent back as it's shown" {
@@ -144,6 +151,6 @@ test "a mix of such characters can be sent back, at any length" (picks: List<u8>
 
 test "a hold may have 60 characters, both as typed and as shown" {
   for hold in ["a".repeat(60), "\u{df}".repeat(30), "e\u{301}".repeat(30), "\u{1f483}".repeat(60)] {
-    expect Hold.of(hold) is not none and Hold.of(hold + "a") is none
+    expect hold_of(hold) is not none and hold_of(hold + "a") is none
   }
 }
