@@ -13,7 +13,7 @@ import ./runs { Run, is_loop, leads_to, needs_phrases, share_loop, stuck_count }
 pub type Reason =
   | no_way_back    // Nothing that the class can dance leads from the move's end back to its start.
   | separate_loop  // The move can be looped, but not along with the drill's moves.
-  | excluded       // The teacher ruled the move out for tonight.
+  | excluded       // The query ruled the move out for tonight.
   | too_long       // Every loop that holds the move is over the practice's limit.
 
 // Only a move that's too long has `phrases_needed`, the fewest phrases of any loop that holds it.

@@ -65,20 +65,20 @@ fn Floor.reversed(self) -> Floor {
 }
 
 // A floor that's ready to be searched.
-type Routes { floor: Floor, links: graph.Graph }
+type FloorGraph { floor: Floor, links: graph.Graph }
   claim @links.node_count == @floor.position_count, @links.has_edges_among(@floor.edges)
   claim every edge in @floor.edges { @links.has_edge(edge.0, u32.wrap(edge.1)) }
 
-fn Routes.of(floor: Floor) -> Routes {
+fn FloorGraph.of(floor: Floor) -> FloorGraph {
   claim identical(result.floor, floor)
 
   links = graph.Graph.from_edges(floor.position_count, floor.edges)
     else panic("every position has a number")
-  Routes { floor, links }
+  FloorGraph { floor, links }
 }
 
 // Returns a flag for each position, which is set if a run leads there from the end of this move.
-fn Routes.after(self, move: Int) -> List<Bool> {
+fn FloorGraph.after(self, move: Int) -> List<Bool> {
   require 0 <= move < @floor.edges.size
   claim result.size == @floor.position_count
   claim every i, edge in @floor.edges {
@@ -107,7 +107,7 @@ pub fn Floor.can_loop(self, move: Int) -> Bool {
   require 0 <= move < @edges.size
   claim result == leads_to(@moves, @moves[move].end, @moves[move].start)
 
-  Routes.of(self).after(move)[@edges[move].0]
+  FloorGraph.of(self).after(move)[@edges[move].0]
 }
 
 // For each of the first `count` moves, returns the earliest move that can be in a loop with it,
@@ -117,7 +117,7 @@ pub fn Floor.loop_groups(self, count: Size) -> List<Int?> {
   claim result.size == count
   claim every i in 0..count { is_group(@moves, count, i, result[i]) }
 
-  (forward, back) = (Routes.of(self), Routes.of(@reversed()))
+  (forward, back) = (FloorGraph.of(self), FloorGraph.of(@reversed()))
   var groups: List<Int?> = List.filled(count, none)
   for first in 0..count {
     invariant every i in 0..count { is_group(@moves, first, i, groups[i]) }

@@ -13,8 +13,7 @@ pub fn MarkedMove.new_to(self, attendees: [Int]) -> List<Int> {
   attendees.filter(who => not @known_by.has(who) and not @shaky_for.has(who))
 }
 
-// The moves that the teacher wants drilled tonight, and those that can't be danced, whatever their
-// marks.
+// The moves that the query asks to have drilled, and those that it rules out, whatever their marks.
 pub data Choices { included: List<MoveId> = [], excluded: List<MoveId> = [] }
 
 type Standing = requested | familiar | unfamiliar | excluded
@@ -30,7 +29,7 @@ fn MarkedMove.standing(self, attendees: [Int], choices: Choices) -> Standing? {
   if attendees.all(who => @known_by.has(who)) { :familiar } else { :unfamiliar }
 }
 
-// Each list is in the order that its moves were recorded. A requested move that the teacher
+// Each list is in the order that its moves were recorded. A requested move that the query
 // excluded is in `excluded` alone, so the planner never sees it as one that can be danced.
 pub data Lesson {
   requested: List<Move>,
@@ -40,7 +39,7 @@ pub data Lesson {
 }
 
 pub fn Lesson.of(repertoire: [MarkedMove], attendees: [Int], choices: Choices) -> Lesson {
-  // The requested moves are just those that someone here finds shaky, or the teacher included.
+  // The requested moves are just those that someone here finds shaky, or the query included.
   claim every move: Move {
     (result.requested.has(move) or result.excluded.has(move)) == any marked in repertoire {
       marked.move == move

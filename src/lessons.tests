@@ -21,7 +21,7 @@ test "only the attendees' marks count" {
   expect ids(lesson.danceable()) == [2, 3, 1]
 }
 
-test "a move that the teacher includes is requested, whatever its marks" {
+test "a move that the query includes is requested, whatever its marks" {
   lesson = Lesson.of(repertoire(), [10, 20], Choices { included: [MoveId(5), MoveId(1)] })
   expect ids(lesson.requested) == [1, 2, 3, 5] and lesson.familiar.is_empty()
 }

@@ -3,7 +3,7 @@ import ./samples { ids, large_lesson, lesson_of, move, random_lesson, syllabus_l
 
 fn ShortDrill.moves(self) -> List<Move> { @steps.map(step => step.move) }
 
-// Some moves have no marks, as when the teacher includes them.
+// Some moves have no marks, as when the query includes them.
 fn marks_on(wanted: Move) -> Int { wanted.id.value % 3 }
 
 fn planned(lesson: Lesson, max_phrases: MaxPhrases) -> Practice {
