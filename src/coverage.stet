@@ -38,24 +38,23 @@ pub spec fn is_true(moves: [Move], entry: LeftOut) -> Bool {
 
 // Picks the loop that has the most requested moves. Of those that tie, it picks the one with the
 // move that was recorded first.
-pub fn Coverage.of(lesson: Lesson) -> Coverage {
-  require lesson.requested.size + lesson.familiar.size <= max_moves
-  spec moves = lesson.requested + lesson.familiar
+pub fn Coverage.of(to_drill: [Move], familiar: [Move]) -> Coverage {
+  require to_drill.size + familiar.size <= max_moves
+  spec moves = to_drill + familiar
 
-  claim every move in lesson.requested {
+  claim every move in to_drill {
     result.connected.has(move) != result.left_out.any(entry => entry.move == move)
   }
 
-  claim result.connected.size + result.left_out.size == lesson.requested.size
-  claim every move in result.connected { lesson.requested.has(move) }
+  claim result.connected.size + result.left_out.size == to_drill.size
+  claim every move in result.connected { to_drill.has(move) }
   claim every entry in result.left_out {
-    lesson.requested.has(entry.move)
+    to_drill.has(entry.move)
       and is_true(moves, entry)
       and entry.reason is :no_way_back | :separate_loop
   }
 
-  claim result.left_out.count(entry => entry.reason is :no_way_back)
-    == stuck_count(moves, lesson.requested)
+  claim result.left_out.count(entry => entry.reason is :no_way_back) == stuck_count(moves, to_drill)
 
   // The connected moves can all be in one loop, and none of the others can join them.
   claim every a in result.connected {
@@ -69,23 +68,23 @@ pub fn Coverage.of(lesson: Lesson) -> Coverage {
   // No loop has more of the requested moves.
   claim every other: Run {
     if is_loop(moves, other.moves) {
-      lesson.requested.count(move => other.moves.has(move))
-        <= lesson.requested.count(move => result.connected.has(move))
+      to_drill.count(move => other.moves.has(move))
+        <= to_drill.count(move => result.connected.has(move))
     }
   }
 
-  groups = Floor.of(lesson.danceable()).loop_groups(lesson.requested.size)
+  groups = Floor.of(to_drill + familiar).loop_groups(to_drill.size)
   chosen = most_common(groups)
   prove are_groups(moves, groups) by { groups_are_exact(moves, groups) }
 
   var connected = List<Move>(), left_out = List<LeftOut>()
-  for index, move in lesson.requested {
+  for index, move in to_drill {
     invariant connected.size + left_out.size == index
     invariant left_out.count(entry => entry.reason is :no_way_back)
-      == stuck_count(moves, lesson.requested[..index])
+      == stuck_count(moves, to_drill[..index])
     invariant every a in connected {
       any i in 0..index {
-        lesson.requested[i] == a and chosen is not none and groups[i] == chosen
+        to_drill[i] == a and chosen is not none and groups[i] == chosen
       }
     }
 
@@ -93,15 +92,15 @@ pub fn Coverage.of(lesson: Lesson) -> Coverage {
       is_true(moves, entry)
         and entry.reason is :no_way_back | :separate_loop
         and any i in 0..index {
-          lesson.requested[i] == entry.move and (chosen is none or groups[i] != chosen)
+          to_drill[i] == entry.move and (chosen is none or groups[i] != chosen)
         }
     }
 
     invariant every i in 0..index {
       if chosen is not none and groups[i] == chosen {
-        connected.has(lesson.requested[i])
+        connected.has(to_drill[i])
       } else {
-        left_out.any(entry => entry.move == lesson.requested[i])
+        left_out.any(entry => entry.move == to_drill[i])
       }
     }
 
@@ -114,11 +113,10 @@ pub fn Coverage.of(lesson: Lesson) -> Coverage {
 
   prove every other: Run {
     if is_loop(moves, other.moves) {
-      lesson.requested.count(move => other.moves.has(move))
-        <= lesson.requested.count(move => connected.has(move))
+      to_drill.count(move => other.moves.has(move)) <= to_drill.count(move => connected.has(move))
     }
   } by {
-    no_loop_has_more(moves, lesson.requested, groups, chosen, connected, other.moves)
+    no_loop_has_more(moves, to_drill, groups, chosen, connected, other.moves)
   }
 
   Coverage { connected, left_out }

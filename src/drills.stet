@@ -19,7 +19,7 @@ pub data Drill is Json { beats: Int, phrases: Int, steps: List<Step>, left_out: 
 
 pub spec fn is_allowed(lesson: Lesson, step: Step) -> Bool {
   match step.purpose {
-    :practice => lesson.requested.has(step.move)
+    :practice => lesson.to_drill.has(step.move)
     :link => lesson.familiar.has(step.move)
   }
 }
@@ -44,8 +44,8 @@ pub spec fn has_turns_on_one(steps: [Step]) -> Bool {
 }
 
 pub fn plan(lesson: Lesson) -> Drill {
-  require lesson.requested.size + lesson.familiar.size <= max_moves
-  spec moves = lesson.requested + lesson.familiar
+  require lesson.to_drill.size + lesson.familiar.size <= max_moves
+  spec moves = lesson.to_drill + lesson.familiar
   proved require every move in lesson.excluded { not moves.has(move) }
 
   // Each move starts in the hold and on the foot where the last one ended, even as the loop closes.
@@ -68,7 +68,7 @@ pub fn plan(lesson: Lesson) -> Drill {
   claim has_turns_on_one(result.steps)
 
   // A requested move is either danced or listed, and never both.
-  claim every move in lesson.requested + lesson.excluded {
+  claim every move in lesson.requested() {
     result.steps.any(step => step.move == move) != result.left_out.any(entry => entry.move == move)
   }
 
@@ -84,7 +84,7 @@ pub fn plan(lesson: Lesson) -> Drill {
     if entry.reason is :excluded {
       lesson.excluded.has(entry.move)
     } else {
-      lesson.requested.has(entry.move)
+      lesson.to_drill.has(entry.move)
         and entry.reason is :no_way_back | :separate_loop
         and is_true(moves, entry)
         and every step in result.steps { not share_loop(moves, step.move, entry.move) }
@@ -94,8 +94,8 @@ pub fn plan(lesson: Lesson) -> Drill {
   // No other loop has more of the requested moves.
   claim every other: Run {
     if is_loop(moves, other.moves) {
-      lesson.requested.count(move => other.moves.has(move))
-        <= lesson.requested.count(move => result.steps.any(step => step.move == move))
+      lesson.to_drill.count(move => other.moves.has(move))
+        <= lesson.to_drill.count(move => result.steps.any(step => step.move == move))
     }
   }
 
@@ -103,7 +103,7 @@ pub fn plan(lesson: Lesson) -> Drill {
   claim never panics
   claim terminates
 
-  Coverage { connected, left_out } = Coverage.of(lesson)
+  Coverage { connected, left_out } = Coverage.of(lesson.to_drill, lesson.familiar)
   walk = walk_through(lesson, connected)
   steps = steps_of(lesson, walk)
   beats = steps.sum(step => Int(step.move.beats))
@@ -118,8 +118,8 @@ pub fn plan(lesson: Lesson) -> Drill {
     stays_apart(moves, walk, i, entry.move)
   }
 
-  prove lesson.requested.count(move => connected.has(move))
-    == lesson.requested.count(move => steps.any(step => step.move == move))
+  prove lesson.to_drill.count(move => connected.has(move))
+    == lesson.to_drill.count(move => steps.any(step => step.move == move))
 
   Drill {
     beats,
@@ -131,10 +131,10 @@ pub fn plan(lesson: Lesson) -> Drill {
 
 // Returns the drill's loop through these requested moves, as indexes into the danceable ones.
 pub fn walk_through(lesson: Lesson, connected: [Move]) -> List<Int> {
-  spec moves = lesson.requested + lesson.familiar
+  spec moves = lesson.to_drill + lesson.familiar
   proved require moves.size <= max_moves, connected.size <= max_moves
   proved require every a in connected {
-    lesson.requested.has(a) and every b in connected { share_loop(moves, a, b) }
+    lesson.to_drill.has(a) and every b in connected { share_loop(moves, a, b) }
   }
 
   claim result.is_empty() == connected.is_empty(), beats_of(moves, result) % 8 == 0
@@ -153,7 +153,7 @@ pub fn walk_through(lesson: Lesson, connected: [Move]) -> List<Int> {
 
   if connected.is_empty() { return [] }
 
-  indexes = connected.map(move => lesson.requested.find(move) else panic("it was requested"))
+  indexes = connected.map(move => lesson.to_drill.find(move) else panic("it was requested"))
 
   joiner = Joiner(lesson)
   walk = turns.aligned(joiner, joiner.join(joiner.arrange(indexes)))
@@ -163,7 +163,7 @@ pub fn walk_through(lesson: Lesson, connected: [Move]) -> List<Int> {
 
 // `walk` has indexes into the lesson's danceable moves.
 pub fn steps_of(lesson: Lesson, walk: [Int]) -> List<Step> {
-  spec all = lesson.requested + lesson.familiar
+  spec all = lesson.to_drill + lesson.familiar
   proved require every index in walk { 0 <= index < all.size }
   claim result.size == walk.size, every i, step in result { step.move == all[walk[i]] }
   claim result.sum(step => step.move.beats) == beats_of(all, walk), are_timed(result)
@@ -183,7 +183,7 @@ pub fn steps_of(lesson: Lesson, walk: [Int]) -> List<Step> {
     steps.push(Step {
       phrase: beats / phrase_beats + 1,
       count: beats % phrase_beats + 1,
-      purpose: if index < lesson.requested.size { :practice } else { :link },
+      purpose: if index < lesson.to_drill.size { :practice } else { :link },
       move: moves[index],
     })
 

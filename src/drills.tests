@@ -26,14 +26,15 @@ test "an unfamiliar move is never used to close the loop" {
 test "a drill has every move that can be connected" {
   lesson = random_lesson(each(0..1000))
   moves = plan(lesson).moves()
-  expect Coverage.of(lesson).connected.all(connected => moves.has(connected))
+  expect Coverage.of(lesson.to_drill, lesson.familiar).connected
+    .all(connected => moves.has(connected))
 }
 
 test "a large class's drill is a loop of whole phrases through the plain version's moves" {
   lesson = large_lesson(each(0..200))
-  (drill, wanted) = (plan(lesson), model.best_loop(lesson.requested, lesson.familiar))
+  (drill, wanted) = (plan(lesson), model.best_loop(lesson.to_drill, lesson.familiar))
   moves = drill.moves()
-  expect lesson.requested.filter(requested => moves.has(requested)) == wanted
+  expect lesson.to_drill.filter(requested => moves.has(requested)) == wanted
   expect moves.first() == wanted.first()
 
   var beats = 0
@@ -72,9 +73,9 @@ fn least_effort(lesson: Lesson, wanted: [Move]) -> Effort {
   due.push_back(start)
   while due.pop_front() is some(now) {
     (repeats, beats) = best.get(now) else panic("it was reached")
-    for step in lesson.requested + lesson.familiar {
+    for step in lesson.to_drill + lesson.familiar {
       if step.start != now.position { continue }
-      is_repeat = lesson.requested.has(step) and not now.to_do.has(step.id.value)
+      is_repeat = lesson.to_drill.has(step) and not now.to_do.has(step.id.value)
       effort = (if is_repeat { repeats + 1 } else { repeats }, beats + step.beats)
       then = Progress {
         position: step.end,
@@ -95,7 +96,7 @@ test "at least 99 in 100 small drills are the best that there is" {
   var drills = 0, shortest = 0
   for seed in 0..5000 {
     lesson = random_lesson(seed)
-    wanted = Coverage.of(lesson).connected
+    wanted = Coverage.of(lesson.to_drill, lesson.familiar).connected
     if wanted.size < 2 { continue }
 
     drill = plan(lesson)

@@ -42,8 +42,8 @@ spec fn is_edge(floor: Floor, move: Int, offset: Int, edge: (Int, Int)) -> Bool 
 }
 
 pub fn Joiner.new(lesson: Lesson, aim: Aim = :fewest_repeats) -> Joiner {
-  require lesson.requested.size + lesson.familiar.size <= max_moves
-  claim identical(result.floor.moves, lesson.requested + lesson.familiar), result.aim == aim
+  require lesson.to_drill.size + lesson.familiar.size <= max_moves
+  claim identical(result.floor.moves, lesson.to_drill + lesson.familiar), result.aim == aim
   claim never panics
 
   moves = lesson.danceable()
@@ -54,7 +54,7 @@ pub fn Joiner.new(lesson: Lesson, aim: Aim = :fewest_repeats) -> Joiner {
     invariant if aim is :fewest_beats { are_beats(floor, costs) }
 
     beats = moves[index].beats
-    cost = if aim is :fewest_repeats and index < lesson.requested.size {
+    cost = if aim is :fewest_repeats and index < lesson.to_drill.size {
       beats + repeat_cost
     } else {
       beats

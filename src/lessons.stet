@@ -16,23 +16,23 @@ pub fn MarkedMove.new_to(self, attendees: [Int]) -> List<Int> {
 // The moves that the query asks to have drilled, and those that it rules out, whatever their marks.
 pub data Choices { included: List<MoveId> = [], excluded: List<MoveId> = [] }
 
-type Standing = requested | familiar | unfamiliar | excluded
+type Standing = to_drill | familiar | unfamiliar | excluded
 
-// An excluded move has no part in the lesson, unless it would have been drilled.
+// An excluded move has no part in the lesson, unless it's requested.
 fn MarkedMove.standing(self, attendees: [Int], choices: Choices) -> Standing? {
-  is_wanted = choices.included.has(@move.id) or attendees.any(who => @shaky_for.has(who))
+  is_requested = choices.included.has(@move.id) or attendees.any(who => @shaky_for.has(who))
   if choices.excluded.has(@move.id) {
-    return if is_wanted { :excluded } else { none }
+    return if is_requested { :excluded } else { none }
   }
 
-  if is_wanted { return :requested }
+  if is_requested { return :to_drill }
   if attendees.all(who => @known_by.has(who)) { :familiar } else { :unfamiliar }
 }
 
-// Each list is in the order that its moves were recorded. A requested move that the query
-// excluded is in `excluded` alone, so the planner never sees it as one that can be danced.
+// Each list is in the order that its moves were recorded. A requested move is either in `to_drill`
+// or in `excluded`, so the planner never sees an excluded one as one that can be danced.
 pub data Lesson {
-  requested: List<Move>,
+  to_drill: List<Move>,
   familiar: List<Move>,
   unfamiliar: List<Move>,
   excluded: List<Move>,
@@ -41,14 +41,14 @@ pub data Lesson {
 pub fn Lesson.of(repertoire: [MarkedMove], attendees: [Int], choices: Choices) -> Lesson {
   // The requested moves are just those that someone here finds shaky, or the query included.
   claim every move: Move {
-    (result.requested.has(move) or result.excluded.has(move)) == any marked in repertoire {
+    result.requested().has(move) == any marked in repertoire {
       marked.move == move
         and (choices.included.has(move.id) or any who in attendees { marked.shaky_for.has(who) })
     }
   }
 
   // An excluded move can't be danced or taught, and no other is called excluded.
-  claim every move in result.requested + result.familiar + result.unfamiliar {
+  claim every move in result.to_drill + result.familiar + result.unfamiliar {
     not choices.excluded.has(move.id)
   }
 
@@ -65,7 +65,7 @@ pub fn Lesson.of(repertoire: [MarkedMove], attendees: [Int], choices: Choices) -
   claim every marked in repertoire {
     if every who in attendees { marked.known_by.has(who) } {
       result.familiar.has(marked.move)
-        or result.requested.has(marked.move)
+        or result.to_drill.has(marked.move)
         or choices.excluded.has(marked.move.id)
     }
   }
@@ -83,7 +83,7 @@ pub fn Lesson.of(repertoire: [MarkedMove], attendees: [Int], choices: Choices) -
   }
 
   Lesson {
-    requested: moves_with(:requested, repertoire, attendees, choices),
+    to_drill: moves_with(:to_drill, repertoire, attendees, choices),
     familiar: moves_with(:familiar, repertoire, attendees, choices),
     unfamiliar: moves_with(:unfamiliar, repertoire, attendees, choices),
     excluded: moves_with(:excluded, repertoire, attendees, choices),
@@ -101,11 +101,20 @@ fn moves_with(
     .map(marked => marked.move)
 }
 
-// The moves that the class can be asked to dance, with the requested ones first.
-pub fn Lesson.danceable(self) -> List<Move> {
+// Every requested move, even if it's excluded, in the order that they were recorded.
+pub fn Lesson.requested(self) -> List<Move> {
   claim every move: Move {
-    result.has(move) == (@requested.has(move) or @familiar.has(move))
+    result.has(move) == (@to_drill.has(move) or @excluded.has(move))
   }
 
-  @requested + @familiar
+  (@to_drill + @excluded).sorted_by(move => move.id.value)
+}
+
+// The moves that the class can be asked to dance, with those to drill first.
+pub fn Lesson.danceable(self) -> List<Move> {
+  claim every move: Move {
+    result.has(move) == (@to_drill.has(move) or @familiar.has(move))
+  }
+
+  @to_drill + @familiar
 }

@@ -52,7 +52,7 @@ pub fn stuck_moves(requested: [Move], familiar: [Move]) -> List<Move> {
 // The fewest unfamiliar moves in any run from one position to the other. It spreads out by one such
 // move at a time.
 pub fn fewest_to_learn(lesson: Lesson, from: Position, to: Position) -> Int? {
-  known = lesson.requested + lesson.familiar
+  known = lesson.to_drill + lesson.familiar
   var reached = reached_from(known, from)
   for count in 0..=lesson.unfamiliar.size {
     if reached.has(to) { return count }
@@ -68,7 +68,7 @@ pub fn fewest_to_learn(lesson: Lesson, from: Position, to: Position) -> Int? {
 // leaves less to learn.
 pub fn help_count(lesson: Lesson, move: Move) -> Int {
   taught = Lesson { ..lesson, familiar: lesson.familiar + [move] }
-  stuck_moves(lesson.requested, lesson.familiar).count(stuck => {
+  stuck_moves(lesson.to_drill, lesson.familiar).count(stuck => {
     fewest_to_learn(taught, stuck.end, stuck.start)
       != fewest_to_learn(lesson, stuck.end, stuck.start)
   })
@@ -86,12 +86,12 @@ pub data Prospect {
 }
 
 fn prospect_of(lesson: Lesson, move: Move) -> Prospect {
-  known = lesson.requested + lesson.familiar
+  known = lesson.to_drill + lesson.familiar
   Prospect {
     move,
-    stuck: stuck_moves(lesson.requested, lesson.familiar + [move]).size,
-    left_out: (lesson.requested + lesson.excluded).size
-      - best_loop(lesson.requested, lesson.familiar + [move]).size,
+    stuck: stuck_moves(lesson.to_drill, lesson.familiar + [move]).size,
+    left_out: (lesson.to_drill + lesson.excluded).size
+      - best_loop(lesson.to_drill, lesson.familiar + [move]).size,
     helped: help_count(lesson, move),
     is_near: known.flat_map(other => [other.start, other.end]).has(move.start),
     dead_ends: dead_ends_of(known + [move]).size,
@@ -143,8 +143,8 @@ data Progress { position: Position, offset: Int, danced: Int }
 // takes.
 fn loops_within(lesson: Lesson, max_phrases: Int) -> Map<Int, Int> {
   var found = Map<Int, Int>()
-  moves = lesson.requested + lesson.familiar
-  for home in Set.of(lesson.requested.map(move => move.start)) {
+  moves = lesson.to_drill + lesson.familiar
+  for home in Set.of(lesson.to_drill.map(move => move.start)) {
     var arrivals = List.filled(8 * max_phrases + 1, List<Progress>()), seen = Set<Progress>()
     arrivals[0].push(Progress { position: home, offset: 0, danced: 0 })
     for beat in 0..arrivals.size {
@@ -159,7 +159,7 @@ fn loops_within(lesson: Lesson, max_phrases: Int) -> Map<Int, Int> {
           arrivals[beat + move.beats].push(Progress {
             position: move.end,
             offset: (beat + move.beats) % 8,
-            danced: if i < lesson.requested.size { now.danced | (1 << i) } else { now.danced },
+            danced: if i < lesson.to_drill.size { now.danced | (1 << i) } else { now.danced },
           })
         }
       }

@@ -46,15 +46,15 @@ spec fn is_ruled_out(moves: [Move], entry: LeftOut, max_phrases: Int) -> Bool {
 
 // `mark_count` gives the number of attendees who find a move shaky.
 pub fn plan(lesson: Lesson, max_phrases: MaxPhrases, mark_count: pure fn(Move) -> Int) -> Practice {
-  require lesson.requested.size + lesson.familiar.size <= max_moves
-  spec moves = lesson.requested + lesson.familiar
+  require lesson.to_drill.size + lesson.familiar.size <= max_moves
+  spec moves = lesson.to_drill + lesson.familiar
   proved require every move in lesson.excluded { not moves.has(move) }
 
   claim every drill in result.drills { is_sound(lesson, drill, max_phrases) }
   claim every drill in result.drills { has_turns_on_one(drill.steps) }
 
   // A requested move is either danced or listed, and never both.
-  claim every move in lesson.requested + lesson.excluded {
+  claim every move in lesson.requested() {
     is_drilled(result.drills, move) != result.left_out.any(entry => entry.move == move)
   }
 
@@ -63,12 +63,12 @@ pub fn plan(lesson: Lesson, max_phrases: MaxPhrases, mark_count: pure fn(Move) -
     if entry.reason is :excluded {
       lesson.excluded.has(entry.move)
     } else {
-      lesson.requested.has(entry.move) and is_ruled_out(moves, entry, max_phrases)
+      lesson.to_drill.has(entry.move) and is_ruled_out(moves, entry, max_phrases)
     }
   }
 
   // No move goes unpracticed that some loop within the limit could have held.
-  claim every move in lesson.requested {
+  claim every move in lesson.to_drill {
     every other: Run {
       if is_drill_of(moves, other.moves, move) and length(other.moves) <= 8 * max_phrases {
         is_drilled(result.drills, move)
@@ -83,11 +83,11 @@ pub fn plan(lesson: Lesson, max_phrases: MaxPhrases, mark_count: pure fn(Move) -
   limit = max_phrases * phrase_beats
   (walks, left_out) = completed(lesson, joiner, proposed(lesson, joiner, limit), max_phrases)
   spec untidied = walks
-  tidied = loops.merged(joiner, loops.without_spares(walks, lesson.requested.size), limit)
-  ordered = loops.most_needed_first(tidied, lesson.requested.map(move => mark_count(move)))
+  tidied = loops.merged(joiner, loops.without_spares(walks, lesson.to_drill.size), limit)
+  ordered = loops.most_needed_first(tidied, lesson.to_drill.map(move => mark_count(move)))
   planned = drills_of(lesson, joiner, ordered, max_phrases)
 
-  prove every index, move in lesson.requested {
+  prove every index, move in lesson.to_drill {
     if any_has(untidied, index) { any_has(ordered, index) and is_drilled(planned, move) }
   }
 
@@ -110,13 +110,13 @@ pub fn plan(lesson: Lesson, max_phrases: MaxPhrases, mark_count: pure fn(Move) -
 
 // Returns a few loops for the requested moves. If the loop of /drill fits, its moves stay together.
 fn proposed(lesson: Lesson, joiner: Joiner, limit: Int) -> List<Loop> {
-  spec moves = lesson.requested + lesson.familiar
+  spec moves = lesson.to_drill + lesson.familiar
   proved require identical(joiner.floor.moves, moves), joiner.aim is :fewest_beats
   claim all_fit(moves, result, limit)
 
-  whole = drills.walk_through(lesson, Coverage.of(lesson).connected)
+  whole = drills.walk_through(lesson, Coverage.of(lesson.to_drill, lesson.familiar).connected)
   usual = Joiner(lesson)
-  groups = joiner.floor.loop_groups(lesson.requested.size)
+  groups = joiner.floor.loop_groups(lesson.to_drill.size)
   indexes = List.filled_by(groups.size, index => index)
   var walks = List<Loop>()
   for first, group in groups {
@@ -183,22 +183,22 @@ fn completed(
   take walks: List<Loop>,
   max_phrases: MaxPhrases,
 ) -> (List<Loop>, List<LeftOut>) {
-  spec moves = lesson.requested + lesson.familiar
+  spec moves = lesson.to_drill + lesson.familiar
   proved require identical(joiner.floor.moves, moves), joiner.aim is :fewest_beats
   proved require all_fit(moves, walks, 8 * max_phrases)
   claim all_fit(moves, result.0, 8 * max_phrases)
-  claim every index, move in lesson.requested {
+  claim every index, move in lesson.to_drill {
     any_has(result.0, index) or result.1.any(entry => entry.move == move)
   }
 
   claim every entry in result.1 {
-    lesson.requested.has(entry.move) and is_ruled_out(moves, entry, max_phrases)
+    lesson.to_drill.has(entry.move) and is_ruled_out(moves, entry, max_phrases)
   }
 
   var left_out = List<LeftOut>()
-  for index, move in lesson.requested {
+  for index, move in lesson.to_drill {
     invariant every i in 0..index {
-      any_has(walks, i) or left_out.any(entry => entry.move == lesson.requested[i])
+      any_has(walks, i) or left_out.any(entry => entry.move == lesson.to_drill[i])
     }
 
     if walks.any(walk => walk.has(index)) { continue }
@@ -224,7 +224,7 @@ fn drills_of(
   walks: [Loop],
   max_phrases: MaxPhrases,
 ) -> List<ShortDrill> {
-  spec moves = lesson.requested + lesson.familiar
+  spec moves = lesson.to_drill + lesson.familiar
   proved require identical(joiner.floor.moves, moves), all_fit(moves, walks, 8 * max_phrases)
   claim every drill in result { is_sound(lesson, drill, max_phrases) }
   claim every drill in result { has_turns_on_one(drill.steps) }
@@ -238,7 +238,7 @@ fn drills_of(
 // The drill begins with the loop's earliest recorded requested move. That settles which steps are
 // on count 1, so the turns are placed after it.
 fn drill_of(lesson: Lesson, joiner: Joiner, walk: [Int]) -> ShortDrill {
-  spec moves = lesson.requested + lesson.familiar
+  spec moves = lesson.to_drill + lesson.familiar
   proved require identical(joiner.floor.moves, moves), joins.is_whole_loop(moves, walk)
   claim is_sound(lesson, result, beats_of(moves, walk) / 8), has_turns_on_one(result.steps)
   claim every index in walk { result.steps.any(step => step.move == moves[index]) }

@@ -31,14 +31,14 @@ test "a move is repeated if that saves a phrase, whether or not a familiar run w
 
 fn expect_loop(lesson: Lesson, drill: ShortDrill, max_phrases: Int) {
   moves = drill.moves()
-  expect moves.first() == lesson.requested.first_where(wanted => moves.has(wanted))
+  expect moves.first() == lesson.to_drill.first_where(wanted => moves.has(wanted))
   expect model.stray_turns(moves).is_empty()
 
   var beats = 0
   for i, step in drill.steps {
     expect step.move.end == moves[(i + 1) % moves.size].start
     expect (step.phrase, step.count) == (beats / 8 + 1, beats % 8 + 1)
-    expect (if step.purpose is :practice { lesson.requested } else { lesson.familiar }).has(
+    expect (if step.purpose is :practice { lesson.to_drill } else { lesson.familiar }).has(
       step.move
     )
     beats += step.move.beats
@@ -49,12 +49,12 @@ fn expect_loop(lesson: Lesson, drill: ShortDrill, max_phrases: Int) {
 
 // The requested moves that are in this drill and no other.
 fn Practice.own_moves(self, lesson: Lesson, drill: ShortDrill) -> List<Move> {
-  lesson.requested.filter(wanted => @drills.filter(other => other.moves().has(wanted)) == [drill])
+  lesson.to_drill.filter(wanted => @drills.filter(other => other.moves().has(wanted)) == [drill])
 }
 
 fn expect_most_needed_first(lesson: Lesson, practice: Practice) {
   own_ids = practice.drills.map(drill => practice.own_moves(lesson, drill)[0].id.value)
-  var undrilled = copy lesson.requested
+  var undrilled = copy lesson.to_drill
   for i, drill in practice.drills {
     needs = practice.drills.map(other => {
       undrilled.filter(wanted => other.moves().has(wanted)).sum(wanted => marks_on(wanted))
@@ -85,10 +85,10 @@ fn expect_practice(lesson: Lesson, max_phrases: MaxPhrases) {
   expect_most_needed_first(lesson, practice)
 
   danced = practice.drills.flat_map(drill => drill.moves())
-  missing = lesson.requested.filter(wanted => not danced.has(wanted))
+  missing = lesson.to_drill.filter(wanted => not danced.has(wanted))
   expect practice.left_out.map(entry => entry.move) == missing
   for entry in practice.left_out {
-    needed = model.fewest_phrases(lesson.requested + lesson.familiar, entry.move)
+    needed = model.fewest_phrases(lesson.to_drill + lesson.familiar, entry.move)
     expect entry.phrases_needed == needed
     expect match needed {
       none => entry.reason is :no_way_back
@@ -102,12 +102,12 @@ fn expect_practice(lesson: Lesson, max_phrases: MaxPhrases) {
 
 // One drill has all of the loop's requested moves, and is that loop or a shorter one.
 fn expect_no_worse(lesson: Lesson, practice: Practice, whole: drills.Drill) {
-  wanted = lesson.requested.filter(one => whole.steps.any(step => step.move == one))
+  wanted = lesson.to_drill.filter(one => whole.steps.any(step => step.move == one))
   drill = practice.drills.first_where(other => wanted.all(one => other.moves().has(one)))
     else panic("no drill has all of the loop's requested moves")
   expect drill.steps == whole.steps or drill.phrases < whole.phrases
   if wanted is [only] {
-    expect drill.phrases == model.fewest_phrases(lesson.requested + lesson.familiar, only)
+    expect drill.phrases == model.fewest_phrases(lesson.to_drill + lesson.familiar, only)
   }
 }
 

@@ -15,8 +15,8 @@ pub fn move(id: Int, start: Str, end: Str, beats: Beats = 8) -> Move {
 
 pub fn ids(moves: [Move]) -> List<Int> { moves.map(each_move => each_move.id.value) }
 
-pub fn lesson_of(requested: [Move], familiar: [Move] = [], unfamiliar: [Move] = []) -> Lesson {
-  Lesson { requested, familiar, unfamiliar, excluded: [] }
+pub fn lesson_of(to_drill: [Move], familiar: [Move] = [], unfamiliar: [Move] = []) -> Lesson {
+  Lesson { to_drill, familiar, unfamiliar, excluded: [] }
 }
 
 // Returns a small lesson with few positions, so that its moves often connect and often don't.
@@ -29,7 +29,7 @@ pub fn random_lesson(seed: Int) -> Lesson {
     (start, end) = (positions[rng.below(position_count)], positions[rng.below(position_count)])
     added = move(id, start, end, lengths[rng.below(lengths.size)])
     match rng.below(5) {
-      0 | 1 if lesson.requested.size < 6 => lesson.requested.push(added)
+      0 | 1 if lesson.to_drill.size < 6 => lesson.to_drill.push(added)
       2 => lesson.unfamiliar.push(added)
       else => lesson.familiar.push(added)
     }
@@ -48,7 +48,7 @@ pub fn large_lesson(seed: Int) -> Lesson {
     end = (start + rng.below(5) - 2).floor_mod(position_count)
     added = move(id, numbered(start), numbered(end), 1 + rng.below(24))
     match rng.below(8) {
-      0..=3 => lesson.requested.push(added)
+      0..=3 => lesson.to_drill.push(added)
       4 => lesson.unfamiliar.push(added)
       else => lesson.familiar.push(added)
     }
@@ -67,7 +67,7 @@ pub fn sparse_lesson(seed: Int) -> Lesson {
     end = if rng.below(3) == 0 { start } else { rng.below(position_count) }
     added = move(id, numbered(start), numbered(end))
     match rng.below(6) {
-      0 | 1 => lesson.requested.push(added)
+      0 | 1 => lesson.to_drill.push(added)
       2 => lesson.familiar.push(added)
       else => lesson.unfamiliar.push(added)
     }
@@ -87,7 +87,7 @@ pub fn syllabus_lesson(seed: Int) -> Lesson {
     (start, end) = (rng.below(1 + rng.below(12)), rng.below(1 + rng.below(12)))
     added = move(id, numbered(start), numbered(end), lengths[rng.below(lengths.size)])
     match id % 6 {
-      0 | 3 => lesson.requested.push(added)
+      0 | 3 => lesson.to_drill.push(added)
       1 => lesson.unfamiliar.push(added)
       else => lesson.familiar.push(added)
     }

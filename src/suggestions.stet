@@ -40,24 +40,28 @@ fn Suggestion.rank(self, help_count: Int) -> (Int, Int, Int, Bool, Int, Bool, In
 // reason.
 data Missing { stuck: Int, left_out: Int }
 
-fn Missing.of(coverage: Coverage, excluded: [Move]) -> Missing {
+// What would be missing if these were the familiar moves.
+fn Missing.of(lesson: Lesson, familiar: [Move]) -> Missing {
+  require lesson.to_drill.size + familiar.size <= max_moves
+
+  coverage = Coverage.of(lesson.to_drill, familiar)
   Missing {
     stuck: coverage.left_out.count(entry => entry.reason is :no_way_back),
-    left_out: coverage.left_out.size + excluded.size,
+    left_out: coverage.left_out.size + lesson.excluded.size,
   }
 }
 
 // What would be missing once the class had learned this move.
 fn missing_after(lesson: Lesson, move: Move) -> Missing {
-  require lesson.requested.size + lesson.familiar.size < max_moves
-  proved require every other in lesson.requested + lesson.familiar + [move] {
+  require lesson.to_drill.size + lesson.familiar.size < max_moves
+  proved require every other in lesson.to_drill + lesson.familiar + [move] {
     not lesson.excluded.has(other)
   }
 
-  claim result.stuck == stuck_count(lesson.requested + lesson.familiar + [move], lesson.requested)
+  claim result.stuck == stuck_count(lesson.to_drill + lesson.familiar + [move], lesson.to_drill)
   claim result.left_out
     == drills.plan(Lesson {
-      requested: lesson.requested,
+      to_drill: lesson.to_drill,
       familiar: lesson.familiar + [move],
       unfamiliar: [],
       excluded: lesson.excluded,
@@ -65,20 +69,13 @@ fn missing_after(lesson: Lesson, move: Move) -> Missing {
 
   claim never panics
 
-  taught = Lesson {
-    requested: copy lesson.requested,
-    familiar: (copy lesson.familiar) + [move],
-    unfamiliar: [],
-    excluded: [],
-  }
-
-  Missing.of(Coverage.of(taught), lesson.excluded)
+  Missing.of(lesson, (copy lesson.familiar) + [move])
 }
 
 // `new_to` gives the attendees who haven't learned a move. A tie goes to the earliest move.
 pub fn suggest(lesson: Lesson, new_to: pure fn(Move) -> List<Int>) -> Suggestion? {
-  require lesson.requested.size + lesson.familiar.size + lesson.unfamiliar.size <= max_moves
-  spec known = lesson.requested + lesson.familiar
+  require lesson.to_drill.size + lesson.familiar.size + lesson.unfamiliar.size <= max_moves
+  spec known = lesson.to_drill + lesson.familiar
   proved require every move in known + lesson.unfamiliar { not lesson.excluded.has(move) }
 
   claim (result is none) == lesson.unfamiliar.is_empty()
@@ -87,8 +84,8 @@ pub fn suggest(lesson: Lesson, new_to: pure fn(Move) -> List<Int>) -> Suggestion
   // No other move would leave fewer of the requested moves stuck.
   claim if result is some(best) {
     every move in lesson.unfamiliar {
-      stuck_count(known + [best.move], lesson.requested)
-        <= stuck_count(known + [move], lesson.requested)
+      stuck_count(known + [best.move], lesson.to_drill)
+        <= stuck_count(known + [move], lesson.to_drill)
     }
   }
 
@@ -96,7 +93,7 @@ pub fn suggest(lesson: Lesson, new_to: pure fn(Move) -> List<Int>) -> Suggestion
   claim if result is some(best) {
     best.left_out.after == missing_after(lesson, best.move).left_out
       and every move in lesson.unfamiliar {
-        if stuck_count(known + [move], lesson.requested) == best.no_way_back.after {
+        if stuck_count(known + [move], lesson.to_drill) == best.no_way_back.after {
           best.left_out.after <= missing_after(lesson, move).left_out
         }
       }
@@ -104,8 +101,8 @@ pub fn suggest(lesson: Lesson, new_to: pure fn(Move) -> List<Int>) -> Suggestion
 
   // Its counts of stuck moves are true.
   claim if result is some(best) {
-    best.no_way_back.before == stuck_count(known, lesson.requested)
-      and best.no_way_back.after == stuck_count(known + [best.move], lesson.requested)
+    best.no_way_back.before == stuck_count(known, lesson.to_drill)
+      and best.no_way_back.after == stuck_count(known + [best.move], lesson.to_drill)
   }
 
   // What it says of the move's start and end is true.
@@ -116,7 +113,7 @@ pub fn suggest(lesson: Lesson, new_to: pure fn(Move) -> List<Int>) -> Suggestion
   }
 
   danceable = lesson.danceable()
-  before = Missing.of(Coverage.of(lesson), lesson.excluded)
+  before = Missing.of(lesson, lesson.familiar)
   dead_end_count = dead_ends.find(danceable).size
 
   options = lesson.unfamiliar.map(move => {

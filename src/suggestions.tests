@@ -49,7 +49,7 @@ test "a tie goes to the move that fewest have to learn, and then to the earliest
 
 // How many moves the drill leaves out as stuck, and how many in all.
 fn left_out_after_teaching(lesson: Lesson, taught: [Move]) -> (Int, Int) {
-  left_out = drills.plan(lesson_of(lesson.requested, lesson.familiar + taught)).left_out
+  left_out = drills.plan(lesson_of(lesson.to_drill, lesson.familiar + taught)).left_out
   (left_out.count(entry => entry.reason is :no_way_back), left_out.size)
 }
 
@@ -64,7 +64,7 @@ test "teaching the suggestion does what it says, and no other move would do more
 
 // The limit is high enough that a move is only missing if it has no way back.
 fn missing_from_practice(lesson: Lesson, taught: [Move]) -> Int {
-  practice = practices.plan(lesson_of(lesson.requested, lesson.familiar + taught), 64, _ => 1)
+  practice = practices.plan(lesson_of(lesson.to_drill, lesson.familiar + taught), 64, _ => 1)
   expect practice.left_out.all(entry => entry.reason is :no_way_back)
   practice.left_out.size
 }
@@ -79,7 +79,7 @@ test "no other move would bring more into the practice than the suggestion does"
 // The one requested move is stuck, so nothing else can have a better claim to be taught.
 test "a class that follows the suggestions frees its stuck move in the fewest lessons" {
   drawn = sparse_lesson(each(0..1000))
-  stuck = model.stuck_moves(drawn.requested, drawn.familiar).first() else return
+  stuck = model.stuck_moves(drawn.to_drill, drawn.familiar).first() else return
   var lesson = lesson_of([stuck], drawn.familiar, drawn.unfamiliar)
   for _ in 0..(model.fewest_to_learn(lesson, stuck.end, stuck.start) else return) {
     best = suggest(lesson, learners) else panic("there's a way back to learn")
@@ -111,17 +111,17 @@ fn learners(option: Move) -> List<Int> { List.filled_by(1 + option.id.value % 3,
 
 fn expect_plain_suggestion(lesson: Lesson) {
   plain = model.next_move(lesson, option => learners(option).size)
-  in_drill = model.best_loop(lesson.requested, lesson.familiar)
-  dead_end_count = model.dead_ends_of(lesson.requested + lesson.familiar).size
+  in_drill = model.best_loop(lesson.to_drill, lesson.familiar)
+  dead_end_count = model.dead_ends_of(lesson.to_drill + lesson.familiar).size
   expect suggest(lesson, learners) == plain.map(best => Suggestion {
     move: best.move,
     new_to: learners(best.move),
     no_way_back: Change {
-      before: model.stuck_moves(lesson.requested, lesson.familiar).size,
+      before: model.stuck_moves(lesson.to_drill, lesson.familiar).size,
       after: best.stuck,
     },
     left_out: Change {
-      before: (lesson.requested + lesson.excluded).size - in_drill.size,
+      before: (lesson.to_drill + lesson.excluded).size - in_drill.size,
       after: best.left_out,
     },
     dead_ends: Change { before: dead_end_count, after: best.dead_ends },

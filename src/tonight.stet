@@ -117,7 +117,7 @@ fn load_class(
 data Request is Json { move_id: MoveId, shaky_for: List<Int>, new_to: List<Int> }
 
 fn Class.requests(self, lesson: Lesson) -> List<Request> {
-  (lesson.requested + lesson.excluded).sorted_by(move => move.id.value).map(move => {
+  lesson.requested().map(move => {
     marked = @marks_on(move)
     Request { move_id: move.id, shaky_for: marked.shaky_for, new_to: marked.new_to(@attendees) }
   })

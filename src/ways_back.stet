@@ -7,7 +7,7 @@ import ./lessons { Lesson }
 
 // For each unfamiliar move that's on an easiest way back, returns for how many stuck moves it is.
 pub fn help_counts(lesson: Lesson) -> Map<MoveId, Int> {
-  require lesson.requested.size + lesson.familiar.size + lesson.unfamiliar.size <= max_moves
+  require lesson.to_drill.size + lesson.familiar.size + lesson.unfamiliar.size <= max_moves
 
   danceable = lesson.danceable()
   floor = Floor.of((copy danceable) + lesson.unfamiliar)
@@ -17,7 +17,7 @@ pub fn help_counts(lesson: Lesson) -> Map<MoveId, Int> {
   back = forward.reversed()
 
   var counts = Map<MoveId, Int>()
-  for (start, end) in floor.edges[..lesson.requested.size] {
+  for (start, end) in floor.edges[..lesson.to_drill.size] {
     from_end = forward.shortest_paths([end], costs)
     fewest = from_end.cost(start) else continue
     if fewest == 0 { continue }  // It isn't stuck.

@@ -26,7 +26,7 @@ proof fn fits_no_loop(moves: [Move], entry: LeftOut, run: [Move], max_phrases: I
 }
 
 proof fn is_never_danced(lesson: Lesson, entry: LeftOut, drill: ShortDrill, max_phrases: Int) {
-  spec moves = lesson.requested + lesson.familiar
+  spec moves = lesson.to_drill + lesson.familiar
 
   require is_ruled_out(moves, entry, max_phrases), is_sound(lesson, drill, max_phrases)
 

@@ -100,7 +100,7 @@ fn PlainSchool.expect_plans(
     if excluded.has(move) {
       if requested.has(move) { lesson.excluded.push(move) }
     } else if requested.has(move) {
-      lesson.requested.push(move)
+      lesson.to_drill.push(move)
     } else if @at_level("known", attendees, move) == attendees {
       lesson.familiar.push(move)
     } else {
@@ -131,7 +131,7 @@ fn PlainSchool.expect_plans(
 
   found = admin().get("/dead-ends?{query}")
   positions = List.filled_by(found.int_at("items.size"), i => found.json_at("items.{i}.position"))
-  plain = model.dead_ends_of(lesson.requested + lesson.familiar)
+  plain = model.dead_ends_of(lesson.to_drill + lesson.familiar)
   expect positions.sorted() == plain.keys().map(position => json.encode(position)).sorted()
 
   suggestion = suggestions.suggest(lesson, move => @at_level("none", attendees, move))
