@@ -1,10 +1,11 @@
-// Builds tonight's drill. The claims on `plan` are rules 1 to 4 of NOTES.md.
+// Says what a drill is, and builds the one that /drill gives. The claims on `plan` are rules 1 to 4
+// of NOTES.md.
 part proofs/drills
 
 import json { Json }
 import ./coverage { Coverage, LeftOut, is_true }
 import ./dance { Move, max_moves, phrase_beats }
-import ./joins { Joiner, beats_of, is_walk }
+import ./joins { Joiner, beats_of, is_walk, is_whole_loop }
 import ./lessons { Lesson }
 import ./runs { Run, is_loop, is_turn, share_loop }
 import ./turns { is_aligned }
@@ -14,10 +15,30 @@ pub type Purpose = practice | link
 // The move begins on this count of this phrase. Both start from 1.
 pub data Step is Json { phrase: Int, count: Int, purpose: Purpose, move: Move }
 
-// There are no steps if none of the requested moves can be looped.
-pub data Drill is Json { beats: Int, phrases: Int, steps: List<Step>, left_out: List<LeftOut> }
+pub data Drill is Json { beats: Int, phrases: Int, steps: List<Step> }
 
-pub spec fn is_allowed(lesson: Lesson, step: Step) -> Bool {
+// The drill has no steps if none of the requested moves can be looped.
+pub data Plan { drill: Drill, left_out: List<LeftOut> }
+
+// Whether the class can dance the drill just as it's written. This is rules 1 and 4 of NOTES.md.
+pub spec fn is_sound(lesson: Lesson, drill: Drill) -> Bool {
+  is_closed(drill.steps)
+    and drill.steps.sum(step => step.move.beats) == drill.beats
+    and drill.beats == 8 * drill.phrases
+    and are_timed(drill.steps)
+    and has_turns_on_one(drill.steps)
+    and every step in drill.steps { is_allowed(lesson, step) }
+}
+
+// Whether each move starts in the hold and on the foot where the last one ended, even as the loop
+// closes.
+spec fn is_closed(steps: [Step]) -> Bool {
+  (every i in 1..steps.size { steps[i].move.start == steps[i - 1].move.end })
+    and if steps.size > 0 { steps[0].move.start == steps[steps.size - 1].move.end }
+}
+
+// Whether the move is requested or familiar, as the step says.
+spec fn is_allowed(lesson: Lesson, step: Step) -> Bool {
   match step.purpose {
     :practice => lesson.to_drill.has(step.move)
     :link => lesson.familiar.has(step.move)
@@ -25,7 +46,7 @@ pub spec fn is_allowed(lesson: Lesson, step: Step) -> Bool {
 }
 
 // Whether each step begins just as the earlier ones are over.
-pub spec fn are_timed(steps: [Step]) -> Bool {
+spec fn are_timed(steps: [Step]) -> Bool {
   every i, step in steps {
     1 <= step.count <= 8
       and 8 * (step.phrase - 1) + step.count - 1 == steps[..i].sum(earlier => earlier.move.beats)
@@ -33,7 +54,7 @@ pub spec fn are_timed(steps: [Step]) -> Bool {
 }
 
 // Whether each turn begins on count 1, if any step begins there on count 1.
-pub spec fn has_turns_on_one(steps: [Step]) -> Bool {
+spec fn has_turns_on_one(steps: [Step]) -> Bool {
   every turn in steps {
     every other in steps {
       if is_turn(turn.move) and other.move.start == turn.move.start and other.count == 1 {
@@ -43,40 +64,22 @@ pub spec fn has_turns_on_one(steps: [Step]) -> Bool {
   }
 }
 
-pub fn plan(lesson: Lesson) -> Drill {
+pub spec fn Drill.has(self, move: Move) -> Bool { @steps.any(step => step.move == move) }
+
+pub fn plan(lesson: Lesson) -> Plan {
   require lesson.to_drill.size + lesson.familiar.size <= max_moves
   spec moves = lesson.to_drill + lesson.familiar
   proved require every move in lesson.excluded { not moves.has(move) }
 
-  // Each move starts in the hold and on the foot where the last one ended, even as the loop closes.
-  claim every i in 1..result.steps.size {
-    result.steps[i].move.start == result.steps[i - 1].move.end
-  }
-
-  claim if result.steps.size > 0 {
-    result.steps[0].move.start == result.steps[result.steps.size - 1].move.end
-  }
-
-  // The drill is as long as it says, which is a whole number of eight-beat phrases.
-  claim result.steps.sum(step => step.move.beats) == result.beats
-  claim result.beats == 8 * result.phrases
-
-  // Each step's phrase and count are right.
-  claim are_timed(result.steps)
-
-  // No turn is danced across two phrases for no reason.
-  claim has_turns_on_one(result.steps)
+  claim is_sound(lesson, result.drill)
 
   // A requested move is either danced or listed, and never both.
   claim every move in lesson.requested() {
-    result.steps.any(step => step.move == move) != result.left_out.any(entry => entry.move == move)
+    result.drill.has(move) != result.left_out.any(entry => entry.move == move)
   }
 
   // An excluded move is never danced.
-  claim every step in result.steps { not lesson.excluded.has(step.move) }
-
-  // Nobody is led into a move that's neither requested nor familiar.
-  claim every step in result.steps { is_allowed(lesson, step) }
+  claim every step in result.drill.steps { not lesson.excluded.has(step.move) }
 
   // Only requested moves are listed. Each reason is true, and no loop joins that move to the drill
   // unless it's excluded.
@@ -87,7 +90,7 @@ pub fn plan(lesson: Lesson) -> Drill {
       lesson.to_drill.has(entry.move)
         and entry.reason is :no_way_back | :separate_loop
         and is_true(moves, entry)
-        and every step in result.steps { not share_loop(moves, step.move, entry.move) }
+        and every step in result.drill.steps { not share_loop(moves, step.move, entry.move) }
     }
   }
 
@@ -95,7 +98,7 @@ pub fn plan(lesson: Lesson) -> Drill {
   claim every other: Run {
     if is_loop(moves, other.moves) {
       lesson.to_drill.count(move => other.moves.has(move))
-        <= lesson.to_drill.count(move => result.steps.any(step => step.move == move))
+        <= lesson.to_drill.count(move => result.drill.has(move))
     }
   }
 
@@ -105,13 +108,12 @@ pub fn plan(lesson: Lesson) -> Drill {
 
   Coverage { connected, left_out } = Coverage.of(lesson.to_drill, lesson.familiar)
   walk = walk_through(lesson, connected)
-  steps = steps_of(lesson, walk)
-  beats = steps.sum(step => Int(step.move.beats))
+  drill = Drill.of(lesson, walk)
 
-  prove every move in connected { steps.any(step => step.move == move) }
+  prove every move in connected { drill.has(move) }
 
   prove every entry in left_out {
-    every i, step in steps {
+    every i, step in drill.steps {
       not share_loop(moves, step.move, entry.move) and step.move != entry.move
     }
   } by {
@@ -119,14 +121,9 @@ pub fn plan(lesson: Lesson) -> Drill {
   }
 
   prove lesson.to_drill.count(move => connected.has(move))
-    == lesson.to_drill.count(move => steps.any(step => step.move == move))
+    == lesson.to_drill.count(move => drill.has(move))
 
-  Drill {
-    beats,
-    phrases: beats / phrase_beats,
-    steps,
-    left_out: coverage.with_excluded(lesson, left_out),
-  }
+  Plan { drill, left_out: coverage.with_excluded(lesson, left_out) }
 }
 
 // Returns the drill's loop through these requested moves, as indexes into the danceable ones.
@@ -162,7 +159,19 @@ pub fn walk_through(lesson: Lesson, connected: [Move]) -> List<Int> {
 }
 
 // `walk` has indexes into the lesson's danceable moves.
-pub fn steps_of(lesson: Lesson, walk: [Int]) -> List<Step> {
+pub fn Drill.of(lesson: Lesson, walk: [Int]) -> Drill {
+  spec moves = lesson.to_drill + lesson.familiar
+  proved require walk.is_empty() or is_whole_loop(moves, walk), is_aligned(moves, walk)
+  claim is_sound(lesson, result), result.beats == beats_of(moves, walk)
+  claim result.steps.size == walk.size,
+    every i, step in result.steps { step.move == moves[walk[i]] }
+
+  steps = steps_of(lesson, walk)
+  beats = steps.sum(step => Int(step.move.beats))
+  Drill { beats, phrases: beats / phrase_beats, steps }
+}
+
+fn steps_of(lesson: Lesson, walk: [Int]) -> List<Step> {
   spec all = lesson.to_drill + lesson.familiar
   proved require every index in walk { 0 <= index < all.size }
   claim result.size == walk.size, every i, step in result { step.move == all[walk[i]] }

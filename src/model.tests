@@ -1,6 +1,7 @@
 // Slow, plain versions of the rules in NOTES.md, for the other tests to compare with. They mustn't
 // call the code that they check.
 import ./dance { Move, Position }
+import ./drills { Drill }
 import ./lessons { Lesson }
 
 // Everywhere that some run of these moves, which may be empty, leads to.
@@ -116,6 +117,39 @@ pub fn next_move(lesson: Lesson, learner_count: fn(Move) -> Int) -> Prospect? {
   options.min_by(option => option.move.id.value)
 }
 
+// How many times a loop repeats a requested move, and then its beats. Less is better.
+pub type Effort = (Int, Int)
+
+// `to_do` has the ids of the wanted moves that haven't been danced yet.
+data Stage { position: Position, offset: Int, to_do: List<Int> }
+
+// Finds the best loop through these moves, by trying every move from every state until none helps.
+pub fn least_effort(lesson: Lesson, wanted: [Move]) -> Effort {
+  home = wanted[0].start
+  start = Stage { position: home, offset: 0, to_do: wanted.map(move => move.id.value) }
+  var best: Map<Stage, Effort> = Map.of_pairs([(start, (0, 0))]), due = Deque<Stage>()
+  due.push_back(start)
+  while due.pop_front() is some(now) {
+    (repeats, beats) = best.get(now) else panic("it was reached")
+    for step in lesson.to_drill + lesson.familiar {
+      if step.start != now.position { continue }
+      is_repeat = lesson.to_drill.has(step) and not now.to_do.has(step.id.value)
+      effort = (if is_repeat { repeats + 1 } else { repeats }, beats + step.beats)
+      then = Stage {
+        position: step.end,
+        offset: (now.offset + step.beats) % 8,
+        to_do: now.to_do.filter(id => id != step.id.value),
+      }
+
+      if best.get(then) is some(known) and known <= effort { continue }
+      best[then] = effort
+      due.push_back(then)
+    }
+  }
+
+  best.get(Stage { position: home, offset: 0, to_do: [] }) else panic("they share a loop")
+}
+
 // The fewest phrases of any loop that holds this move. It goes on a beat at a time, noting where
 // the class could be on each.
 pub fn fewest_phrases(moves: [Move], move: Move) -> Int? {
@@ -188,6 +222,26 @@ pub fn least_practice(lesson: Lesson, max_phrases: Int) -> (Int, Int) {
   }
 
   best.get(wanted) else panic("each of them is in a loop")
+}
+
+pub fn moves_of(drill: Drill) -> List<Move> { drill.steps.map(step => step.move) }
+
+// What has to hold of any drill, whether it's from /drill or from a practice.
+pub fn expect_sound(lesson: Lesson, drill: Drill) {
+  moves = moves_of(drill)
+  expect moves.first() == lesson.to_drill.first_where(wanted => moves.has(wanted))
+  expect stray_turns(moves).is_empty()
+
+  var beats = 0
+  for i, step in drill.steps {
+    allowed = if step.purpose is :practice { lesson.to_drill } else { lesson.familiar }
+    expect allowed.has(step.move)
+    expect step.move.end == moves[(i + 1) % moves.size].start
+    expect (step.phrase, step.count) == (beats / 8 + 1, beats % 8 + 1)
+    beats += step.move.beats
+  }
+
+  expect beats == drill.beats and beats == 8 * drill.phrases
 }
 
 // The moves of a drill that last whole phrases and end where they start, and that begin off count 1

@@ -4,7 +4,7 @@ part proofs/practices
 import json { Json }
 import ./coverage { Coverage, LeftOut, is_true }
 import ./dance { Move, max_moves, phrase_beats }
-import ./drills { Step, are_timed, has_turns_on_one, is_allowed }
+import ./drills { Drill, is_sound }
 import ./joins { Joiner, beats_of }
 import ./lessons { Lesson }
 import ./loops { Loop, all_fit, any_has, fits }
@@ -13,26 +13,15 @@ import ./turns
 
 pub type MaxPhrases = Int where 1 <= it <= 64
 
-pub data ShortDrill is Json { beats: Int, phrases: Int, steps: List<Step> }
-pub data Practice is Json { drills: List<ShortDrill>, left_out: List<LeftOut> }
+pub data Practice is Json { drills: List<Drill>, left_out: List<LeftOut> }
 
-// Whether the drill closes, is as long as it says, which is whole phrases within the limit, and has
-// only requested and familiar moves.
-spec fn is_sound(lesson: Lesson, drill: ShortDrill, max_phrases: Int) -> Bool {
-  drill.steps.size > 0
-    and (every i in 1..drill.steps.size {
-      drill.steps[i].move.start == drill.steps[i - 1].move.end
-    })
-    and drill.steps[0].move.start == drill.steps[drill.steps.size - 1].move.end
-    and drill.steps.sum(step => step.move.beats) == drill.beats
-    and drill.beats == 8 * drill.phrases
-    and drill.phrases <= max_phrases
-    and are_timed(drill.steps)
-    and every step in drill.steps { is_allowed(lesson, step) }
+// Whether the drill is sound, and has steps, and is within the limit.
+spec fn is_short_drill(lesson: Lesson, drill: Drill, max_phrases: Int) -> Bool {
+  is_sound(lesson, drill) and drill.steps.size > 0 and drill.phrases <= max_phrases
 }
 
-spec fn is_drilled(planned: [ShortDrill], move: Move) -> Bool {
-  any drill in planned { drill.steps.any(step => step.move == move) }
+spec fn is_drilled(planned: [Drill], move: Move) -> Bool {
+  any drill in planned { drill.has(move) }
 }
 
 // Whether the reason is true, and keeps the move out of any drill within the limit.
@@ -50,8 +39,7 @@ pub fn plan(lesson: Lesson, max_phrases: MaxPhrases, mark_count: pure fn(Move) -
   spec moves = lesson.to_drill + lesson.familiar
   proved require every move in lesson.excluded { not moves.has(move) }
 
-  claim every drill in result.drills { is_sound(lesson, drill, max_phrases) }
-  claim every drill in result.drills { has_turns_on_one(drill.steps) }
+  claim every drill in result.drills { is_short_drill(lesson, drill, max_phrases) }
 
   // A requested move is either danced or listed, and never both.
   claim every move in lesson.requested() {
@@ -92,7 +80,7 @@ pub fn plan(lesson: Lesson, max_phrases: MaxPhrases, mark_count: pure fn(Move) -
   }
 
   prove every entry in left_out {
-    every drill in planned { not drill.steps.any(step => step.move == entry.move) }
+    every drill in planned { not drill.has(entry.move) }
   } by {
     is_never_danced(lesson, entry, drill, max_phrases)
   }
@@ -223,11 +211,10 @@ fn drills_of(
   joiner: Joiner,
   walks: [Loop],
   max_phrases: MaxPhrases,
-) -> List<ShortDrill> {
+) -> List<Drill> {
   spec moves = lesson.to_drill + lesson.familiar
   proved require identical(joiner.floor.moves, moves), all_fit(moves, walks, 8 * max_phrases)
-  claim every drill in result { is_sound(lesson, drill, max_phrases) }
-  claim every drill in result { has_turns_on_one(drill.steps) }
+  claim every drill in result { is_short_drill(lesson, drill, max_phrases) }
   claim every index, move in moves {
     if any_has(walks, index) { is_drilled(result, move) }
   }
@@ -237,15 +224,13 @@ fn drills_of(
 
 // The drill begins with the loop's earliest recorded requested move. That settles which steps are
 // on count 1, so the turns are placed after it.
-fn drill_of(lesson: Lesson, joiner: Joiner, walk: [Int]) -> ShortDrill {
+fn drill_of(lesson: Lesson, joiner: Joiner, walk: [Int]) -> Drill {
   spec moves = lesson.to_drill + lesson.familiar
   proved require identical(joiner.floor.moves, moves), joins.is_whole_loop(moves, walk)
-  claim is_sound(lesson, result, beats_of(moves, walk) / 8), has_turns_on_one(result.steps)
-  claim every index in walk { result.steps.any(step => step.move == moves[index]) }
+  claim is_short_drill(lesson, result, beats_of(moves, walk) / 8)
+  claim every index in walk { result.has(moves[index]) }
 
   first = walk.find_min_by(move => move) else panic("a loop has a move")
   proof loops.rotation_is_loop(moves, walk, first)
-  steps = drills.steps_of(lesson, turns.aligned(joiner, loops.rotated(walk, first)))
-  beats = steps.sum(step => Int(step.move.beats))
-  ShortDrill { beats, phrases: beats / phrase_beats, steps }
+  Drill.of(lesson, turns.aligned(joiner, loops.rotated(walk, first)))
 }

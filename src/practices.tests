@@ -1,7 +1,5 @@
-import ./model
+import ./model { moves_of }
 import ./samples { ids, large_lesson, lesson_of, move, random_lesson, syllabus_lesson }
-
-fn ShortDrill.moves(self) -> List<Move> { @steps.map(step => step.move) }
 
 // Some moves have no marks, as when the query includes them.
 fn marks_on(wanted: Move) -> Int { wanted.id.value % 3 }
@@ -10,7 +8,7 @@ fn planned(lesson: Lesson, max_phrases: MaxPhrases) -> Practice {
   plan(lesson, max_phrases, marks_on)
 }
 
-fn Practice.ids(self) -> List<List<Int>> { @drills.map(drill => ids(drill.moves())) }
+fn Practice.ids(self) -> List<List<Int>> { @drills.map(drill => ids(moves_of(drill))) }
 
 test "with nothing that can be drilled, there are no drills" {
   expect planned(lesson_of([], [move(1, "a", "a")]), 8) == Practice { drills: [], left_out: [] }
@@ -29,27 +27,9 @@ test "a move is repeated if that saves a phrase, whether or not a familiar run w
   expect planned(lesson, 3).ids() == [[1, 1]] and planned(lesson, 2).ids() == [[1, 1]]
 }
 
-fn expect_loop(lesson: Lesson, drill: ShortDrill, max_phrases: Int) {
-  moves = drill.moves()
-  expect moves.first() == lesson.to_drill.first_where(wanted => moves.has(wanted))
-  expect model.stray_turns(moves).is_empty()
-
-  var beats = 0
-  for i, step in drill.steps {
-    expect step.move.end == moves[(i + 1) % moves.size].start
-    expect (step.phrase, step.count) == (beats / 8 + 1, beats % 8 + 1)
-    expect (if step.purpose is :practice { lesson.to_drill } else { lesson.familiar }).has(
-      step.move
-    )
-    beats += step.move.beats
-  }
-
-  expect beats == drill.beats and beats == 8 * drill.phrases and 0 < drill.phrases <= max_phrases
-}
-
 // The requested moves that are in this drill and no other.
-fn Practice.own_moves(self, lesson: Lesson, drill: ShortDrill) -> List<Move> {
-  lesson.to_drill.filter(wanted => @drills.filter(other => other.moves().has(wanted)) == [drill])
+fn Practice.own_moves(self, lesson: Lesson, drill: Drill) -> List<Move> {
+  lesson.to_drill.filter(wanted => @drills.filter(other => moves_of(other).has(wanted)) == [drill])
 }
 
 fn expect_most_needed_first(lesson: Lesson, practice: Practice) {
@@ -57,21 +37,22 @@ fn expect_most_needed_first(lesson: Lesson, practice: Practice) {
   var undrilled = copy lesson.to_drill
   for i, drill in practice.drills {
     needs = practice.drills.map(other => {
-      undrilled.filter(wanted => other.moves().has(wanted)).sum(wanted => marks_on(wanted))
+      undrilled.filter(wanted => moves_of(other).has(wanted)).sum(wanted => marks_on(wanted))
     })
 
     for later in i + 1..needs.size {
       expect needs[i] > needs[later] or (needs[i] == needs[later] and own_ids[i] < own_ids[later])
     }
 
-    undrilled.retain(wanted => not drill.moves().has(wanted))
+    undrilled.retain(wanted => not moves_of(drill).has(wanted))
   }
 }
 
 fn expect_practice(lesson: Lesson, max_phrases: MaxPhrases) {
   practice = planned(lesson, max_phrases)
   for drill in practice.drills {
-    expect_loop(lesson, drill, max_phrases)
+    model.expect_sound(lesson, drill)
+    expect 0 < drill.phrases <= max_phrases
     expect not practice.own_moves(lesson, drill).is_empty()
   }
 
@@ -84,7 +65,7 @@ fn expect_practice(lesson: Lesson, max_phrases: MaxPhrases) {
 
   expect_most_needed_first(lesson, practice)
 
-  danced = practice.drills.flat_map(drill => drill.moves())
+  danced = practice.drills.flat_map(drill => moves_of(drill))
   missing = lesson.to_drill.filter(wanted => not danced.has(wanted))
   expect practice.left_out.map(entry => entry.move) == missing
   for entry in practice.left_out {
@@ -96,14 +77,14 @@ fn expect_practice(lesson: Lesson, max_phrases: MaxPhrases) {
     }
   }
 
-  whole = drills.plan(lesson)
+  whole = drills.plan(lesson).drill
   if 0 < whole.phrases <= max_phrases { expect_no_worse(lesson, practice, whole) }
 }
 
 // One drill has all of the loop's requested moves, and is that loop or a shorter one.
-fn expect_no_worse(lesson: Lesson, practice: Practice, whole: drills.Drill) {
+fn expect_no_worse(lesson: Lesson, practice: Practice, whole: Drill) {
   wanted = lesson.to_drill.filter(one => whole.steps.any(step => step.move == one))
-  drill = practice.drills.first_where(other => wanted.all(one => other.moves().has(one)))
+  drill = practice.drills.first_where(other => wanted.all(one => moves_of(other).has(one)))
     else panic("no drill has all of the loop's requested moves")
   expect drill.steps == whole.steps or drill.phrases < whole.phrases
   if wanted is [only] {

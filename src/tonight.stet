@@ -12,11 +12,11 @@ import ./access { Asker, Teacher }
 import ./coverage { LeftOut }
 import ./dance { Move, MoveId, Position }
 import ./dead_ends
-import ./drills { Drill }
+import ./drills { Drill, Plan }
 import ./lessons { Choices, Lesson, MarkedMove }
 import ./marks
 import ./moves
-import ./practices { MaxPhrases, Practice, ShortDrill }
+import ./practices { MaxPhrases, Practice }
 import ./suggestions { Suggestion }
 
 pub fn add_routes(edit router: http.Router<Text>) {
@@ -123,7 +123,11 @@ fn Class.requests(self, lesson: Lesson) -> List<Request> {
   })
 }
 
-data DrillReply is Json { drill: format.Flat<Drill>, requested: List<Request> }
+data DrillReply is Json {
+  drill: format.Flat<Drill>,
+  left_out: List<LeftOut>,
+  requested: List<Request>,
+}
 
 fn show_drill(
   teacher: Teacher,
@@ -136,7 +140,8 @@ fn show_drill(
   body = request.compute(() => {
     lesson = class.lesson()
     requested = class.requests(lesson)
-    json.encode(DrillReply { drill: format.Flat(drills.plan(lesson)), requested })
+    Plan { drill, left_out } = drills.plan(lesson)
+    json.encode(DrillReply { drill: format.Flat(drill), left_out, requested })
   })
 
   http.json(200, body)
@@ -145,11 +150,7 @@ fn show_drill(
 data PracticeQuery is http.Query { max_phrases: MaxPhrases = 8 }
 
 // A drill, with the attendees to watch during any of its moves.
-data WatchedDrill is Json {
-  drill: format.Flat<ShortDrill>,
-  shaky_for: List<Int>,
-  new_to: List<Int>,
-}
+data WatchedDrill is Json { drill: format.Flat<Drill>, shaky_for: List<Int>, new_to: List<Int> }
 
 data PracticeReply is Json {
   drills: List<WatchedDrill>,
@@ -158,7 +159,7 @@ data PracticeReply is Json {
 }
 
 // Everyone knows the familiar moves, so only the requested ones have anyone to watch.
-fn watched(take drill: ShortDrill, requested: [Request]) -> WatchedDrill {
+fn watched(take drill: Drill, requested: [Request]) -> WatchedDrill {
   danced = Set.of(drill.steps.map(step => step.move.id))
   var shaky_for = Set<Int>(), new_to = Set<Int>()
   for request in requested {

@@ -25,12 +25,12 @@ proof fn fits_no_loop(moves: [Move], entry: LeftOut, run: [Move], max_phrases: I
   }
 }
 
-proof fn is_never_danced(lesson: Lesson, entry: LeftOut, drill: ShortDrill, max_phrases: Int) {
+proof fn is_never_danced(lesson: Lesson, entry: LeftOut, drill: Drill, max_phrases: Int) {
   spec moves = lesson.to_drill + lesson.familiar
 
-  require is_ruled_out(moves, entry, max_phrases), is_sound(lesson, drill, max_phrases)
+  require is_ruled_out(moves, entry, max_phrases), is_short_drill(lesson, drill, max_phrases)
 
-  claim not drill.steps.any(step => step.move == entry.move)
+  claim not drill.has(entry.move)
 
   run = drill.steps.map(step => step.move)
   prove runs.is_loop(moves, run)

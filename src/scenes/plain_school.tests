@@ -109,7 +109,9 @@ fn PlainSchool.expect_plans(
   }
 
   drill = admin().get("/drill?{query}")
-  expect json.decode<drills.Drill>(drill.body) == drills.plan(lesson)
+  plan = drills.plan(lesson)
+  expect json.decode<drills.Drill>(drill.body) == plan.drill
+  expect drill.json_at("left_out") == json.encode(plan.left_out)
   expect drill.int_at("requested.size") == requested.size
   for i, move in requested {
     expect drill.int_at("requested.{i}.move_id") == move.id.value
