@@ -5,7 +5,7 @@ part proofs/drills
 import json { Json }
 import ./coverage { Coverage, LeftOut, is_true }
 import ./dance { Move, max_moves, phrase_beats }
-import ./joins { Joiner, beats_of, is_walk, is_whole_loop }
+import ./joins { Joiner, Walk, beats_of, is_walk, is_whole_loop }
 import ./lessons { Lesson }
 import ./runs { Run, is_loop, is_turn, share_loop }
 import ./turns { is_aligned }
@@ -127,7 +127,7 @@ pub fn plan(lesson: Lesson) -> Plan {
 }
 
 // Returns the drill's loop through these requested moves, as indexes into the danceable ones.
-pub fn walk_through(lesson: Lesson, connected: [Move]) -> List<Int> {
+pub fn walk_through(lesson: Lesson, connected: [Move]) -> Walk {
   spec moves = lesson.to_drill + lesson.familiar
   proved require moves.size <= max_moves, connected.size <= max_moves
   proved require every a in connected {
@@ -152,7 +152,7 @@ pub fn walk_through(lesson: Lesson, connected: [Move]) -> List<Int> {
 
   indexes = connected.map(move => lesson.to_drill.find(move) else panic("it was requested"))
 
-  joiner = Joiner(lesson)
+  joiner = Joiner(lesson, :fewest_repeats)
   walk = turns.aligned(joiner, joiner.join(joiner.arrange(indexes)))
   prove every index in indexes { walk.has(index) }
   walk

@@ -10,6 +10,9 @@ import ./paths { Network, Paths, cost_of }
 import ./runs { Run, is_run, leads_to, length, needs_phrases }
 import ./tours { Distances }
 
+// Moves in the order that they're danced. A loop is a walk that ends where it starts.
+pub type Walk = List<Int>
+
 pub type Aim = fewest_repeats | fewest_beats
 
 // A run costs its beats. If the aim is the fewest repeats, it costs this much more for each
@@ -41,7 +44,7 @@ spec fn is_edge(floor: Floor, move: Int, offset: Int, edge: (Int, Int)) -> Bool 
     and edge.1 == floor.edges[move].1 * 8 + (offset + floor.moves[move].beats) % 8
 }
 
-pub fn Joiner.new(lesson: Lesson, aim: Aim = :fewest_repeats) -> Joiner {
+pub fn Joiner.new(lesson: Lesson, aim: Aim) -> Joiner {
   require lesson.to_drill.size + lesson.familiar.size <= max_moves
   claim identical(result.floor.moves, lesson.to_drill + lesson.familiar), result.aim == aim
   claim never panics
@@ -176,7 +179,7 @@ pub spec fn is_whole_loop(moves: [Move], walk: [Int]) -> Bool {
 }
 
 // Returns the cheapest loop of whole phrases that has these moves in this order.
-pub fn Joiner.join(self, order: [Int]) -> List<Int> {
+pub fn Joiner.join(self, order: [Int]) -> Walk {
   spec moves = @floor.moves
   proved require can_join(moves, order)
   claim result.first() == order.first(), every move in order { result.has(move) }
@@ -213,7 +216,7 @@ pub fn Joiner.join(self, order: [Int]) -> List<Int> {
   offsets = cheapest_offsets(costs)
 
   spec home = moves[order[0]].start
-  var walk = List<Int>()
+  var walk: Walk = []
   for i, from in order {
     invariant is_walk(moves, walk, home, if i < order.size { moves[order[i]].start } else { home })
     invariant beats_of(moves, walk) % 8 == offsets[..i].sum() % 8, walk.size <= i << 32
@@ -228,7 +231,7 @@ pub fn Joiner.join(self, order: [Int]) -> List<Int> {
 }
 
 // Returns the shortest loop of whole phrases that begins with this move, if it has a way back.
-pub fn Joiner.shortest_loop(self, move: Int) -> List<Int>? {
+pub fn Joiner.shortest_loop(self, move: Int) -> Walk? {
   spec moves = @floor.moves
   proved require @aim is :fewest_beats, 0 <= move < moves.size
   claim (result is none) == not leads_to(moves, moves[move].end, moves[move].start)
@@ -254,7 +257,7 @@ fn following(order: [Int], i: Int) -> Int {
 }
 
 // Returns the move `from`, and then the cheapest run that arrives at `to` with this offset.
-fn Joiner.leg(self, from: Int, runs: Paths, to: Int, offset: Int) -> List<Int> {
+fn Joiner.leg(self, from: Int, runs: Paths, to: Int, offset: Int) -> Walk {
   spec moves = @floor.moves
   proved require is_search_after(self, from, runs), 0 <= to < moves.size, 0 <= offset < 8
   proved require runs.reach(@floor.edges[to].0 * 8 + offset)
@@ -266,7 +269,7 @@ fn Joiner.leg(self, from: Int, runs: Paths, to: Int, offset: Int) -> List<Int> {
   }
 
   path = runs.edges_to(@node_before(to, offset))
-  var walk: List<Int> = [from]
+  var walk: Walk = [from]
   for done, edge in path {
     invariant walk.size == done + 1 and walk[0] == from and 0 <= walk[done] < moves.size
     invariant is_walk(moves, walk, moves[from].start, moves[walk[done]].end)

@@ -5,7 +5,11 @@ import ./samples { ids, large_lesson, lesson_of, move, random_lesson }
 fn joined(requested: [Move], familiar: [Move]) -> List<Int> {
   lesson = lesson_of(requested, familiar)
   moves = lesson.danceable()
-  ids(Joiner(lesson).join(List.filled_by(requested.size, i => i)).map(index => moves[index]))
+  ids(
+    Joiner(lesson, :fewest_repeats)
+      .join(List.filled_by(requested.size, i => i))
+      .map(index => moves[index])
+  )
 }
 
 test "moves that already fit need no others" {

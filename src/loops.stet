@@ -3,24 +3,22 @@
 part proofs/loops
 
 import ./dance { Move }
-import ./joins { Joiner, beats_of, is_whole_loop }
-
-pub type Loop = List<Int>
+import ./joins { Joiner, Walk, beats_of, is_whole_loop }
 
 pub spec fn fits(moves: [Move], walk: [Int], beat_limit: Int) -> Bool {
   is_whole_loop(moves, walk) and beats_of(moves, walk) <= beat_limit
 }
 
-pub spec fn all_fit(moves: [Move], loops: [Loop], beat_limit: Int) -> Bool {
-  every walk in loops { fits(moves, walk, beat_limit) }
+pub spec fn all_fit(moves: [Move], walks: [Walk], beat_limit: Int) -> Bool {
+  every walk in walks { fits(moves, walk, beat_limit) }
 }
 
-pub spec fn any_has(loops: [Loop], move: Int) -> Bool {
-  any walk in loops { walk.has(move) }
+pub spec fn any_has(walks: [Walk], move: Int) -> Bool {
+  any walk in walks { walk.has(move) }
 }
 
 // Returns the same loop, beginning at this step.
-pub fn rotated(walk: [Int], first: Int) -> Loop {
+pub fn rotated(walk: [Int], first: Int) -> Walk {
   require 0 <= first < walk.size
   claim result == walk[first..] + walk[..first]
   claim every move in walk { result.has(move) }
@@ -29,21 +27,21 @@ pub fn rotated(walk: [Int], first: Int) -> Loop {
 }
 
 // Returns the earliest requested move that's in this loop and in no other.
-pub fn own_move(loops: [Loop], at: Int, requested_count: Size) -> Int? {
-  require 0 <= at < loops.size
+pub fn own_move(walks: [Walk], at: Int, requested_count: Size) -> Int? {
+  require 0 <= at < walks.size
   claim if result is none {
     every move in 0..requested_count {
-      if loops[at].has(move) {
-        any i, other in loops { i != at and other.has(move) }
+      if walks[at].has(move) {
+        any i, other in walks { i != at and other.has(move) }
       }
     }
   }
 
   var is_elsewhere = List.filled(requested_count, false)
-  for i, other in loops {
+  for i, other in walks {
     invariant every move, is_set in is_elsewhere {
       if is_set {
-        any j, earlier in loops { j != at and earlier.has(move) }
+        any j, earlier in walks { j != at and earlier.has(move) }
       }
     }
 
@@ -53,25 +51,25 @@ pub fn own_move(loops: [Loop], at: Int, requested_count: Size) -> Int? {
     }
   }
 
-  loops[at].filter(move => move < requested_count and not is_elsewhere[move]).min()
+  walks[at].filter(move => move < requested_count and not is_elsewhere[move]).min()
 }
 
 // Drops loops, the last first, until each has a requested move of its own.
-pub fn without_spares(take loops: List<Loop>, requested_count: Size) -> List<Loop> {
-  claim every walk in result { (old loops).has(walk) }
+pub fn without_spares(take walks: List<Walk>, requested_count: Size) -> List<Walk> {
+  claim every walk in result { (old walks).has(walk) }
   claim every move in 0..requested_count {
-    if any_has(old loops, move) { any_has(result, move) }
+    if any_has(old walks, move) { any_has(result, move) }
   }
 
-  for at in reverse 0..loops.size {
-    if own_move(loops, at, requested_count) is none { _ = loops.remove(at) }
+  for at in reverse 0..walks.size {
+    if own_move(walks, at, requested_count) is none { _ = walks.remove(at) }
   }
 
-  loops
+  walks
 }
 
 // Returns one loop that dances both of these, if they meet in some position and fit the limit.
-fn spliced(joiner: Joiner, a: [Int], b: [Int], beat_limit: Int) -> Loop? {
+fn spliced(joiner: Joiner, a: [Int], b: [Int], beat_limit: Int) -> Walk? {
   spec moves = joiner.floor.moves
   proved require is_whole_loop(moves, a), is_whole_loop(moves, b)
   claim if result is some(both) {
@@ -97,24 +95,24 @@ fn spliced(joiner: Joiner, a: [Int], b: [Int], beat_limit: Int) -> Loop? {
 }
 
 // Splices loops together until no two can be.
-pub fn merged(joiner: Joiner, take loops: List<Loop>, beat_limit: Int) -> List<Loop> {
+pub fn merged(joiner: Joiner, take walks: List<Walk>, beat_limit: Int) -> List<Walk> {
   spec moves = joiner.floor.moves
-  proved require all_fit(moves, loops, beat_limit)
+  proved require all_fit(moves, walks, beat_limit)
   claim all_fit(moves, result, beat_limit)
   claim every move in 0..moves.size {
-    if any_has(old loops, move) { any_has(result, move) }
+    if any_has(old walks, move) { any_has(result, move) }
   }
 
-  var kept = List<Loop>()
-  while loops.pop() is some(next) {
-    invariant all_fit(moves, loops, beat_limit) and all_fit(moves, kept, beat_limit)
+  var kept = List<Walk>()
+  while walks.pop() is some(next) {
+    invariant all_fit(moves, walks, beat_limit) and all_fit(moves, kept, beat_limit)
     invariant every move in 0..moves.size {
-      if any_has(old loops, move) { any_has(loops, move) or any_has(kept, move) }
+      if any_has(old walks, move) { any_has(walks, move) or any_has(kept, move) }
     }
 
     if kept.find_where(other => spliced(joiner, next, other, beat_limit) is not none) is some(at) {
       // The longer loop goes round again, since it may meet one that neither part could join.
-      loops.push(spliced(joiner, next, kept.remove(at), beat_limit) else panic("it was just tried"))
+      walks.push(spliced(joiner, next, kept.remove(at), beat_limit) else panic("it was just tried"))
     } else {
       kept.push(next)
     }
@@ -124,23 +122,23 @@ pub fn merged(joiner: Joiner, take loops: List<Loop>, beat_limit: Int) -> List<L
 }
 
 // Puts the loops in order of need. `marks` has the number of shaky marks on each requested move.
-pub fn most_needed_first(loops: [Loop], take marks: List<Int>) -> List<Loop> {
-  claim every walk in result { loops.has(walk) }
-  claim every walk in loops { result.has(walk) }
+pub fn most_needed_first(walks: [Walk], take marks: List<Int>) -> List<Walk> {
+  claim every walk in result { walks.has(walk) }
+  claim every walk in walks { result.has(walk) }
 
   count = marks.size
-  var waiting = List.filled_by(loops.size, at => Waiting {
-    walk: loops[at],
-    requested: Set.of(loops[at].filter(move => move < count)).keys(),
-    own_move: own_move(loops, at, count) else panic("the spare loops were dropped"),
+  var waiting = List.filled_by(walks.size, at => Waiting {
+    walk: walks[at],
+    requested: Set.of(walks[at].filter(move => move < count)).keys(),
+    own_move: own_move(walks, at, count) else panic("the spare loops were dropped"),
   })
 
-  var ordered = List<Loop>()
+  var ordered = List<Walk>()
   while waiting.find_min_by(one => (-one.requested.sum(move => marks[move]), one.own_move))
       is some(at) {
-    invariant (every walk in ordered { loops.has(walk) })
-      and every one in waiting { loops.has(one.walk) }
-    invariant every walk in loops { ordered.has(walk) or waiting.any(one => one.walk == walk) }
+    invariant (every walk in ordered { walks.has(walk) })
+      and every one in waiting { walks.has(one.walk) }
+    invariant every walk in walks { ordered.has(walk) or waiting.any(one => one.walk == walk) }
 
     next = waiting.remove(at)
     for move in next.requested { marks[move] = 0 }
@@ -151,4 +149,4 @@ pub fn most_needed_first(loops: [Loop], take marks: List<Int>) -> List<Loop> {
 }
 
 // `requested` has each of the loop's requested moves once.
-data Waiting { walk: Loop, requested: List<Int>, own_move: Int }
+data Waiting { walk: Walk, requested: List<Int>, own_move: Int }

@@ -6,15 +6,16 @@ expect rotated([4, 1, 3], 1) == [1, 3, 4]
 expect without_spares([[0, 9], [0, 1], [2], [2]], 3) == [[0, 1], [2]]
 
 test "loops are spliced where they meet, for as long as they fit" {
-  joiner =
-    Joiner(lesson_of([move(0, "a", "b"), move(1, "b", "a"), move(2, "a", "a"), move(3, "b", "b")]))
+  moves = [move(0, "a", "b"), move(1, "b", "a"), move(2, "a", "a"), move(3, "b", "b")]
+  joiner = Joiner(lesson_of(moves), :fewest_beats)
   expect merged(joiner, [[0, 1], [2], [3]], 32) == [[0, 3, 1, 2]]
   expect merged(joiner, [[0, 1], [2], [3]], 31) == [[2], [1, 0, 3]]
   expect merged(joiner, [[0, 1], [2], [3]], 23) == [[3], [2], [0, 1]]
 }
 
 test "loops in one hold don't meet if they're on different feet" {
-  joiner = Joiner(lesson_of([move(0, "a", "a"), move(1, "a/right", "a/right")]))
+  moves = [move(0, "a", "a"), move(1, "a/right", "a/right")]
+  joiner = Joiner(lesson_of(moves), :fewest_beats)
   expect merged(joiner, [[0], [1]], 64).size == 2
 }
 

@@ -5,9 +5,9 @@ import json { Json }
 import ./coverage { Coverage, LeftOut, is_true }
 import ./dance { Move, max_moves, phrase_beats }
 import ./drills { Drill, is_sound }
-import ./joins { Joiner, beats_of }
+import ./joins { Joiner, Walk, beats_of }
 import ./lessons { Lesson }
-import ./loops { Loop, all_fit, any_has, fits }
+import ./loops { all_fit, any_has, fits }
 import ./runs { Run, is_drill_of, length }
 import ./turns
 
@@ -97,16 +97,16 @@ pub fn plan(lesson: Lesson, max_phrases: MaxPhrases, mark_count: pure fn(Move) -
 }
 
 // Returns a few loops for the requested moves. If the loop of /drill fits, its moves stay together.
-fn proposed(lesson: Lesson, joiner: Joiner, limit: Int) -> List<Loop> {
+fn proposed(lesson: Lesson, joiner: Joiner, limit: Int) -> List<Walk> {
   spec moves = lesson.to_drill + lesson.familiar
   proved require identical(joiner.floor.moves, moves), joiner.aim is :fewest_beats
   claim all_fit(moves, result, limit)
 
   whole = drills.walk_through(lesson, Coverage.of(lesson.to_drill, lesson.familiar).connected)
-  usual = Joiner(lesson)
+  usual = Joiner(lesson, :fewest_repeats)
   groups = joiner.floor.loop_groups(lesson.to_drill.size)
   indexes = List.filled_by(groups.size, index => index)
-  var walks = List<Loop>()
+  var walks = List<Walk>()
   for first, group in groups {
     // A group is packed once, at its earliest move.
     if group != first { continue }
@@ -129,7 +129,7 @@ fn proposed(lesson: Lesson, joiner: Joiner, limit: Int) -> List<Loop> {
 }
 
 // Returns the loop of /drill, unless one with fewer phrases is found that has all of its `members`.
-fn shortened(joiner: Joiner, usual: Joiner, whole: [Int], members: [Int]) -> Loop {
+fn shortened(joiner: Joiner, usual: Joiner, whole: [Int], members: [Int]) -> Walk {
   spec moves = joiner.floor.moves
   proved require joiner.aim is :fewest_beats, identical(usual.floor.moves, moves)
   proved require joins.is_whole_loop(moves, whole), joins.can_join(moves, members)
@@ -155,7 +155,7 @@ fn shortened(joiner: Joiner, usual: Joiner, whole: [Int], members: [Int]) -> Loo
 
 // Returns the shortest loop that has these moves in this order. A requested move is only repeated
 // if that saves a phrase.
-fn loop_through(joiner: Joiner, usual: Joiner, order: [Int]) -> Loop {
+fn loop_through(joiner: Joiner, usual: Joiner, order: [Int]) -> Walk {
   spec moves = joiner.floor.moves
   proved require identical(usual.floor.moves, moves), joins.can_join(moves, order)
   claim result.is_empty() or joins.is_whole_loop(moves, result)
@@ -168,9 +168,9 @@ fn loop_through(joiner: Joiner, usual: Joiner, order: [Int]) -> Loop {
 fn completed(
   lesson: Lesson,
   joiner: Joiner,
-  take walks: List<Loop>,
+  take walks: List<Walk>,
   max_phrases: MaxPhrases,
-) -> (List<Loop>, List<LeftOut>) {
+) -> (List<Walk>, List<LeftOut>) {
   spec moves = lesson.to_drill + lesson.familiar
   proved require identical(joiner.floor.moves, moves), joiner.aim is :fewest_beats
   proved require all_fit(moves, walks, 8 * max_phrases)
@@ -209,7 +209,7 @@ fn completed(
 fn drills_of(
   lesson: Lesson,
   joiner: Joiner,
-  walks: [Loop],
+  walks: [Walk],
   max_phrases: MaxPhrases,
 ) -> List<Drill> {
   spec moves = lesson.to_drill + lesson.familiar

@@ -4,7 +4,7 @@
 part proofs/turns
 
 import ./dance { Move, phrase_beats }
-import ./joins { Joiner, beats_of, is_whole_loop }
+import ./joins { Joiner, Walk, beats_of, is_whole_loop }
 import ./runs { is_turn }
 
 // A position's number, and how many beats of the phrase have gone.
@@ -28,7 +28,7 @@ pub spec fn is_aligned(moves: [Move], walk: [Int]) -> Bool {
 
 // Returns the same steps, with the same one first. A turn that's off count 1 goes after the last
 // step that ends a phrase in its position, if there is one, so such turns keep their order.
-pub fn aligned(joiner: Joiner, walk: [Int]) -> List<Int> {
+pub fn aligned(joiner: Joiner, walk: [Int]) -> Walk {
   spec moves = joiner.floor.moves
   proved require is_whole_loop(moves, walk)
   claim is_whole_loop(moves, result), is_aligned(moves, result)

@@ -2,7 +2,7 @@ import ./dance { Beats }
 import ./samples { lesson_of, move }
 
 fn aligned_in_order(moves: [Move]) -> List<Int> {
-  aligned(Joiner(lesson_of(moves)), List.filled_by(moves.size, index => index))
+  aligned(Joiner(lesson_of(moves), :fewest_repeats), List.filled_by(moves.size, index => index))
 }
 
 test "turns that wait for count 1 keep their order, and one that's on it stays" {
