@@ -122,7 +122,7 @@ pub fn Coverage.of(to_drill: [Move], familiar: [Move]) -> Coverage {
   Coverage { connected, left_out }
 }
 
-spec fn is_most_common(groups: [Int?], chosen: Int?) -> Bool {
+pub spec fn is_most_common(groups: [Int?], chosen: Int?) -> Bool {
   every group in groups {
     if group is not none {
       chosen is not none and groups.count_of(group) <= groups.count_of(chosen)
@@ -130,8 +130,8 @@ spec fn is_most_common(groups: [Int?], chosen: Int?) -> Bool {
   }
 }
 
-// A tie goes to the group that comes first.
-fn most_common(groups: [Int?]) -> Int? {
+// Picks the group that /drill has. A tie goes to the one that comes first.
+pub fn most_common(groups: [Int?]) -> Int? {
   claim is_most_common(groups, result)
 
   var sizes = Map<Int, Int>()

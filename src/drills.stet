@@ -107,7 +107,7 @@ pub fn plan(lesson: Lesson) -> Plan {
   claim terminates
 
   Coverage { connected, left_out } = Coverage.of(lesson.to_drill, lesson.familiar)
-  walk = walk_through(lesson, connected)
+  walk = walk_for(lesson, connected)
   drill = Drill.of(lesson, walk)
 
   prove every move in connected { drill.has(move) }
@@ -126,8 +126,8 @@ pub fn plan(lesson: Lesson) -> Plan {
   Plan { drill, left_out: coverage.with_excluded(lesson, left_out) }
 }
 
-// Returns the drill's loop through these requested moves, as indexes into the danceable ones.
-pub fn walk_through(lesson: Lesson, connected: [Move]) -> Walk {
+// Returns the loop through the connected moves, which is empty if there are none.
+fn walk_for(lesson: Lesson, connected: [Move]) -> Walk {
   spec moves = lesson.to_drill + lesson.familiar
   proved require moves.size <= max_moves, connected.size <= max_moves
   proved require every a in connected {
@@ -151,11 +151,17 @@ pub fn walk_through(lesson: Lesson, connected: [Move]) -> Walk {
   if connected.is_empty() { return [] }
 
   indexes = connected.map(move => lesson.to_drill.find(move) else panic("it was requested"))
+  walk_through(Joiner(lesson, :fewest_repeats), indexes)
+}
 
-  joiner = Joiner(lesson, :fewest_repeats)
-  walk = turns.aligned(joiner, joiner.join(joiner.arrange(indexes)))
-  prove every index in indexes { walk.has(index) }
-  walk
+// Returns the loop of /drill, given its requested moves and a joiner for the fewest repeats.
+pub fn walk_through(joiner: Joiner, wanted: [Int]) -> Walk {
+  spec moves = joiner.floor.moves
+  proved require joiner.aim is :fewest_repeats, wanted.size > 0, joins.can_join(moves, wanted)
+  claim is_whole_loop(moves, result), is_aligned(moves, result), result[0] == wanted[0]
+  claim every move in wanted { result.has(move) }
+
+  turns.aligned(joiner, joiner.join(joiner.arrange(wanted)))
 }
 
 // `walk` has indexes into the lesson's danceable moves.

@@ -7,7 +7,8 @@ import ./dance { Move, max_moves, phrase_beats }
 import ./drills { Drill, is_sound }
 import ./joins { Joiner, Walk, beats_of }
 import ./lessons { Lesson }
-import ./loops { all_fit, any_has, fits }
+import ./loops { all_fit, any_has }
+import ./proposals { Search }
 import ./runs { Run, is_drill_of, length }
 import ./turns
 
@@ -67,11 +68,12 @@ pub fn plan(lesson: Lesson, max_phrases: MaxPhrases, mark_count: pure fn(Move) -
   // An excluded move is never danced.
   claim every move in lesson.excluded { not is_drilled(result.drills, move) }
 
-  joiner = Joiner(lesson, :fewest_beats)
-  limit = max_phrases * phrase_beats
-  (walks, left_out) = completed(lesson, joiner, proposed(lesson, joiner, limit), max_phrases)
+  search = Search(lesson)
+  joiner = search.fewest_beats
+  beat_limit = max_phrases * phrase_beats
+  Draft { walks, left_out } = completed(lesson, joiner, search.propose(beat_limit), max_phrases)
   spec untidied = walks
-  tidied = loops.merged(joiner, loops.without_spares(walks, lesson.to_drill.size), limit)
+  tidied = loops.merged(joiner, loops.without_spares(walks, lesson.to_drill.size), beat_limit)
   ordered = loops.most_needed_first(tidied, lesson.to_drill.map(move => mark_count(move)))
   planned = drills_of(lesson, joiner, ordered, max_phrases)
 
@@ -96,73 +98,8 @@ pub fn plan(lesson: Lesson, max_phrases: MaxPhrases, mark_count: pure fn(Move) -
   Practice { drills: planned, left_out: coverage.with_excluded(lesson, left_out) }
 }
 
-// Returns a few loops for the requested moves. If the loop of /drill fits, its moves stay together.
-fn proposed(lesson: Lesson, joiner: Joiner, limit: Int) -> List<Walk> {
-  spec moves = lesson.to_drill + lesson.familiar
-  proved require identical(joiner.floor.moves, moves), joiner.aim is :fewest_beats
-  claim all_fit(moves, result, limit)
-
-  whole = drills.walk_through(lesson, Coverage.of(lesson.to_drill, lesson.familiar).connected)
-  usual = Joiner(lesson, :fewest_repeats)
-  groups = joiner.floor.loop_groups(lesson.to_drill.size)
-  indexes = List.filled_by(groups.size, index => index)
-  var walks = List<Walk>()
-  for first, group in groups {
-    // A group is packed once, at its earliest move.
-    if group != first { continue }
-    members = indexes.filter(index => groups[index] == group)
-    proof group_can_join(moves, groups, first, members)
-    if whole.has(first) and joiner.length(whole) <= limit {
-      walks.push(shortened(joiner, usual, whole, members))
-      continue
-    }
-
-    for order in joiner.pack(members, limit) {
-      walk = loop_through(joiner, usual, order)
-
-      // The search isn't proved, so its loops are checked. A bad one would only mean more drills.
-      if not walk.is_empty() and joiner.length(walk) <= limit { walks.push(walk) }
-    }
-  }
-
-  walks
-}
-
-// Returns the loop of /drill, unless one with fewer phrases is found that has all of its `members`.
-fn shortened(joiner: Joiner, usual: Joiner, whole: [Int], members: [Int]) -> Walk {
-  spec moves = joiner.floor.moves
-  proved require joiner.aim is :fewest_beats, identical(usual.floor.moves, moves)
-  proved require joins.is_whole_loop(moves, whole), joins.can_join(moves, members)
-  claim fits(moves, result, beats_of(moves, whole))
-  claim result == whole
-    or (beats_of(moves, result) < beats_of(moves, whole)
-      and every move in members { result.has(move) })
-
-  // No loop can be shorter than the moves themselves.
-  beats = joiner.length(whole)
-  var best = copy whole
-  if beats - joiner.length(members) < phrase_beats { return best }
-
-  // The packing search finds the better order for a few moves, and the tour for hundreds.
-  for order in joiner.pack(members, beats) + [joiner.arrange(members)] {
-    walk = loop_through(joiner, usual, order)
-    is_complete = not walk.is_empty() and members.all(move => walk.has(move))
-    if is_complete and joiner.length(walk) < joiner.length(best) { best = walk }
-  }
-
-  best
-}
-
-// Returns the shortest loop that has these moves in this order. A requested move is only repeated
-// if that saves a phrase.
-fn loop_through(joiner: Joiner, usual: Joiner, order: [Int]) -> Walk {
-  spec moves = joiner.floor.moves
-  proved require identical(usual.floor.moves, moves), joins.can_join(moves, order)
-  claim result.is_empty() or joins.is_whole_loop(moves, result)
-
-  (shortest, plain) = (joiner.join(order), usual.join(order))
-  if joiner.length(shortest) < joiner.length(plain) { shortest } else { plain }
-}
+// The loops of a practice before they're tidied, and the moves that none of them can hold.
+data Draft { walks: List<Walk>, left_out: List<LeftOut> }
 
 // Each requested move that's in none of these loops gets its shortest, or else is left out.
 fn completed(
@@ -170,16 +107,16 @@ fn completed(
   joiner: Joiner,
   take walks: List<Walk>,
   max_phrases: MaxPhrases,
-) -> (List<Walk>, List<LeftOut>) {
+) -> Draft {
   spec moves = lesson.to_drill + lesson.familiar
   proved require identical(joiner.floor.moves, moves), joiner.aim is :fewest_beats
   proved require all_fit(moves, walks, 8 * max_phrases)
-  claim all_fit(moves, result.0, 8 * max_phrases)
+  claim all_fit(moves, result.walks, 8 * max_phrases)
   claim every index, move in lesson.to_drill {
-    any_has(result.0, index) or result.1.any(entry => entry.move == move)
+    any_has(result.walks, index) or result.left_out.any(entry => entry.move == move)
   }
 
-  claim every entry in result.1 {
+  claim every entry in result.left_out {
     lesson.to_drill.has(entry.move) and is_ruled_out(moves, entry, max_phrases)
   }
 
@@ -203,7 +140,7 @@ fn completed(
     }
   }
 
-  (walks, left_out)
+  Draft { walks, left_out }
 }
 
 fn drills_of(

@@ -77,16 +77,16 @@ fn expect_practice(lesson: Lesson, max_phrases: MaxPhrases) {
     }
   }
 
-  whole = drills.plan(lesson).drill
-  if 0 < whole.phrases <= max_phrases { expect_no_worse(lesson, practice, whole) }
+  single_drill = drills.plan(lesson).drill
+  if 0 < single_drill.phrases <= max_phrases { expect_no_worse(lesson, practice, single_drill) }
 }
 
 // One drill has all of the loop's requested moves, and is that loop or a shorter one.
-fn expect_no_worse(lesson: Lesson, practice: Practice, whole: Drill) {
-  wanted = lesson.to_drill.filter(one => whole.steps.any(step => step.move == one))
+fn expect_no_worse(lesson: Lesson, practice: Practice, single_drill: Drill) {
+  wanted = lesson.to_drill.filter(one => single_drill.steps.any(step => step.move == one))
   drill = practice.drills.first_where(other => wanted.all(one => moves_of(other).has(one)))
     else panic("no drill has all of the loop's requested moves")
-  expect drill.steps == whole.steps or drill.phrases < whole.phrases
+  expect drill.steps == single_drill.steps or drill.phrases < single_drill.phrases
   if wanted is [only] {
     expect drill.phrases == model.fewest_phrases(lesson.to_drill + lesson.familiar, only)
   }
