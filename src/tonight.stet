@@ -1,22 +1,19 @@
 // The routes that plan a class for tonight's attendees. They save nothing. Their answers tell of
 // the attendees' marks, so they're for teachers, except that a student may ask for their own
 // practice.
-import error
 import format
 import json { Json }
-import url
-import server/db { Tx }
 import server/http { MaybeStaff }
 import server/verbs { Verbs }
 import ./access { Asker, Teacher }
+import ./classes { Class }
 import ./coverage { LeftOut }
 import ./dance { Move, MoveId, Position }
 import ./dead_ends
 import ./drills { Drill, Plan }
-import ./lessons { Choices, Lesson, MarkedMove }
-import ./marks
-import ./moves
-import ./practices { MaxPhrases, Practice }
+import ./lessons { Lesson }
+import ./practices { Practice }
+import ./queries { ClassQuery, LimitQuery }
 import ./suggestions { Suggestion }
 
 pub fn add_routes(edit router: http.Router<Text>) {
@@ -35,98 +32,30 @@ pub fn add_routes(edit router: http.Router<Text>) {
   })
 }
 
-const max_attendees = 200
-
-// This reads ?attendee=2&attendee=3&include=7&exclude=4.
-data ClassQuery is http.Query {
-  attendee: List<Int> = [],
-  include: List<MoveId> = [],
-  exclude: List<MoveId> = [],
-}
-
-const class_names: List<Text> = ["attendee", "include", "exclude"]
-
-// The library skips a name that a route doesn't read, so a misspelt one would quietly plan for
-// some other class. The names are checked first, so that a bad value doesn't hide one.
-fn check_names(request: http.Request, taken: [Text]) {
-  (_, query_string) = request.target().cut('?')
-  for param in url.parse_query(query_string else "") {
-    if not taken.has(param.name) {
-      refusal = error.bad_request(
-        "A query can only have attendee, include and exclude, and on /practice max_phrases.",
-        code: "no_such_name",
-      )
-      fail error.with_field(refusal, param.name)
-    }
-  }
-}
-
-data Class { attendees: List<Int>, repertoire: List<MarkedMove>, choices: Choices }
-
-fn Class.lesson(self) -> Lesson { Lesson.of(@repertoire, @attendees, @choices) }
-
-fn Class.marks_on(self, move: Move) -> read MarkedMove {
-  @repertoire.first_where(marked => marked.move.id == move.id) else panic("it's the class's move")
-}
-
-// Reads the accounts, moves and marks as they were at one moment. An id that names nothing is
-// refused, since skipping it would quietly plan for some other class.
-fn load_class(
-  asker: Asker,
-  request: http.Request,
-  sent: http.Later<ClassQuery>,
-  other_names: [Text] = [],
-) -> Class {
-  check_names(request, class_names + other_names)
-  query = sent.read()
-  attendees = Set.of(asker.attendees(query.attendee)).keys().sorted()
-  error.check(1 <= attendees.size <= max_attendees, "Name 1 to {max_attendees} attendees.")
-
-  repertoire = db.snapshot(tx => {
-    accounts = access.accounts_seen_by(asker)
-    found = tx.all<Int>("select id from {accounts} where id = any({attendees})")
-    if attendees.first_where(who => not found.has(who)) is some(missing) {
-      fail error.bad_request("There's no account {missing}.", code: "no_such_attendee")
-    }
-
-    marks.with_marks(asker, edit tx, moves.all(edit tx), attendees)
-  })
-
-  for id in query.include + query.exclude {
-    if not repertoire.any(marked => marked.move.id == id) {
-      fail error.bad_request("There's no move {id.value}.", code: "no_such_move")
-    }
-  }
-
-  excluded = Set.of(query.exclude)
-  if query.include.first_where(id => excluded.has(id)) is some(id) {
-    fail error.bad_request(
-      "Move {id.value} can't be both included and excluded.",
-      code: "included_and_excluded",
-    )
-  }
-
-  Class {
-    attendees,
-    repertoire,
-    choices: Choices { included: query.include, excluded: query.exclude },
-  }
+// The routes that are only for teachers take nothing but the class.
+fn teachers_class(teacher: Teacher, request: http.Request, query: http.Later<ClassQuery>) -> Class {
+  queries.check_names(request, queries.class_names)
+  Class.load(:teacher(teacher), query.read())
 }
 
 // Tells whom to watch during a requested move.
-data Request is Json { move_id: MoveId, shaky_for: List<Int>, new_to: List<Int> }
+data RequestedMove is Json { move_id: MoveId, shaky_for: List<Int>, new_to: List<Int> }
 
-fn Class.requests(self, lesson: Lesson) -> List<Request> {
+fn requested_moves(class: Class, lesson: Lesson) -> List<RequestedMove> {
   lesson.requested().map(move => {
-    marked = @marks_on(move)
-    Request { move_id: move.id, shaky_for: marked.shaky_for, new_to: marked.new_to(@attendees) }
+    marked = class.marks_on(move)
+    RequestedMove {
+      move_id: move.id,
+      shaky_for: marked.shaky_for,
+      new_to: marked.new_to(class.attendees),
+    }
   })
 }
 
 data DrillReply is Json {
   drill: format.Flat<Drill>,
   left_out: List<LeftOut>,
-  requested: List<Request>,
+  requested: List<RequestedMove>,
 }
 
 fn show_drill(
@@ -134,12 +63,12 @@ fn show_drill(
   request: http.Request,
   query: http.Later<ClassQuery>,
 ) -> http.Response {
-  class = load_class(:teacher(teacher), request, query)
+  class = teachers_class(teacher, request, query)
 
   // The longest drills have tens of thousands of steps, so writing one is long work too.
   body = request.compute(() => {
     lesson = class.lesson()
-    requested = class.requests(lesson)
+    requested = requested_moves(class, lesson)
     Plan { drill, left_out } = drills.plan(lesson)
     json.encode(DrillReply { drill: format.Flat(drill), left_out, requested })
   })
@@ -147,25 +76,23 @@ fn show_drill(
   http.json(200, body)
 }
 
-data PracticeQuery is http.Query { max_phrases: MaxPhrases = 8 }
-
 // A drill, with the attendees to watch during any of its moves.
 data WatchedDrill is Json { drill: format.Flat<Drill>, shaky_for: List<Int>, new_to: List<Int> }
 
 data PracticeReply is Json {
   drills: List<WatchedDrill>,
   left_out: List<LeftOut>,
-  requested: List<Request>,
+  requested: List<RequestedMove>,
 }
 
 // Everyone knows the familiar moves, so only the requested ones have anyone to watch.
-fn watched(take drill: Drill, requested: [Request]) -> WatchedDrill {
+fn watched(take drill: Drill, requested: [RequestedMove]) -> WatchedDrill {
   danced = Set.of(drill.steps.map(step => step.move.id))
   var shaky_for = Set<Int>(), new_to = Set<Int>()
-  for request in requested {
-    if not danced.has(request.move_id) { continue }
-    shaky_for.extend(request.shaky_for)
-    new_to.extend(request.new_to)
+  for move in requested {
+    if not danced.has(move.move_id) { continue }
+    shaky_for.extend(move.shaky_for)
+    new_to.extend(move.new_to)
   }
 
   WatchedDrill {
@@ -179,14 +106,15 @@ fn show_practice(
   caller: MaybeStaff<Text>,
   request: http.Request,
   query: http.Later<ClassQuery>,
-  limit: http.Later<PracticeQuery>,
+  limit: http.Later<LimitQuery>,
 ) -> http.Response {
-  class = load_class(Asker.of(caller), request, query, other_names: ["max_phrases"])
+  queries.check_names(request, queries.practice_names)
+  class = Class.load(Asker.of(caller), query.read())
   max_phrases = limit.read().max_phrases
 
   body = request.compute(() => {
     lesson = class.lesson()
-    requested = class.requests(lesson)
+    requested = requested_moves(class, lesson)
     Practice { drills: planned, left_out } =
       practices.plan(lesson, max_phrases, move => class.marks_on(move).shaky_for.size)
     var shown = List<WatchedDrill>()
@@ -205,7 +133,7 @@ fn list_dead_ends(
   request: http.Request,
   query: http.Later<ClassQuery>,
 ) -> DeadEndList {
-  danceable = load_class(:teacher(teacher), request, query).lesson().danceable()
+  danceable = teachers_class(teacher, request, query).lesson().danceable()
   items = dead_ends.find(danceable).map(position => DeadEnd {
     position,
     entered_by: danceable.filter(move => move.end == position and move.start != position),
@@ -223,7 +151,7 @@ fn suggest_move(
   request: http.Request,
   query: http.Later<ClassQuery>,
 ) -> NextMove {
-  class = load_class(:teacher(teacher), request, query)
+  class = teachers_class(teacher, request, query)
   request.compute(() => NextMove {
     suggestion: suggestions.suggest(
       class.lesson(),

@@ -2,6 +2,7 @@
 import server/scenarios { anonymous }
 import ../access { admin_id }
 import ../main { with_server }
+import ../queries { practice_names }
 import ./plans { exclude, include, step_names }
 import ./school {
   School, Student, add_person, admin, all_three, ann_and_bo, id_of, move, only_ann, set_up_school,
@@ -41,6 +42,13 @@ test "a misspelt query is refused, and doesn't plan for another class" {
         expect anonymous().get(target).status() == 401
       }
     }
+  })
+}
+
+test "a refusal of a name lists each name that a query can have" {
+  with_server(() => {
+    why = admin().get("/practice?maxphrases=4").text_at("error")
+    expect practice_names.all(name => why.contains(name))
   })
 }
 
