@@ -51,9 +51,12 @@ fn Search.groups(self) -> List<Group> {
   indexes = List.filled_by(firsts.size, index => index)
   var groups = List<Group>()
   for move, first in firsts {
+    invariant every group in groups { group.size > 0 and can_join(moves, group) }
+
     // A group is gathered once, at its earliest move.
     if first != move { continue }
     group = indexes.filter(index => firsts[index] == first)
+    prove indexes[move] == move and group.has(move)
     proof group_can_join(moves, firsts, move, group)
     groups.insert(if first == chosen { 0 } else { groups.size }, group)
   }
