@@ -1,11 +1,6 @@
 #!/usr/bin/env python3
-r"""Plans a practice for each of the largest classes, and measures how few drills it has. It
-replaces all of the moves, so run it on a new database, from the project's top:
-
-    stet build
-    DATABASE_URL= DATA=$(mktemp -d) PROGRAM=tmp/main PORT=8099 URL=http://127.0.0.1:8099 \
-      kit/bin/with-database slow/practices.py
-"""
+"""Plans a practice for each of the largest classes, and measures how few drills it has. It replaces
+all of the moves, so run it by slow/run.sh, which gives it a database of its own."""
 import random
 import sys
 from pathlib import Path
@@ -27,8 +22,19 @@ def find_hidden_drills(query):
         assert fewest <= len(drills) <= fewest + fewest // 10 + 1
 
 
+def pass_through_one_hold(query):
+    """Short moves that each lead into or out of one hold are the slowest to plan that were found."""
+    rng = random.Random(4)
+    ends = [(0, 1 + i // 2) if i % 2 else (1 + i // 2, 0) for i in range(MAX_MOVES)]
+    moves = [(start, end, rng.randint(1, 9), "shaky") for start, end in ends]
+    load(moves)
+    for max_phrases in [8, 64]:
+        practice_of("in and out of one hold", query, moves, max_phrases)
+
+
 def main(query):
     find_hidden_drills(query)
+    pass_through_one_hold(query)
     for name, moves, _ in shapes():
         load(moves)
         for max_phrases in [8, 64]:
