@@ -5,11 +5,8 @@ import ./samples { ids, large_lesson, lesson_of, move, random_lesson }
 fn joined(requested: [Move], familiar: [Move]) -> List<Int> {
   lesson = lesson_of(requested, familiar)
   moves = lesson.danceable()
-  ids(
-    Joiner(lesson, :fewest_repeats)
-      .join(List.filled_by(requested.size, i => i))
-      .map(index => moves[index])
-  )
+  walk = Joiner(lesson, :fewest_repeats).join(List.filled_by(requested.size, i => i))
+  ids(walk.map(index => moves[index]))
 }
 
 test "moves that already fit need no others" {

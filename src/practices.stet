@@ -2,7 +2,7 @@
 part proofs/practices
 
 import json { Json }
-import ./coverage { Coverage, LeftOut, is_true }
+import ./coverage { LeftOut, is_true }
 import ./dance { Move, max_moves, phrase_beats }
 import ./drills { Drill, is_sound }
 import ./joins { Joiner, Walk, beats_of }
