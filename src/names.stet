@@ -10,6 +10,8 @@ pub type Name { pub readonly shown: Text, pub readonly key: Text }
 // A request's names come in as plain text and go through here, since the message of a `where`
 // couldn't say which character it refused.
 pub fn checked_name(field: Str, typed: Str) -> Name {
+  claim succeeds == (flaw_in(typed) is none)
+
   if flaw_in(typed) is some(why) { fail error.with_field(error.bad_request(why), field) }
   Name { shown: tidy(typed), key: key(typed) }
 }
